@@ -1,0 +1,33 @@
+// Who is playing, and what can be heard from them at one instant.
+import ./pitch { Note }
+
+// The three accompanying voices, from the highest to the lowest, with the notes each can reach.
+pub table Voice | title: Str | lowest: Note | highest: Note {
+  clarinet      | "Clarinet" | 64           | 84
+  horn          | "Horn"     | 55           | 75
+  cello         | "Cello"    | 48           | 68
+}
+
+pub fn Voice.can_reach(self, note: Int) -> Bool { @lowest <= note <= @highest }
+
+pub table Kitten | title: Str {
+  miso           | "Miso"
+  pepper         | "Pepper"
+}
+
+pub fn Kitten.other(self) -> Kitten {
+  if self == :miso { :pepper } else { :miso }
+}
+
+// The note of each voice and each kitten, or none for one that's silent.
+pub data Sounding { voices: [Note?; 3] = [none; 3], paws: [Note?; 2] = [none; 2] }
+
+pub fn Sounding.voice(self, voice: Voice) -> Note? { @voices[Int(voice)] }
+
+pub fn Sounding.paw(self, kitten: Kitten) -> Note? { @paws[Int(kitten)] }
+
+pub fn Sounding.notes(self) -> List<Note> {
+  claim every note: Note { result.has(note) == (@voices.has(note) or @paws.has(note)) }
+
+  [@voices[0], @voices[1], @voices[2], @paws[0], @paws[1]].filter_map(note => note)
+}
