@@ -6,6 +6,8 @@ pub const highest = 84
 // A key, numbered in semitones as MIDI does it. Middle C is 60, and there are three octaves.
 pub type Note = Int where lowest <= it <= highest
 
+pub const keys: List<Note> = List.filled_by(highest - lowest + 1, i => Note(lowest + i))
+
 // A note without its octave, from 0 for C to 11 for B.
 pub type Tone = Int where 0 <= it < 12
 

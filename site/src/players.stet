@@ -1,5 +1,5 @@
 // Who is playing, and what can be heard from them at one instant.
-import ./pitch { Note }
+import ./pitch { Note, keys }
 
 // The three accompanying voices, from the highest to the lowest, with the notes each can reach.
 pub table Voice | title: Str | lowest: Note | highest: Note {
@@ -9,6 +9,8 @@ pub table Voice | title: Str | lowest: Note | highest: Note {
 }
 
 pub fn Voice.can_reach(self, note: Int) -> Bool { @lowest <= note <= @highest }
+
+pub fn Voice.notes(self) -> List<Note> { keys.filter(note => @can_reach(note)) }
 
 pub table Kitten | title: Str {
   miso           | "Miso"

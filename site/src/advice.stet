@@ -1,0 +1,57 @@
+// Finds ways out of debt, for the hints and for the kittens' sense of fair play.
+import ./ensemble { Ensemble }
+import ./pitch { Note, distance }
+import ./players { Voice }
+
+// The notes to which a voice could step to settle its debt, from the lowest up.
+pub fn ways_out(ensemble: Ensemble, voice: Voice) -> List<Note> {
+  claim every note: Note {
+    result.has(note)
+      == (ensemble.part(voice).owes()
+        and voice.can_reach(note)
+        and ensemble.would_settle(voice, note))
+  }
+
+  if not ensemble.part(voice).owes() { return [] }
+  from = ensemble.part(voice).note
+  [from - 2, from - 1, from + 1, from + 2]
+    .filter_map(note => Note.of(note))
+    .filter(note => voice.can_reach(note) and ensemble.would_settle(voice, note))
+}
+
+// The ensemble as it would be after a move. It's only imagined, so its deadline doesn't matter.
+pub fn imagine(take ensemble: Ensemble, voice: Voice, to: Note) -> Ensemble {
+  if voice.can_reach(to) { ensemble.move(voice, to, 0) }
+  ensemble
+}
+
+// Whether one step each, taken in some order, would settle every debt.
+pub fn can_be_untangled(ensemble: Ensemble) -> Bool {
+  debtors = ensemble.debtors()
+  debtors.is_empty() or debtors.any(voice => {
+    ways_out(ensemble, voice).any(note => can_be_untangled(imagine(ensemble, voice, note)))
+  })
+}
+
+pub data Move { voice: Voice, to: Note }
+
+// When there are debts and no step would settle any of them, this is the shortest move that opens a
+// way out without starting another debt.
+pub fn detour(ensemble: Ensemble) -> Move? {
+  debts = ensemble.debtors().size
+  if debts == 0 or has_way_out(ensemble) { return none }
+  every_move()
+    .filter(move => {
+      after = imagine(ensemble, move.voice, move.to)
+      after.debtors().size == debts and has_way_out(after)
+    })
+    .min_by(move => distance(ensemble.part(move.voice).note, move.to))
+}
+
+fn has_way_out(ensemble: Ensemble) -> Bool {
+  Voice.all.any(voice => not ways_out(ensemble, voice).is_empty())
+}
+
+fn every_move() -> List<Move> {
+  Voice.all.flat_map(voice => voice.notes().map(to => Move { voice, to }))
+}
