@@ -1,7 +1,7 @@
 // Finds ways out of debt, for the hints and for the kittens' sense of fair play.
 import ./ensemble { Ensemble }
 import ./pitch { Note, distance }
-import ./players { Voice }
+import ./players { Kitten, Voice }
 
 // The notes to which a voice could step to settle its debt, from the lowest up.
 pub fn ways_out(ensemble: Ensemble, voice: Voice) -> List<Note> {
@@ -22,6 +22,11 @@ pub fn ways_out(ensemble: Ensemble, voice: Voice) -> List<Note> {
 // The ensemble as it would be after a move. It's only imagined, so its deadline doesn't matter.
 pub fn imagine(take ensemble: Ensemble, voice: Voice, to: Note) -> Ensemble {
   if voice.can_reach(to) { ensemble.move(voice, to, 0) }
+  ensemble
+}
+
+pub fn imagine_landing(take ensemble: Ensemble, kitten: Kitten, key: Note) -> Ensemble {
+  if ensemble.has_room_for(kitten, key) { ensemble.land(kitten, key, 0) }
   ensemble
 }
 

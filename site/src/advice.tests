@@ -1,14 +1,7 @@
-import ./players { Kitten }
-
-fn landed(take ensemble: Ensemble, kitten: Kitten, key: Note) -> Ensemble {
-  if ensemble.has_room_for(kitten, key) { ensemble.land(kitten, key, 5000) }
-  ensemble
-}
-
 test "the ways out are the small steps that fit everyone" {
   // Of the horn's steps from G, F clashes with the clarinet's E, F sharp with the cello's C, and A
   // with the kitten's A flat.
-  ensemble = landed(Ensemble(), :miso, 56)
+  ensemble = imagine_landing(Ensemble(), :miso, 56)
   expect ways_out(ensemble, :horn) == [68]
   expect ways_out(ensemble, :cello).is_empty()
   expect can_be_untangled(ensemble) and detour(ensemble) is none
@@ -17,7 +10,7 @@ test "the ways out are the small steps that fit everyone" {
 test "a voice that's boxed in is shown a detour" {
   // At the top of its range the horn can only step to D or C sharp, and both clash. From D, it can
   // step on to C.
-  ensemble = imagine(landed(Ensemble(), :miso, 60), :horn, 75)
+  ensemble = imagine(imagine_landing(Ensemble(), :miso, 60), :horn, 75)
   expect ways_out(ensemble, :horn).is_empty() and not can_be_untangled(ensemble)
   expect detour(ensemble) == Move { voice: :horn, to: 74 }
 }
@@ -29,7 +22,7 @@ test "following the advice gets out of any tangle" (changes: List<Change>) {
   for change in changes {
     ensemble = match change {
       :move(voice, to) => imagine(ensemble, voice, to)
-      :land(kitten, key) => landed(ensemble, kitten, key)
+      :land(kitten, key) => imagine_landing(ensemble, kitten, key)
     }
   }
 

@@ -1,0 +1,110 @@
+// One performance of a piece, as time passes. Times are in milliseconds from its start.
+import random { Rng }
+import ./ensemble { Ensemble }
+import ./piece { Piece }
+import ./pitch { Note }
+import ./players { Kitten, Voice }
+import ./stroll
+
+// The most time that can pass at once. It's far less than any crouch or debt lasts.
+pub const longest_tick = 250
+
+pub type Tick = Int where 0 <= it <= longest_tick
+
+// A hop that a kitten is crouching for.
+pub data Hop { kitten: Kitten, key: Note, lands_at: Int }
+
+pub type Game {
+  pub readonly piece: Piece,
+  pub readonly now: Int = 0,
+  pub readonly ensemble: Ensemble = Ensemble(),
+  pub readonly hop: Hop? = none,
+  pub readonly hops_made: Int = 0,
+  rng: Rng,
+}
+  claim if @hop is some(hop) { @ensemble.has_room_for(hop.kitten, hop.key) }
+  // No debt is open after its timer has ended, so none can be settled late.
+  claim every voice: Voice { not @ensemble.part(voice).is_overdue(@now) }
+
+pub fn Game.new(piece: Piece, seed: Int) -> Game { Game { piece, rng: random.new(seed) } }
+
+// The last chord is held for as long as a hop takes, and then until every debt is settled or sour.
+pub fn Game.is_over(self) -> Bool {
+  claim if result {
+    every voice: Voice { not @ensemble.part(voice).owes() }
+  }
+
+  @hops_made >= @piece.hops
+    and @now >= @piece.hops * @piece.hop_time + @piece.crouch_time
+    and @ensemble.debtors().is_empty()
+}
+
+pub fn Game.move(edit self, voice: Voice, to: Note) {
+  spec before = (old @ensemble).part(voice)
+  claim if voice.can_reach(to) { @ensemble.part(voice).note == to }
+  claim if before.owes() {
+    (@ensemble.part(voice).standing == :clear)
+      == (voice.can_reach(to)
+        and 1 <= (to - before.note).abs() <= 2
+        and (old @ensemble).fits(voice, to))
+  }
+
+  claim if before.owes() and @ensemble.part(voice).standing != :clear {
+    @ensemble.part(voice).standing == before.standing
+  }
+
+  claim every other: Voice {
+    other == voice or @ensemble.part(other) == (old @ensemble).part(other)
+  }
+
+  claim @hop == old @hop and @now == old @now
+
+  if not voice.can_reach(to) { return }
+  @ensemble.move(voice, to, @now + @piece.debt_time)
+}
+
+pub fn Game.advance(edit self, tick: Tick) {
+  claim @now == old @now + tick
+
+  // Waiting never settles a debt, and never sours one early.
+  claim every voice: Voice {
+    if (old @ensemble).part(voice).standing is :owing(due_at) and due_at > @now {
+      @ensemble.part(voice) == (old @ensemble).part(voice)
+    }
+  }
+
+  // A kitten keeps to the key that it crouched for, and lands there when it said that it would.
+  claim if old @hop is some(hop) {
+    if @now < hop.lands_at { @hop == hop } else { @ensemble.paw(hop.kitten) == hop.key }
+  }
+
+  // No kitten moves without that warning, which lasts at least a second.
+  claim every kitten: Kitten {
+    @ensemble.paw(kitten) == (old @ensemble).paw(kitten)
+      or (old @hop is some(hop) and hop.kitten == kitten and hop.lands_at <= @now)
+  }
+
+  claim if old @hop is none and @hop is some(hop) { hop.lands_at >= @now + 1000 }
+
+  @now += tick
+  @ensemble.sour(@now)
+  match @hop {
+    some(hop) => if @now >= hop.lands_at { @land() }
+    none => if @hops_made < @piece.hops and @now >= @hops_made * @piece.hop_time { @crouch() }
+  }
+}
+
+fn Game.crouch(edit self) {
+  // After Miso's solo they take turns.
+  turn = @hops_made - @piece.solo_hops
+  kitten: Kitten = if turn >= 0 and turn % 2 == 0 { :pepper } else { :miso }
+  key = stroll.choose_key(@ensemble, kitten, @piece.mischief, edit @rng)
+  @hop = Hop { kitten, key, lands_at: @now + @piece.crouch_time }
+}
+
+fn Game.land(edit self) {
+  hop = @hop else return
+  @hop = none
+  @hops_made += 1
+  @ensemble.land(hop.kitten, hop.key, @now + @piece.debt_time)
+}

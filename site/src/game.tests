@@ -1,0 +1,70 @@
+import ./advice
+import ./pitch
+
+fn wait(edit game: Game, time: Int) {
+  for _ in 0..time / 100 { game.advance(100) }
+}
+
+// Takes the first piece of advice, if there is any.
+fn take_advice(edit game: Game) {
+  for voice in Voice.all {
+    if advice.ways_out(game.ensemble, voice).first() is some(note) {
+      game.move(voice, note)
+      return
+    }
+  }
+
+  if advice.detour(game.ensemble) is some(move) { game.move(move.voice, move.to) }
+}
+
+test "Miso crouches at once, and lands where she showed" {
+  var game = Game(:lullaby, 1)
+  game.advance(0)
+  hop = copy game.hop else panic("Miso isn't crouching")
+  wait(edit game, 2300)
+  expect game.ensemble.paw(:miso) is none
+  wait(edit game, 100)
+  expect game.ensemble.paw(:miso) == hop.key and game.hop is none
+}
+
+test "Pepper joins for the fifth hop of the lullaby, and then they take turns" {
+  var game = Game(:lullaby, 2), hoppers = List<Kitten>()
+  for _ in 0..12 {
+    wait(edit game, 1000)
+    hoppers.push(game.hop?.kitten else panic("nobody is crouching"))
+    wait(edit game, 5400)
+  }
+
+  expect hoppers.map(kitten => kitten.title[..1]).join("") == "MMMMPMPMPMPM"
+}
+
+test "a piece ends by itself if nobody plays" (piece: Piece, seed: u8) {
+  var game = Game(piece, seed)
+  wait(edit game, piece.hops * piece.hop_time)
+  expect game.hops_made == piece.hops and not game.is_over()
+
+  // In Zoomies the last debt outlasts the last chord, and the piece waits for it.
+  wait(edit game, piece.crouch_time + 100 + max(0, piece.debt_time - piece.hop_time))
+  expect game.is_over()
+}
+
+test "a player who takes advice twice a second never lets a debt sour" (piece: Piece, seed: u16) {
+  var game = Game(piece, seed)
+  while not game.is_over() {
+    wait(edit game, 500)
+    expect game.ensemble.sounding().voices.all(note => note is not none)
+    take_advice(edit game)
+  }
+
+  expect game.ensemble.is_in_harmony()
+}
+
+test "a kitten has somewhere to go, wherever the other one is" {
+  var rng = random.new(0)
+  for other in pitch.keys {
+    var ensemble = Ensemble()
+    if ensemble.has_room_for(:miso, other) { ensemble.land(:miso, other, 1) }
+    key = stroll.choose_key(ensemble, :pepper, 1, edit rng)
+    expect pitch.distance(key, other) >= 5 and not pitch.clashes(key, other)
+  }
+}
