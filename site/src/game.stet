@@ -3,7 +3,8 @@ import random { Rng }
 import ./ensemble { Ensemble }
 import ./piece { Piece }
 import ./pitch { Note }
-import ./players { Kitten, Voice }
+import ./players { Kitten, Sounding, Voice }
+import ./score { Score }
 import ./stroll
 
 // The most time that can pass at once. It's far less than any crouch or debt lasts.
@@ -19,7 +20,9 @@ pub type Game {
   pub readonly now: Int = 0,
   pub readonly ensemble: Ensemble = Ensemble(),
   pub readonly hop: Hop? = none,
-  pub readonly hops_made: Int = 0,
+  pub readonly score: Score = Score(),
+  // Everything that has been heard, in order, with an entry for each change.
+  pub readonly recording: List<Sounding> = [Ensemble().sounding()],
   rng: Rng,
 }
   claim if @hop is some(hop) { @ensemble.has_room_for(hop.kitten, hop.key) }
@@ -28,13 +31,15 @@ pub type Game {
 
 pub fn Game.new(piece: Piece, seed: Int) -> Game { Game { piece, rng: random.new(seed) } }
 
+pub fn Game.hops_made(self) -> Size { @score.steps.size }
+
 // The last chord is held for as long as a hop takes, and then until every debt is settled or sour.
 pub fn Game.is_over(self) -> Bool {
   claim if result {
     every voice: Voice { not @ensemble.part(voice).owes() }
   }
 
-  @hops_made >= @piece.hops
+  @hops_made() >= @piece.hops
     and @now >= @piece.hops * @piece.hop_time + @piece.crouch_time
     and @ensemble.debtors().is_empty()
 }
@@ -58,13 +63,16 @@ pub fn Game.move(edit self, voice: Voice, to: Note) {
   }
 
   claim @hop == old @hop and @now == old @now
+  claim if voice.can_reach(to) { @has_recorded(old @recording) }
 
   if not voice.can_reach(to) { return }
   @ensemble.move(voice, to, @now + @piece.debt_time)
+  @listen()
 }
 
 pub fn Game.advance(edit self, tick: Tick) {
   claim @now == old @now + tick
+  claim @has_recorded(old @recording)
 
   // Waiting never settles a debt, and never sours one early.
   claim every voice: Voice {
@@ -86,17 +94,34 @@ pub fn Game.advance(edit self, tick: Tick) {
 
   claim if old @hop is none and @hop is some(hop) { hop.lands_at >= @now + 1000 }
 
+  if Voice.all.any(voice => @ensemble.part(voice).is_overdue(@now + tick)) { @score.sour() }
   @now += tick
   @ensemble.sour(@now)
   match @hop {
     some(hop) => if @now >= hop.lands_at { @land() }
-    none => if @hops_made < @piece.hops and @now >= @hops_made * @piece.hop_time { @crouch() }
+    none => if @hops_made() < @piece.hops and @now >= @hops_made() * @piece.hop_time { @crouch() }
   }
+
+  @listen()
+}
+
+// Scores and records whatever is sounding now.
+fn Game.listen(edit self) {
+  sounding = @ensemble.sounding()
+  if @ensemble.is_in_harmony() { @score.resolve(sounding.tone_count()) }
+  if @recording.last() != sounding { @recording.push(sounding) }
+}
+
+// Whether the recording has kept what it had, gained nothing but what's sounding, and ends with
+// that.
+spec fn Game.has_recorded(self, before: [Sounding]) -> Bool {
+  @recording.last() == @ensemble.sounding()
+    and (@recording == before or @recording == before + [@ensemble.sounding()])
 }
 
 fn Game.crouch(edit self) {
   // After Miso's solo they take turns.
-  turn = @hops_made - @piece.solo_hops
+  turn = @hops_made() - @piece.solo_hops
   kitten: Kitten = if turn >= 0 and turn % 2 == 0 { :pepper } else { :miso }
   key = stroll.choose_key(@ensemble, kitten, @piece.mischief, edit @rng)
   @hop = Hop { kitten, key, lands_at: @now + @piece.crouch_time }
@@ -105,6 +130,6 @@ fn Game.crouch(edit self) {
 fn Game.land(edit self) {
   hop = @hop else return
   @hop = none
-  @hops_made += 1
+  @score.add_step()
   @ensemble.land(hop.kitten, hop.key, @now + @piece.debt_time)
 }

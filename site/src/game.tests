@@ -41,7 +41,7 @@ test "Pepper joins for the fifth hop of the lullaby, and then they take turns" {
 test "a piece ends by itself if nobody plays" (piece: Piece, seed: u8) {
   var game = Game(piece, seed)
   wait(edit game, piece.hops * piece.hop_time)
-  expect game.hops_made == piece.hops and not game.is_over()
+  expect game.hops_made() == piece.hops and not game.is_over()
 
   // In Zoomies the last debt outlasts the last chord, and the piece waits for it.
   wait(edit game, piece.crouch_time + 100 + max(0, piece.debt_time - piece.hop_time))
@@ -56,7 +56,7 @@ test "a player who takes advice twice a second never lets a debt sour" (piece: P
     take_advice(edit game)
   }
 
-  expect game.ensemble.is_in_harmony()
+  expect game.ensemble.is_in_harmony() and game.score.percent_intentional() == 100
 }
 
 test "a kitten has somewhere to go, wherever the other one is" {
@@ -67,4 +67,44 @@ test "a kitten has somewhere to go, wherever the other one is" {
     key = stroll.choose_key(ensemble, :pepper, 1, edit rng)
     expect pitch.distance(key, other) >= 5 and not pitch.clashes(key, other)
   }
+}
+
+type Act = pause(Tick) | dawdle | nudge(Voice, Nudge) | leap(Voice, Note) | take_advice
+type Nudge = Int where -2 <= it <= 2
+
+test "however it's played, the recording is what was heard and every step gets a verdict" (
+  piece: Piece,
+  seed: u8,
+  acts: List<Act>,
+) {
+  var game = Game(piece, seed), heard: List<Sounding> = [game.ensemble.sounding()]
+  for act in acts {
+    for _ in 0..(if act is :dawdle { 12 } else { 1 }) {
+      match act {
+        :pause(tick) => game.advance(tick)
+        :dawdle => game.advance(250)
+        :nudge(voice, by) => if Note.of(game.ensemble.part(voice).note + by) is some(to) {
+          game.move(voice, to)
+        }
+        :leap(voice, to) => game.move(voice, to)
+        :take_advice => take_advice(edit game)
+      }
+
+      if heard.last() != game.ensemble.sounding() { heard.push(game.ensemble.sounding()) }
+    }
+  }
+
+  expect game.recording == heard
+  while not game.is_over() { game.advance(250) }
+  expect game.score.count(:intentional) + game.score.count(:sour) == piece.hops
+}
+
+test "making clashes in order to settle them earns nothing" {
+  var game = Game(:lullaby, 1)
+  wait(edit game, 2600)
+  take_advice(edit game)
+  purrs = game.score.purrs
+  home = game.ensemble.part(:cello).note
+  for to in [home - 1, home, home + 1, home] { game.move(:cello, Note(to)) }
+  expect purrs > 0 and game.score.purrs == purrs and game.ensemble.is_in_harmony()
 }

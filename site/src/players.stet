@@ -33,3 +33,6 @@ pub fn Sounding.notes(self) -> List<Note> {
 
   [@voices[0], @voices[1], @voices[2], @paws[0], @paws[1]].filter_map(note => note)
 }
+
+// How many different notes there are, where notes an octave apart count as one.
+pub fn Sounding.tone_count(self) -> Size { Set.of(@notes().map(pitch.tone_of)).size }
