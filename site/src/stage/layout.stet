@@ -1,0 +1,39 @@
+// Where things are on the stage, in the units of its viewBox. Every semitone has a column of the
+// same width, as at the back of a real keyboard, so a distance on the screen is a distance in
+// pitch.
+import ../pitch { Note }
+import ../players { Voice }
+
+pub const height = 540.0
+pub const keys_top = 420.0
+
+// A voice's pin stands above its rail, so that it never hides the notes beside it.
+pub const pin_lift = 37.0
+pub const pin_radius = 24.0
+
+const first_rail = 84.0
+const rail_gap = 90.0
+
+// A phone gets narrower columns, which leaves the pins and the kittens large enough to see.
+pub table Layout | column: F64 | margin: F64 {
+  wide           | 27.0        | 114.0
+  narrow         | 14.0        | 48.0
+}
+
+pub fn Layout.width(self) -> F64 { 2.0 * @margin + @column * F64(pitch.highest - pitch.lowest) }
+
+// The middle of a note's column.
+pub fn Layout.x(self, note: Note) -> F64 { @margin + @column * F64(note - pitch.lowest) }
+
+// The left and right edges of a key. The fronts of the white keys share out their columns: five
+// among C, D and E, and seven among F, G, A and B.
+pub fn Layout.key_edges(self, note: Note) -> (F64, F64) {
+  left = @x(note) - @column / 2.0
+  if pitch.is_black(note) { return (left, left + @column) }
+  tone = pitch.tone_of(note)
+  (place, share) = if tone < 5 { (tone, 5.0 / 3.0) } else { (tone - 5, 7.0 / 4.0) }
+  front = left + @column * (F64(place / 2) * share - F64(place))
+  (front, front + @column * share)
+}
+
+pub fn rail_y(voice: Voice) -> F64 { first_rail + rail_gap * F64(Int(voice)) }

@@ -1,0 +1,59 @@
+// An upright piano with its front taken off, so that its strings show.
+import ../pitch { Note }
+import ../players { Kitten, Sounding, Voice }
+import ./layout { Layout, height, keys_top }
+
+pub view Cabinet(layout: Layout) {
+  <defs>
+    <radialGradient id="lamplight" cx="0.5" cy="0.95" r="0.85">
+      <stop offset="0" stop-color="#6b4030"/>
+      <stop offset="0.55" stop-color="#38202a"/>
+      <stop offset="1" stop-color="#20131f"/>
+    </radialGradient>
+  </defs>
+  <rect fill="url(#lamplight)" width={layout.width()} height={keys_top}/>
+  for note in pitch.keys {
+    <line class="string" x1={layout.x(note)} x2={layout.x(note)} y2={keys_top}/>
+    <circle class="peg" cx={layout.x(note)} cy={if pitch.is_black(note) { 13 } else { 7 }} r="2.5"/>
+  }
+  <rect class="keybed" y={keys_top - 6.0} width={layout.width()} height={height - keys_top + 6.0}/>
+  <rect class="keybed-edge" y={keys_top - 6.0} width={layout.width()} height="3"/>
+}
+
+pub view Keyboard(layout: Layout, sounding: Sounding) {
+  // The black keys come second, since they lie on top.
+  for note in pitch.keys.sorted_by(pitch.is_black) {
+    <Key layout={layout} note={note} player={player_of(sounding, note)}/>
+  }
+  left = layout.key_edges(pitch.lowest).0
+  <rect class="felt" x={left} y={keys_top - 3.0} width={layout.key_edges(pitch.highest).1 - left} height="6"/>
+}
+
+// The class that colors a key. A kitten's color wins over that of a voice on the same note.
+fn player_of(sounding: Sounding, note: Note) -> HtmlName? {
+  for kitten in Kitten.all {
+    if sounding.paw(kitten) == note { return "by-{kitten.name}" }
+  }
+
+  for voice in Voice.all {
+    if sounding.voice(voice) == note { return "by-{voice.name}" }
+  }
+
+  none
+}
+
+view Key(layout: Layout, note: Note, player: HtmlName?) {
+  (left, right) = layout.key_edges(note)
+  length = if pitch.is_black(note) { 68.0 } else { 110.0 }
+  <g
+    class="key {player else ""}"
+    class.black={pitch.is_black(note)}
+    class.down={player is not none}
+    data-note={note}
+  >
+    <rect x={left + 0.75} y={keys_top} width={right - left - 1.5} height={length} rx="4"/>
+    if player is not none {
+      <text x={(left + right) / 2.0} y={keys_top + length - 11.0}>{pitch.name(note)}</text>
+    }
+  </g>
+}
