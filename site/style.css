@@ -15,7 +15,7 @@
   --clash: #ff6673;
 }
 
-body { background: var(--night); color: var(--cream) }
+html, body { background: var(--night); color: var(--cream) }
 
 /* Whatever belongs to a player takes its color from one of these. */
 .by-clarinet { --player: #82cbff }
@@ -25,3 +25,12 @@ body { background: var(--night); color: var(--cream) }
 .by-pepper { --player: #aeb8cc }
 
 .stage { display: block; width: 100%; border-radius: 18px; user-select: none }
+
+main { display: grid; gap: 10px; max-width: 1200px; margin: 0 auto; padding: 10px 20px 16px; background: none; color: inherit }
+
+.masthead { display: flex; align-items: center; gap: 4px }
+.masthead h1 { margin: 0 auto 0 0; font-size: 1.35rem; font-style: italic; font-weight: 400 }
+
+@media (prefers-reduced-motion: reduce) {
+  *, ::before, ::after { animation: none !important; transition: none !important }
+}

@@ -1,31 +1,36 @@
-import ./ensemble { Ensemble }
-import ./players { Voice }
-import ./stage/layout { Layout }
-import ./stage/piano
-import ./stage/pins
+import icons { Icon }
+import widgets/dialog
+import ./piece { Piece }
+import ./session
+import ./stage/scene
+import ./stage/stage { Stage }
 
 view Page() {
-  ensemble = Ensemble()
-
   <main class="dark">
-    <h1>"Accompanist to a Kitten"</h1>
-    <svg
-      class="stage"
-      viewBox="0 0 {Layout.wide.width()} {layout.height}"
-      role="img"
-      aria-label="The piano"
-    >
-      <piano.Cabinet layout={:wide}/>
-      <piano.Keyboard layout={:wide} sounding={ensemble.sounding()}/>
-      for voice in Voice.all {
-        <pins.Rail layout={:wide} voice={voice}/>
-        <pins.Pin
-          layout={:wide}
-          voice={voice}
-          note={ensemble.part(voice).note}
-          is_silent={false}
-        ></pins.Pin>
+    <header class="masthead">
+      <h1>"Accompanist to a Kitten"</h1>
+      if session.phase == :playing {
+        <button class="ghost" on.click={session.pause()}><Icon name={icons.pause}/>"Pause"</button>
       }
-    </svg>
+    </header>
+    <Stage layout={:wide} scene={scene.of_game(session.game)}/>
+    match session.phase {
+      :choosing | :finished => for piece in Piece.all {
+        <button on.click={session.start(piece)}>"Play {piece.title}"</button>
+      }
+      :paused => <Paused/>
+      :playing => {}
+    }
   </main>
+}
+
+view Paused() {
+  <dialog.AlertDialog aria-label="Paused" on.close={session.resume()}>
+    <h2>"Paused"</h2>
+    <p>"The kittens will wait, for once."</p>
+    <footer class="row">
+      <button class="primary" autofocus on.click={session.resume()}>"Carry on"</button>
+      <button on.click={session.leave()}>"Leave this piece"</button>
+    </footer>
+  </dialog.AlertDialog>
 }

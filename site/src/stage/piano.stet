@@ -25,8 +25,16 @@ pub view Keyboard(layout: Layout, sounding: Sounding) {
   for note in pitch.keys.sorted_by(pitch.is_black) {
     <Key layout={layout} note={note} player={player_of(sounding, note)}/>
   }
+
   left = layout.key_edges(pitch.lowest).0
-  <rect class="felt" x={left} y={keys_top - 3.0} width={layout.key_edges(pitch.highest).1 - left} height="6"/>
+
+  <rect
+    class="felt"
+    x={left}
+    y={keys_top - 3.0}
+    width={layout.key_edges(pitch.highest).1 - left}
+    height="6"
+  />
 }
 
 // The class that colors a key. A kitten's color wins over that of a voice on the same note.
@@ -45,6 +53,7 @@ fn player_of(sounding: Sounding, note: Note) -> HtmlName? {
 view Key(layout: Layout, note: Note, player: HtmlName?) {
   (left, right) = layout.key_edges(note)
   length = if pitch.is_black(note) { 68.0 } else { 110.0 }
+
   <g
     class="key {player else ""}"
     class.black={pitch.is_black(note)}

@@ -3,11 +3,19 @@ import ../pitch { Note }
 import ../players { Voice }
 import ./layout { Layout, keys_top, pin_lift, pin_radius, rail_y }
 
-pub view Rail(layout: Layout, voice: Voice) {
+// A voice's rail, and the string of the note that it's sounding.
+pub view Rail(layout: Layout, voice: Voice, note: Note?) {
   y = rail_y(voice)
+
   <g class="rail by-{voice.name}">
-    <line x1={layout.x(voice.lowest)} x2={layout.x(voice.highest)} y1={y} y2={y}/>
-    for note in voice.notes() { <circle cx={layout.x(note)} cy={y} r="4"/> }
+    <line class="track" x1={layout.x(voice.lowest)} x2={layout.x(voice.highest)} y1={y} y2={y}/>
+    for stop in voice.notes() { <circle class="stop" cx={layout.x(stop)} cy={y} r="4"/> }
+    if note is some(sounding) {
+      <g class="sounding" data-note={sounding} style.translate="{layout.x(sounding)}px {y}px">
+        <line y2={keys_top - y}/>
+        <circle r="7"/>
+      </g>
+    }
     if voice == :cello {
       <text x={layout.x(voice.highest) + 30.0} y={y + 6.0}>{voice.title}</text>
     } else {
@@ -16,7 +24,7 @@ pub view Rail(layout: Layout, voice: Voice) {
   </g>
 }
 
-// A pin, and the string that it sounds. `children` are drawn around the middle of its head.
+// `children` are drawn around the middle of the pin's head.
 pub view Pin(layout: Layout, voice: Voice, note: Note, is_silent: Bool, children: view()) {
   <g
     class="pin by-{voice.name}"
@@ -24,8 +32,6 @@ pub view Pin(layout: Layout, voice: Voice, note: Note, is_silent: Bool, children
     data-note={note}
     style.translate="{layout.x(note)}px {rail_y(voice)}px"
   >
-    <line class="sounding-string" y2={keys_top - rail_y(voice)}/>
-    <circle class="foot" r="7"/>
     <g transform="translate(0 {-pin_lift})">
       <g class="head">
         <path class="point" d="M -11 19 L 0 35 L 11 19 Z"/>

@@ -1,0 +1,32 @@
+// The whole stage, put together from its parts.
+import ../players { Kitten, Voice }
+import ./kittens
+import ./layout { Layout, height }
+import ./piano
+import ./pins
+import ./scene { Scene, footing }
+
+pub view Stage(layout: Layout, scene: Scene, ...svg) {
+  <svg class="stage" viewBox="0 0 {layout.width()} {height}" role="img" aria-label="The piano" ...>
+    <piano.Cabinet layout={layout}/>
+    <piano.Keyboard layout={layout} sounding={scene.sounding}/>
+    for voice in Voice.all {
+      <pins.Rail layout={layout} voice={voice} note={scene.sounding.voice(voice)}/>
+    }
+    if scene.hop is some(hop) {
+      (from, _) = footing(layout, hop.kitten, scene.sounding.paw(hop.kitten))
+      <kittens.Target layout={layout} hop={hop} from={from}/>
+    }
+    for kitten in Kitten.all {
+      <kittens.Cat kitten={kitten} pose={scene.pose(layout, kitten)}/>
+    }
+    for voice in Voice.all {
+      <pins.Pin
+        layout={layout}
+        voice={voice}
+        note={scene.pin(voice)}
+        is_silent={scene.sounding.voice(voice) is none}
+      ></pins.Pin>
+    }
+  </svg>
+}
