@@ -2,8 +2,7 @@ import icons { Icon }
 import widgets/dialog
 import ./piece { Piece }
 import ./session
-import ./stage/scene
-import ./stage/stage { Stage }
+import ./stage/game_stage { GameStage }
 
 view Page() {
   <main class="dark">
@@ -13,7 +12,7 @@ view Page() {
         <button class="ghost" on.click={session.pause()}><Icon name={icons.pause}/>"Pause"</button>
       }
     </header>
-    <Stage layout={:wide} scene={scene.of_game(session.game)}/>
+    <GameStage layout={:wide} game={session.game}/>
     match session.phase {
       :choosing | :finished => for piece in Piece.all {
         <button on.click={session.start(piece)}>"Play {piece.title}"</button>

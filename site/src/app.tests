@@ -1,5 +1,7 @@
 import test_tabs { css, open_tab, wait }
-import ./helpers { note_at, start }
+import ./helpers {
+  all_but, debtors, is_clash, note_at, notes_of, start, start_in_debt, voices, ways_out,
+}
 
 with test_tabs
 
@@ -44,4 +46,36 @@ test "nothing happens during a pause, and hiding the tab is one" {
   tab.press("escape")
   wait(2s)
   expect tab.count(css(".key.by-miso")) == 1
+}
+
+test "the voices that are warned are the ones that clash, and each clash shows its distance" {
+  tab = start("Zoomies")
+  wait(1s)
+  key = note_at(tab, ".target")
+  clashing = voices.filter(voice => is_clash(key, note_at(tab, ".pin.by-{voice}")))
+  expect voices.filter(voice => tab.count(css(".pin.by-{voice} .threat")) == 1) == clashing
+  wait(1s)
+  expect not clashing.is_empty() and debtors(tab) == clashing
+  expect tab.texts(css(".snag")) == notes_of(tab, clashing).map(note => "{(note - key).abs()}")
+}
+
+test "the green spots are the small steps that fit everyone" {
+  (tab, voice) = start_in_debt()
+  from = note_at(tab, ".pin.by-{voice}")
+  others = notes_of(tab, all_but(voice))
+  fitting =
+    [from - 2, from - 1, from + 1, from + 2].filter(to => not others.any(x => is_clash(to, x)))
+  expect ways_out(tab, voice) == fitting and tab.count(css(".way-out")) == fitting.size
+}
+
+test "a debt counts down, and then sours and silences its voice" {
+  (tab, voice) = start_in_debt()
+  expect tab.texts(css(".timer")) == ["6"]
+  wait(4500ms)
+  expect tab.texts(css(".timer")) == ["2"]
+  dashes = tab.attribute(css(".timer .left"), "stroke-dasharray") else ""
+  expect 22.0 < (dashes.cut(' ').0.to_float() else 0.0) < 28.0
+  wait(1600ms)
+  expect tab.texts(css(".pin.by-{voice}")) == ["sour"] and notes_of(tab, [voice]).is_empty()
+  expect tab.count(css(".snag")) == 0
 }

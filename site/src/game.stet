@@ -44,6 +44,11 @@ pub fn Game.is_over(self) -> Bool {
     and @ensemble.debtors().is_empty()
 }
 
+// Whether a kitten is crouching for a key that would clash with this voice.
+pub fn Game.is_threatened(self, voice: Voice) -> Bool {
+  @hop is some(hop) and pitch.clashes(hop.key, @ensemble.part(voice).note)
+}
+
 pub fn Game.move(edit self, voice: Voice, to: Note) {
   spec before = (old @ensemble).part(voice)
   claim if voice.can_reach(to) { @ensemble.part(voice).note == to }

@@ -1,5 +1,5 @@
 // Reads the page as a player would, for the page tests.
-import test_tabs { BrowserTab, css, open_tab }
+import test_tabs { BrowserTab, becomes_true, css, open_tab }
 
 pub fn start(piece: Str) -> BrowserTab {
   tab = open_tab("/")
@@ -10,4 +10,38 @@ pub fn start(piece: Str) -> BrowserTab {
 
 pub fn note_at(tab: BrowserTab, selector: Str) -> Int {
   tab.attribute(css(selector), "data-note")?.to_int() else panic("{selector} has no note")
+}
+
+pub const voices: List<Text> = ["clarinet", "horn", "cello"]
+
+// This is the rule as the README gives it, and it doesn't use the page's own code.
+pub fn is_clash(a: Int, b: Int) -> Bool { [1, 2, 6, 11, 13, 18, 23, 25, 30, 35].has((a - b).abs()) }
+
+// The notes of those of `players` that can be heard.
+pub fn notes_of(tab: BrowserTab, players: [Text]) -> List<Int> {
+  players
+    .map(name => if voices.has(name) { ".rail.by-{name} .sounding" } else { ".key.by-{name}" })
+    .filter(selector => tab.count(css(selector)) > 0)
+    .map(selector => note_at(tab, selector))
+}
+
+pub fn all_but(voice: Str) -> List<Text> { voices.filter(it => it != voice) + ["miso", "pepper"] }
+
+pub fn debtors(tab: BrowserTab) -> List<Text> {
+  voices.filter(voice => tab.count(css(".pin.by-{voice} .timer")) > 0)
+}
+
+pub fn ways_out(tab: BrowserTab, voice: Str) -> List<Int> {
+  from = note_at(tab, ".pin.by-{voice}")
+  [from - 2, from - 1, from + 1, from + 2].filter(
+    note => tab.count(css(".way-out.by-{voice}[data-note='{note}']")) > 0
+  )
+}
+
+// Starts the lullaby, and waits for its first landing. That puts one voice in debt.
+pub fn start_in_debt() -> (BrowserTab, Text) {
+  tab = start("Lullaby")
+  expect becomes_true(3s, () => tab.count(css(".timer")) > 0)
+  [voice] = debtors(tab) else panic("there should be just one debt")
+  (tab, voice)
 }

@@ -36,3 +36,38 @@ pub fn Sounding.notes(self) -> List<Note> {
 
 // How many different notes there are, where notes an octave apart count as one.
 pub fn Sounding.tone_count(self) -> Size { Set.of(@notes().map(pitch.tone_of)).size }
+
+pub type Player = voice(Voice) | kitten(Kitten)
+
+pub fn Player.title(self) -> Text {
+  match self {
+    :voice(voice) => "the {voice.name}"
+    :kitten(kitten) => kitten.title
+  }
+}
+
+pub data Clash { voice: Voice, note: Note, other: Player, other_note: Note }
+
+pub fn Clash.semitones(self) -> Int { pitch.distance(@note, @other_note) }
+
+// Who a voice clashes with, with the kittens first.
+pub fn Sounding.clashes_of(self, voice: Voice) -> List<Clash> {
+  note = @voice(voice) else return []
+  others = Kitten.all.map(kitten => (Player.kitten(kitten), @paw(kitten)))
+    + Voice.all.map(other => (Player.voice(other), @voice(other)))
+  others
+    .filter_map(((other, heard)) => heard.map(other_note => Clash {
+      voice,
+      note,
+      other,
+      other_note,
+    }))
+    .filter(clash => pitch.clashes(clash.note, clash.other_note))
+}
+
+// Every clash, once. One between two voices is listed under the higher voice.
+pub fn Sounding.clashes(self) -> List<Clash> {
+  Voice.all
+    .flat_map(voice => @clashes_of(voice))
+    .filter(clash => not (clash.other is :voice(other) and Int(other) < Int(clash.voice)))
+}

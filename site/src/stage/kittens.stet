@@ -74,6 +74,7 @@ pub view Target(layout: Layout, hop: Hop, from: F64) {
   (left, right) = layout.key_edges(hop.key)
 
   (top, length) = if pitch.is_black(hop.key) { (3.0, 65.0) } else { (71.0, 38.0) }
+
   <g class="target by-{hop.kitten.name}" data-note={hop.key}>
     <path
       class="trail"

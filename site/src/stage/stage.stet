@@ -2,11 +2,13 @@
 import ../players { Kitten, Voice }
 import ./kittens
 import ./layout { Layout, height }
+import ./marks
 import ./piano
 import ./pins
 import ./scene { Scene, footing }
 
-pub view Stage(layout: Layout, scene: Scene, ...svg) {
+// `children` are drawn in front of the kittens and behind the pins. Each pin wears a `badge`.
+pub view Stage(layout: Layout, scene: Scene, children: view(), badge: view(Voice), ...svg) {
   <svg class="stage" viewBox="0 0 {layout.width()} {height}" role="img" aria-label="The piano" ...>
     <piano.Cabinet layout={layout}/>
     <piano.Keyboard layout={layout} sounding={scene.sounding}/>
@@ -17,16 +19,20 @@ pub view Stage(layout: Layout, scene: Scene, ...svg) {
       (from, _) = footing(layout, hop.kitten, scene.sounding.paw(hop.kitten))
       <kittens.Target layout={layout} hop={hop} from={from}/>
     }
+    for i, clash in scene.sounding.clashes() key i { <marks.Snag layout={layout} clash={clash}/> }
     for kitten in Kitten.all {
       <kittens.Cat kitten={kitten} pose={scene.pose(layout, kitten)}/>
     }
+    children()
     for voice in Voice.all {
       <pins.Pin
         layout={layout}
         voice={voice}
         note={scene.pin(voice)}
         is_silent={scene.sounding.voice(voice) is none}
-      ></pins.Pin>
+      >
+        badge(voice)
+      </pins.Pin>
     }
   </svg>
 }

@@ -1,0 +1,35 @@
+// The stage during a game, with its debts and hints.
+import ../advice
+import ../game { Game }
+import ../players { Voice }
+import ./layout { Layout }
+import ./marks
+import ./scene
+import ./stage { Stage }
+
+pub view GameStage(layout: Layout, game: Game) {
+  // These change far less often than the game does, which is at every frame.
+  live ensemble = game.ensemble
+  live detour = advice.detour(@ensemble)
+
+  <Stage layout={layout} scene={scene.of_game(game)}>
+    for voice in Voice.all {
+      for note in advice.ways_out(@ensemble, voice) {
+        <marks.WayOut layout={layout} voice={voice} note={note}/>
+      }
+    }
+    if @detour is some(move) {
+      <marks.Detour layout={layout} voice={move.voice} note={move.to}/>
+    }
+    view badge(voice) {
+      match @ensemble.part(voice).standing {
+        :owing(due_at) => <marks.Timer
+          time_left={due_at - game.now}
+          whole_time={game.piece.debt_time}
+        />
+        :resting => <marks.Soured/>
+        :clear => if game.is_threatened(voice) { <marks.Warning/> }
+      }
+    }
+  </Stage>
+}

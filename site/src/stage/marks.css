@@ -1,0 +1,23 @@
+text { font-weight: 700 }
+
+.snag polyline { fill: none; stroke: var(--clash); stroke-width: 2.5; stroke-linejoin: round; animation: buzz 0.09s linear infinite alternate }
+.snag circle { fill: var(--ink); stroke: var(--clash); stroke-width: 2 }
+.snag text { fill: var(--cream); font-size: 14px; text-anchor: middle }
+
+.timer circle { fill: none; stroke-width: 7 }
+.timer .spent { stroke: #57212e }
+.timer .left { stroke: var(--clash) }
+.timer text { fill: var(--clash); font-size: 22px }
+.timer.urgent { animation: throb 0.3s ease-in-out infinite alternate }
+
+.threat circle { fill: var(--cream); stroke: var(--ink); stroke-width: 2 }
+.threat text { fill: var(--ink); font-size: 17px; text-anchor: middle }
+
+.soured { fill: #dcea5a; font: italic 22px var(--font-heading) }
+
+.way-out circle { fill: var(--fits); stroke: var(--ink); stroke-width: 1.5; animation: throb 0.6s ease-in-out infinite alternate }
+.way-out path { fill: none; stroke: var(--ink); stroke-width: 3; stroke-linecap: round; stroke-linejoin: round }
+.detour { fill: none; stroke: var(--cream); stroke-width: 3; stroke-dasharray: 5 3.6 }
+
+@keyframes buzz { from { translate: -0.7px 0 } to { translate: 0.7px 0 } }
+@keyframes throb { to { scale: 1.12 } }

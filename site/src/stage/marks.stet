@@ -1,0 +1,80 @@
+// The marks that show a clash, its debt and the ways to settle it.
+import ../pitch { Note }
+import ../players { Clash, Voice }
+import ./layout { Layout, keys_top, pin_radius, rail_y }
+
+// A crimped red thread between two notes that clash, labeled with their distance in semitones.
+pub view Snag(layout: Layout, clash: Clash) {
+  (x, y) = (layout.x(clash.note), rail_y(clash.voice))
+  dx = layout.x(clash.other_note) - x
+  dy = (if clash.other is :voice(other) { rail_y(other) } else { keys_top - 70.0 }) - y
+
+  <g class="snag" transform="translate({x} {y})">
+    <polyline points={zigzag(dx, dy)}/>
+    <circle cx={dx * 0.42} cy={dy * 0.42} r="12"/>
+    <text x={dx * 0.42} y={dy * 0.42 + 5.0}>"{clash.semitones()}"</text>
+  </g>
+}
+
+fn zigzag(dx: F64, dy: F64) -> Text {
+  length = (dx * dx + dy * dy).sqrt()
+  bends = (length / 9.0).to_int_clamped(2, 200)
+  var points = "0,0"
+  for bend in 1..bends {
+    along = F64(bend) / F64(bends)
+    across = (if bend % 2 == 0 { 4.0 } else { -4.0 }) / length
+    points.add(" {(dx * along - dy * across).to_fixed(1)},{(dy * along + dx * across).to_fixed(1)}")
+  }
+
+  "{points} {dx},{dy}"
+}
+
+// A ring round a pin's head, which runs down with its debt. Times are in milliseconds.
+pub view Timer(time_left: Int, whole_time: Int) {
+  percent = 100.0 * F64(time_left) / F64(whole_time)
+
+  <g class="timer" class.urgent={time_left < 1500}>
+    <circle class="spent" r={pin_radius + 6.0}/>
+    <circle
+      class="left"
+      r={pin_radius + 6.0}
+      pathLength="100"
+      stroke-dasharray="{percent.to_fixed(1)} 100"
+      transform="rotate(-90)"
+    />
+    <text x={pin_radius + 14.0} y="0">"{time_left.ceil_div(1000)}"</text>
+  </g>
+}
+
+// The kitten is about to land on a key that clashes with this pin.
+pub view Warning() {
+  <g class="threat" transform="translate({pin_radius} {4.0 - pin_radius})">
+    <circle r="11"/>
+    <text y="6">"!"</text>
+  </g>
+}
+
+pub view Soured() {
+  <text class="soured" x={pin_radius + 8.0} y="2">"sour"</text>
+}
+
+pub view WayOut(layout: Layout, voice: Voice, note: Note) {
+  <g
+    class="way-out by-{voice.name}"
+    data-note={note}
+    transform="translate({layout.x(note)} {rail_y(voice)})"
+  >
+    <circle r="12"/>
+    <path d="M -5.5 0 l 4 4 l 7 -8"/>
+  </g>
+}
+
+pub view Detour(layout: Layout, voice: Voice, note: Note) {
+  <circle
+    class="detour by-{voice.name}"
+    data-note={note}
+    cx={layout.x(note)}
+    cy={rail_y(voice)}
+    r="11"
+  />
+}
