@@ -34,3 +34,7 @@ main { display: grid; gap: 10px; max-width: 1200px; margin: 0 auto; padding: 10p
 @media (prefers-reduced-motion: reduce) {
   *, ::before, ::after { animation: none !important; transition: none !important }
 }
+
+.playable { touch-action: none }
+.playable .pin, .playable .track, .playable .stop, .playable .way-out { cursor: grab }
+.playable:active, .playable:active * { cursor: grabbing }

@@ -30,6 +30,23 @@ pub fn imagine_landing(take ensemble: Ensemble, kitten: Kitten, key: Note) -> En
   ensemble
 }
 
+pub table Outlook | words: Str {
+  settles         | "Settles it"
+  too_far         | "Too far to settle it"
+  still_owes      | "Still owes"
+  clashes         | "Clashes"
+  fits            | "Fits"
+}
+
+// What would come of a move.
+pub fn outlook(ensemble: Ensemble, voice: Voice, to: Note) -> Outlook {
+  part = ensemble.part(voice)
+  if not ensemble.fits(voice, to) { return :clashes }
+  if not part.owes() { return :fits }
+  if ensemble.would_settle(voice, to) { return :settles }
+  if to == part.note { :still_owes } else { :too_far }
+}
+
 // Whether one step each, taken in some order, would settle every debt.
 pub fn can_be_untangled(ensemble: Ensemble) -> Bool {
   debtors = ensemble.debtors()

@@ -1,8 +1,8 @@
 import icons { Icon }
 import widgets/dialog
+import ./dragging
 import ./piece { Piece }
 import ./session
-import ./stage/game_stage { GameStage }
 
 view Page() {
   <main class="dark">
@@ -12,7 +12,7 @@ view Page() {
         <button class="ghost" on.click={session.pause()}><Icon name={icons.pause}/>"Pause"</button>
       }
     </header>
-    <GameStage layout={:wide} game={session.game}/>
+    <dragging.PlayableStage layout={:wide}/>
     match session.phase {
       :choosing | :finished => for piece in Piece.all {
         <button on.click={session.start(piece)}>"Play {piece.title}"</button>

@@ -2,6 +2,8 @@
 import ./frames
 import ./game { Game }
 import ./piece { Piece }
+import ./pitch { Note }
+import ./players { Voice }
 
 pub type Phase = choosing | playing | paused | finished
 
@@ -11,6 +13,10 @@ pub var game = Game(:lullaby, 0)
 pub fn start(piece: Piece) {
   @game = Game(piece, Random.below(1_000_000_000))
   @phase = :playing
+}
+
+pub fn move(voice: Voice, to: Note) {
+  if @phase == :playing { @game.move(voice, to) }
 }
 
 pub fn pause() {

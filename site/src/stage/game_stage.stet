@@ -2,17 +2,18 @@
 import ../advice
 import ../game { Game }
 import ../players { Voice }
+import ./grip { Grip }
 import ./layout { Layout }
 import ./marks
 import ./scene
 import ./stage { Stage }
 
-pub view GameStage(layout: Layout, game: Game) {
+pub view GameStage(layout: Layout, game: Game, grips: [Grip]) {
   // These change far less often than the game does, which is at every frame.
   live ensemble = game.ensemble
   live detour = advice.detour(@ensemble)
 
-  <Stage layout={layout} scene={scene.of_game(game)}>
+  <Stage layout={layout} scene={scene.of_game(game, grips)}>
     for voice in Voice.all {
       for note in advice.ways_out(@ensemble, voice) {
         <marks.WayOut layout={layout} voice={voice} note={note}/>
@@ -20,6 +21,14 @@ pub view GameStage(layout: Layout, game: Game) {
     }
     if @detour is some(move) {
       <marks.Detour layout={layout} voice={move.voice} note={move.to}/>
+    }
+    for grip in grips key grip.pointer {
+      <marks.Forecast
+        layout={layout}
+        voice={grip.voice}
+        note={grip.aim}
+        outlook={advice.outlook(@ensemble, grip.voice, grip.aim)}
+      />
     }
     view badge(voice) {
       match @ensemble.part(voice).standing {

@@ -37,3 +37,17 @@ pub fn Layout.key_edges(self, note: Note) -> (F64, F64) {
 }
 
 pub fn rail_y(voice: Voice) -> F64 { first_rail + rail_gap * F64(Int(voice)) }
+
+// The note of a voice's that's nearest to `x`.
+pub fn Layout.note_near(self, voice: Voice, x: F64) -> Note {
+  column = F64(pitch.lowest) + ((x - @margin) / @column).round()
+  Note(column.to_int_clamped(voice.lowest, voice.highest))
+}
+
+// The voice whose rail, or the space above it where its pin stands, is at this point.
+pub fn Layout.voice_at(self, x: F64, y: F64) -> Voice? {
+  Voice.all.first_where(voice => {
+    below = rail_y(voice) + 24.0
+    below - rail_gap <= y < below and (@x(@note_near(voice, x)) - x).abs() <= pin_radius + 8.0
+  })
+}

@@ -21,3 +21,8 @@ text { font-weight: 700 }
 
 @keyframes buzz { from { translate: -0.7px 0 } to { translate: 0.7px 0 } }
 @keyframes throb { to { scale: 1.12 } }
+
+.forecast rect { fill: var(--cream) }
+.forecast text { fill: var(--ink); font-size: 15px; text-anchor: middle }
+.forecast.is-settles rect, .forecast.is-fits rect { fill: var(--fits) }
+.forecast.is-clashes rect { fill: var(--clash) }

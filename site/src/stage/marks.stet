@@ -1,4 +1,5 @@
 // The marks that show a clash, its debt and the ways to settle it.
+import ../advice { Outlook }
 import ../pitch { Note }
 import ../players { Clash, Voice }
 import ./layout { Layout, keys_top, pin_radius, rail_y }
@@ -77,4 +78,16 @@ pub view Detour(layout: Layout, voice: Voice, note: Note) {
     cy={rail_y(voice)}
     r="11"
   />
+}
+
+// Says what would come of letting go of a pin here.
+pub view Forecast(layout: Layout, voice: Voice, note: Note, outlook: Outlook) {
+  words = "{pitch.name(note)} · {outlook.words}"
+  half = F64(words.char_count()) * 4.2 + 14.0
+  x = layout.x(note).clamp(half, layout.width() - half)
+
+  <g class="forecast is-{outlook.name}" transform="translate({x} {rail_y(voice) + 31.0})">
+    <rect x={-half} y="-14" width={2.0 * half} height="28" rx="14"/>
+    <text y="5.5">{words}</text>
+  </g>
 }

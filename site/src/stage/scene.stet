@@ -3,6 +3,7 @@ import math { pi }
 import ../game { Game, Hop }
 import ../pitch { Note }
 import ../players { Kitten, Sounding, Voice }
+import ./grip { Grip }
 import ./layout { Layout, keys_top }
 
 // The last part of a crouch is spent in the air, in milliseconds. The piano's pedal is down, so the
@@ -12,11 +13,18 @@ pub const leap_time = 420
 // `pins` are where the voices stand, even the ones that are silent.
 pub data Scene { sounding: Sounding, pins: [Note; 3], hop: Hop?, now: Int, is_tense: Bool }
 
-pub fn of_game(game: Game) -> Scene {
+// A pin that's held follows the hand, while its old note goes on sounding.
+pub fn of_game(game: Game, grips: [Grip]) -> Scene {
   ensemble = game.ensemble
+  var pins: [Note; 3] = [
+    ensemble.part(:clarinet).note,
+    ensemble.part(:horn).note,
+    ensemble.part(:cello).note,
+  ]
+  for grip in grips { pins[Int(grip.voice)] = grip.aim }
   Scene {
     sounding: ensemble.sounding(),
-    pins: [ensemble.part(:clarinet).note, ensemble.part(:horn).note, ensemble.part(:cello).note],
+    pins,
     hop: game.hop,
     now: game.now,
     is_tense: not ensemble.is_in_harmony(),

@@ -7,9 +7,9 @@ import ./piano
 import ./pins
 import ./scene { Scene, footing }
 
-// `children` are drawn in front of the kittens and behind the pins. Each pin wears a `badge`.
-pub view Stage(layout: Layout, scene: Scene, children: view(), badge: view(Voice), ...svg) {
-  <svg class="stage" viewBox="0 0 {layout.width()} {height}" role="img" aria-label="The piano" ...>
+// Each pin wears a `badge`, and `children` are drawn in front of everything.
+pub view Stage(layout: Layout, scene: Scene, children: view(), badge: view(Voice)) {
+  <svg class="stage" viewBox="0 0 {layout.width()} {height}" role="img" aria-label="The piano">
     <piano.Cabinet layout={layout}/>
     <piano.Keyboard layout={layout} sounding={scene.sounding}/>
     for voice in Voice.all {
@@ -23,7 +23,6 @@ pub view Stage(layout: Layout, scene: Scene, children: view(), badge: view(Voice
     for kitten in Kitten.all {
       <kittens.Cat kitten={kitten} pose={scene.pose(layout, kitten)}/>
     }
-    children()
     for voice in Voice.all {
       <pins.Pin
         layout={layout}
@@ -34,5 +33,6 @@ pub view Stage(layout: Layout, scene: Scene, children: view(), badge: view(Voice
         badge(voice)
       </pins.Pin>
     }
+    children()
   </svg>
 }

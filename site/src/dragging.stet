@@ -1,0 +1,49 @@
+// Moves the voices with a mouse, or with a finger on each.
+import ./session
+import ./stage/game_stage { GameStage }
+import ./stage/grip { Grip }
+import ./stage/layout { Layout }
+
+var grips: List<Grip> = []
+
+// A pause drops whatever is held, and leaves its voice where it was.
+task drop_on_pause {
+  restart on session.phase
+
+  @grips = []
+}
+
+fn press(layout: Layout, event: PointerEvent) {
+  if event.button != 0 or session.phase != :playing { return }
+  scale = layout.width() / event.width
+  caught =
+    grip.at(layout, session.game.ensemble, event.id, event.x * scale, event.y * scale) else return
+  if @grips.any(held => held.voice == caught.voice or held.pointer == event.id) { return }
+  @grips.push(caught)
+}
+
+fn slide(layout: Layout, event: PointerEvent) {
+  for edit held in @grips {
+    if held.pointer == event.id { held.slide(layout, event.x * layout.width() / event.width) }
+  }
+}
+
+fn release(pointer: Int) {
+  held = copy @grips.first_where(it => it.pointer == pointer) else return
+  drop(pointer)
+  session.move(held.voice, held.aim)
+}
+
+fn drop(pointer: Int) { @grips.retain(held => held.pointer != pointer) }
+
+pub view PlayableStage(layout: Layout) {
+  <div
+    class="playable"
+    on.pointerdown={press(layout, event)}
+    on.pointermove={slide(layout, event)}
+    on.pointerup={release(event.id)}
+    on.pointercancel={drop(event.id)}
+  >
+    <GameStage layout={layout} game={session.game} grips={@grips}/>
+  </div>
+}

@@ -1,0 +1,94 @@
+import test_tabs { BrowserTab, css, wait }
+import ./helpers { all_but, debtors, is_clash, note_at, notes_of, start, start_in_debt, ways_out }
+
+with test_tabs
+
+fn x_of(note: Int) -> F64 { F64(114 + 27 * (note - 48)) }
+
+fn rail_of(voice: Str) -> F64 {
+  match voice {
+    "clarinet" => 84.0
+    "horn" => 174.0
+    else => 264.0
+  }
+}
+
+// Takes hold of a pin off its middle, and carries it a semitone at a time to `to`.
+fn carry(tab: BrowserTab, voice: Str, to: Int) {
+  var note = note_at(tab, ".pin.by-{voice}")
+  tab.point_at(css(".stage"), x_of(note) + 20.0, rail_of(voice) - 37.0)
+  tab.pointer_down()
+  while note != to {
+    note += if to > note { 1 } else { -1 }
+    tab.point_at(css(".stage"), x_of(note) + 20.0, rail_of(voice) - 37.0)
+  }
+}
+
+test "dragging a pin to a green spot settles its debt, once it's let go" {
+  (tab, voice) = start_in_debt()
+  before = notes_of(tab, [voice])
+  to = ways_out(tab, voice)[0]
+  carry(tab, voice, to)
+  expect tab.has_text(css(".forecast"), "Settles it") and note_at(tab, ".pin.by-{voice}") == to
+  expect notes_of(tab, [voice]) == before and debtors(tab) == [voice]
+  tab.pointer_up()
+  expect notes_of(tab, [voice]) == [to] and debtors(tab).is_empty()
+}
+
+test "a click on a green spot settles it too" {
+  (tab, voice) = start_in_debt()
+  to = ways_out(tab, voice)[0]
+  tab.click(css(".way-out[data-note='{to}'] path"))
+  expect notes_of(tab, [voice]) == [to] and debtors(tab).is_empty()
+}
+
+test "a long drag to a note that fits settles nothing, even by way of a green spot" {
+  (tab, voice) = start_in_debt()
+  from = note_at(tab, ".pin.by-{voice}")
+  way = if ways_out(tab, voice)[0] > from { 1 } else { -1 }
+  others = notes_of(tab, all_but(voice))
+  var to = from + 3 * way
+  while others.any(other => is_clash(to, other)) { to += way }
+  carry(tab, voice, to)
+  expect tab.has_text(css(".forecast"), "Too far")
+  tab.pointer_up()
+  expect notes_of(tab, [voice]) == [to] and debtors(tab) == [voice] and tab.count(css(".snag")) == 0
+}
+
+test "a drag past the end of a rail stops at the end, and one into a clash starts a debt" {
+  tab = start("Lullaby")
+  carry(tab, "cello", 80)
+  expect tab.texts(css(".forecast")) == ["A♭ · Clashes"]
+  tab.pointer_up()
+  expect notes_of(tab, ["cello"]) == [68] and debtors(tab) == ["cello"]
+  expect tab.texts(css(".snag")) == ["1"]
+}
+
+test "a pause in the middle of a drag puts the pin back" {
+  tab = start("Lullaby")
+  carry(tab, "cello", 55)
+  tab.hide()
+  tab.show()
+  tab.press("escape")
+  tab.pointer_up()
+  expect note_at(tab, ".pin.by-cello") == 60 and notes_of(tab, ["cello"]) == [60]
+}
+
+test "a debt that sours in the hand isn't settled by letting go" {
+  (tab, voice) = start_in_debt()
+  carry(tab, voice, ways_out(tab, voice)[0])
+  wait(6100ms)
+  expect tab.texts(css(".pin.by-{voice}")) == ["sour"] and tab.has_text(css(".forecast"), "Fits")
+}
+
+test "two fingers move two voices, and a touch that's interrupted moves none" {
+  tab = start("Lullaby")
+  tab.finger_down(css(".stage"), x_of(60), rail_of("cello") - 37.0, finger: 1)
+  tab.finger_down(css(".stage"), x_of(67), rail_of("horn") - 37.0, finger: 2)
+  tab.finger_move(css(".stage"), x_of(57), rail_of("cello"), finger: 1)
+  tab.finger_move(css(".stage"), x_of(69), rail_of("cello"), finger: 2)
+  tab.finger_up(finger: 1)
+  expect notes_of(tab, ["cello", "horn"]) == [57, 67] and note_at(tab, ".pin.by-horn") == 69
+  tab.cancel_touch()
+  expect notes_of(tab, ["cello", "horn"]) == [57, 67] and note_at(tab, ".pin.by-horn") == 67
+}
