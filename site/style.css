@@ -38,3 +38,6 @@ main { display: grid; gap: 10px; max-width: 1200px; margin: 0 auto; padding: 10p
 .playable { touch-action: none }
 .playable .pin, .playable .track, .playable .stop, .playable .way-out { cursor: grab }
 .playable:active, .playable:active * { cursor: grabbing }
+
+.above-stage { display: grid; grid-template-columns: 1fr auto 1fr; align-items: center; gap: 16px; height: 58px }
+.coach { margin: 0; text-align: center; font-size: 1.05rem }

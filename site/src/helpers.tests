@@ -1,5 +1,7 @@
 // Reads the page as a player would, for the page tests.
 import test_tabs { BrowserTab, becomes_true, css, open_tab }
+import ./chord
+import ./pitch { Note }
 
 pub fn start(piece: Str) -> BrowserTab {
   tab = open_tab("/")
@@ -44,4 +46,9 @@ pub fn start_in_debt() -> (BrowserTab, Text) {
   expect becomes_true(3s, () => tab.count(css(".timer")) > 0)
   [voice] = debtors(tab) else panic("there should be just one debt")
   (tab, voice)
+}
+
+// The page's own namer is checked in chord.tests. This gives it the notes that the stage shows.
+pub fn name_on_stage(tab: BrowserTab) -> Text {
+  chord.of(notes_of(tab, all_but("")).map(note => Note(note)))?.symbol() else "Silence"
 }

@@ -26,3 +26,9 @@ text { font-weight: 700 }
 .forecast text { fill: var(--ink); font-size: 15px; text-anchor: middle }
 .forecast.is-settles rect, .forecast.is-fits rect { fill: var(--fits) }
 .forecast.is-clashes rect { fill: var(--clash) }
+
+.delight path { fill: #ff9db4; opacity: 0; animation: float 1.3s ease-out }
+.delight path:nth-child(2) { animation-delay: 0.15s }
+.delight path:nth-child(3) { animation-delay: 0.3s }
+
+@keyframes float { from { opacity: 1; scale: 0.5 } 60% { opacity: 1 } to { transform: translateY(-44px); scale: 1.1 } }

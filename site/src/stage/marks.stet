@@ -91,3 +91,15 @@ pub view Forecast(layout: Layout, voice: Voice, note: Note, outlook: Outlook) {
     <text y="5.5">{words}</text>
   </g>
 }
+
+// Hearts that float up from a kitten.
+pub view Delight(x: F64) {
+  <g class="delight" transform="translate({x} {keys_top - 100.0})">
+    for offset in [-34, 2, 36] {
+      <path
+        style.translate="{offset}px {offset.abs() / 2}px"
+        d="M 0 8 C -16 -3 -6 -14 0 -5 C 6 -14 16 -3 0 8 Z"
+      />
+    }
+  </g>
+}

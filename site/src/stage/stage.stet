@@ -21,7 +21,9 @@ pub view Stage(layout: Layout, scene: Scene, children: view(), badge: view(Voice
     }
     for i, clash in scene.sounding.clashes() key i { <marks.Snag layout={layout} clash={clash}/> }
     for kitten in Kitten.all {
-      <kittens.Cat kitten={kitten} pose={scene.pose(layout, kitten)}/>
+      pose = scene.pose(layout, kitten)
+      <kittens.Cat kitten={kitten} pose={pose}/>
+      if pose.stance == :content { <marks.Delight x={pose.x}/> }
     }
     for voice in Voice.all {
       <pins.Pin

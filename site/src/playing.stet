@@ -1,0 +1,31 @@
+// The screen on which a piece is played.
+import widgets/dialog
+import ./coach
+import ./dragging { PlayableStage }
+import ./readouts
+import ./session
+import ./stage/layout { Layout }
+
+pub view Playing(layout: Layout) {
+  live sounding = session.game.ensemble.sounding()
+
+  <div class="above-stage">
+    <readouts.Trail score={session.game.score} hops={session.game.piece.hops}/>
+    <readouts.ChordName sounding={@sounding}/>
+    <readouts.Purrs score={session.game.score}/>
+  </div>
+  <PlayableStage layout={layout}/>
+  <p class="coach" role="status">{coach.says(session.game)}</p>
+  if session.phase == :paused { <Paused/> }
+}
+
+view Paused() {
+  <dialog.AlertDialog aria-label="Paused" on.close={session.resume()}>
+    <h2>"Paused"</h2>
+    <p>"The kittens will wait, for once."</p>
+    <footer class="row">
+      <button class="primary" autofocus on.click={session.resume()}>"Carry on"</button>
+      <button on.click={session.leave()}>"Leave this piece"</button>
+    </footer>
+  </dialog.AlertDialog>
+}

@@ -1,0 +1,34 @@
+import test_tabs { css, role, wait }
+import ./helpers { all_but, name_on_stage, note_at, notes_of, start, start_in_debt, ways_out }
+
+with test_tabs
+
+test "the chord's name follows the notes on the stage, through clashes and sour notes" {
+  tab = start("Zoomies")
+  expect tab.texts(css(".chord-name > *")) == ["C", "C major"]
+  for _ in 0..30 {
+    wait(700ms)
+    expect tab.texts(css(".chord-name strong")) == [name_on_stage(tab)]
+    expect tab.count(css(".chord-name.clashing")) == min(tab.count(css(".snag")), 1)
+  }
+}
+
+test "settling a debt earns ten purrs for each different note, and a green paw print" {
+  (tab, voice) = start_in_debt()
+  expect tab.is_visible("0 purrs") and tab.count(css("[data-verdict=pending]")) == 1
+  tab.click(css(".way-out[data-note='{ways_out(tab, voice)[0]}'] path"))
+  tones = Set.of(notes_of(tab, all_but("")).map(note => note % 12)).size
+  expect tab.is_visible("{tones}0 purrs") and tab.is_visible("Streak 1 · ×1")
+  expect tab.is_visible(role(:img, "1 intentional and 0 sour, of 12 steps"))
+  expect tab.count(css("[data-verdict=intentional]")) == 1
+  expect tab.count(css("[data-verdict=ahead]")) == 11
+}
+
+test "the coach names the clash, and then the voice that went sour" {
+  (tab, voice) = start_in_debt()
+  apart = (note_at(tab, ".key.by-miso") - note_at(tab, ".pin.by-{voice}")).abs()
+  expect tab.has_text(css(".coach"), "The {voice} clashes with Miso, {apart} semitone")
+  wait(6100ms)
+  expect tab.has_text(css(".coach"), "The {voice} went sour")
+  expect tab.count(css("[data-verdict=sour]")) == 1
+}

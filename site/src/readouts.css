@@ -1,0 +1,18 @@
+.chord-name { display: grid; justify-items: center; align-content: center; min-width: 0; text-align: center }
+.chord-name strong { font: 700 2rem / 1.1 var(--font-heading); white-space: nowrap }
+.chord-name span { color: var(--dim); font-size: 0.9rem; line-height: 1.2 }
+.chord-name.clashing strong { color: var(--clash) }
+
+.trail { display: flex; flex-wrap: wrap; gap: 2px; max-width: 310px }
+.trail svg { width: 20px; height: 20px; fill: var(--edge); rotate: 80deg; transition: fill 0.3s }
+.trail svg:nth-child(even) { translate: 0 4px; rotate: 100deg }
+.trail [data-verdict="pending"] { fill: var(--cream) }
+.trail [data-verdict="intentional"] { fill: var(--fits) }
+.trail [data-verdict="sour"] { fill: none; stroke: var(--clash); stroke-width: 1.6 }
+
+.purrs { display: flex; align-items: center; justify-content: end; gap: 12px; white-space: nowrap }
+.purrs strong { font: 700 1.4rem var(--font-heading); animation: swell 0.5s ease-out }
+.multiplier { padding: 2px 10px; border-radius: 1em; background: var(--panel); color: var(--dim); font-size: 0.85rem }
+.multiplier.raised { background: var(--fits); color: var(--ink); font-weight: 700 }
+
+@keyframes swell { from { scale: 1.25; color: var(--fits) } }

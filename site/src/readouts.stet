@@ -1,0 +1,42 @@
+// The figures above the stage.
+import ./chord
+import ./players { Sounding }
+import ./score { Score }
+import ./stage/kittens { PawPrint }
+
+pub view ChordName(sounding: Sounding) {
+  live heard = chord.of(sounding.notes())
+
+  <div class="chord-name" class.clashing={not sounding.clashes().is_empty()}>
+    if @heard is some(heard) {
+      <strong>{heard.symbol()}</strong>
+      <span>{heard.words()}</span>
+    } else {
+      <strong>"Silence"</strong>
+    }
+  </div>
+}
+
+// A paw print for each of the piece's `hops`, colored by how it went.
+pub view Trail(score: Score, hops: Size) {
+  <div
+    class="trail"
+    role="img"
+    aria-label="{score.count(:intentional)} intentional and {score.count(:sour)} sour, of {hops} steps"
+  >
+    for i in 0..hops {
+      <svg viewBox="-12 -12 24 24" data-verdict={score.steps.get(i)?.name else "ahead"}>
+        <PawPrint/>
+      </svg>
+    }
+  </div>
+}
+
+pub view Purrs(score: Score) {
+  <div class="purrs">
+    <span class="multiplier" class.raised={score.multiplier() > 1}>
+      "Streak {score.streak} · ×{score.multiplier()}"
+    </span>
+    <strong key={score.purrs}>"{score.purrs.with_commas()} purrs"</strong>
+  </div>
+}
