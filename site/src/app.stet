@@ -1,10 +1,25 @@
 import icons { Icon }
+import widgets/shortcuts
+import ./pads
 import ./piece { Piece }
 import ./playing { Playing }
 import ./session
 
+var listener = shortcuts.Listener()
+
+fn press(event: KeyEvent) {
+  // A key that's held down would run its voice off along the rail.
+  if session.phase != :playing or event.repeat { return }
+  if @listener.press(event, pads.commands) is some(step) { pads.take_step(step) }
+  if event.key == "Escape" {
+    // Otherwise the same press would close the dialog that it opens.
+    event.prevent_default()
+    session.pause()
+  }
+}
+
 view Page() {
-  <main class="dark">
+  <main class="dark" on.keydown={press(event)}>
     <header class="masthead">
       <h1>"Accompanist to a Kitten"</h1>
       if session.phase == :playing {

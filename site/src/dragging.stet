@@ -1,4 +1,5 @@
 // Moves the voices with a mouse, or with a finger on each.
+import ./players { Voice }
 import ./session
 import ./stage/game_stage { GameStage }
 import ./stage/grip { Grip }
@@ -35,6 +36,9 @@ fn release(pointer: Int) {
 }
 
 fn drop(pointer: Int) { @grips.retain(held => held.pointer != pointer) }
+
+// A voice that's moved some other way leaves the hand, which would otherwise drag it back.
+pub fn let_go_of(voice: Voice) { @grips.retain(held => held.voice != voice) }
 
 pub view PlayableStage(layout: Layout) {
   <div

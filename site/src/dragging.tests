@@ -92,3 +92,11 @@ test "two fingers move two voices, and a touch that's interrupted moves none" {
   tab.cancel_touch()
   expect notes_of(tab, ["cello", "horn"]) == [57, 67] and note_at(tab, ".pin.by-horn") == 67
 }
+
+test "a key that moves a held voice takes it out of the hand" {
+  tab = start("Lullaby")
+  carry(tab, "cello", 55)
+  tab.press("x")
+  tab.pointer_up()
+  expect notes_of(tab, ["cello"]) == [59]
+}

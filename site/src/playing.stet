@@ -2,12 +2,14 @@
 import widgets/dialog
 import ./coach
 import ./dragging { PlayableStage }
+import ./pads { Pads }
 import ./readouts
 import ./session
 import ./stage/layout { Layout }
 
 pub view Playing(layout: Layout) {
-  live sounding = session.game.ensemble.sounding()
+  live ensemble = session.game.ensemble
+  live sounding = @ensemble.sounding()
 
   <div class="above-stage">
     <readouts.Trail score={session.game.score} hops={session.game.piece.hops}/>
@@ -16,6 +18,7 @@ pub view Playing(layout: Layout) {
   </div>
   <PlayableStage layout={layout}/>
   <p class="coach" role="status">{coach.says(session.game)}</p>
+  <Pads ensemble={@ensemble}/>
   if session.phase == :paused { <Paused/> }
 }
 

@@ -1,5 +1,5 @@
 import test_tabs { css, role, wait }
-import ./helpers { all_but, name_on_stage, note_at, notes_of, start, start_in_debt, ways_out }
+import ./helpers { all_but, name_on_stage, note_at, notes_of, start, start_in_debt }
 
 with test_tabs
 
@@ -14,9 +14,9 @@ test "the chord's name follows the notes on the stage, through clashes and sour 
 }
 
 test "settling a debt earns ten purrs for each different note, and a green paw print" {
-  (tab, voice) = start_in_debt()
+  (tab, _) = start_in_debt()
   expect tab.is_visible("0 purrs") and tab.count(css("[data-verdict=pending]")) == 1
-  tab.click(css(".way-out[data-note='{ways_out(tab, voice)[0]}'] path"))
+  tab.click(css(".pads .settles:not(.settles ~ *)"))
   tones = Set.of(notes_of(tab, all_but("")).map(note => note % 12)).size
   expect tab.is_visible("{tones}0 purrs") and tab.is_visible("Streak 1 · ×1")
   expect tab.is_visible(role(:img, "1 intentional and 0 sour, of 12 steps"))

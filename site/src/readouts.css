@@ -8,7 +8,7 @@
 .trail svg:nth-child(even) { translate: 0 4px; rotate: 100deg }
 .trail [data-verdict="pending"] { fill: var(--cream) }
 .trail [data-verdict="intentional"] { fill: var(--fits) }
-.trail [data-verdict="sour"] { fill: none; stroke: var(--clash); stroke-width: 1.6 }
+.trail [data-verdict="sour"] { fill: var(--clash); scale: 0.7 }
 
 .purrs { display: flex; align-items: center; justify-content: end; gap: 12px; white-space: nowrap }
 .purrs strong { font: 700 1.4rem var(--font-heading); animation: swell 0.5s ease-out }

@@ -5,7 +5,7 @@
 .pin, .sounding { transition: translate 0.14s ease-out }
 .face, .point, .sounding circle { fill: var(--player) }
 .sounding line { stroke: var(--player); stroke-width: 2.5; opacity: 0.6 }
-.silent { opacity: 0.45 }
+.silent .head { opacity: 0.45; rotate: 35deg }
 
 .instrument { fill: var(--ink); stroke-width: 2.6; stroke-linecap: round }
 .instrument .tube { fill: none; stroke: var(--ink) }

@@ -1,0 +1,12 @@
+.pads { display: grid; grid-template-columns: repeat(3, 1fr); gap: 12px }
+
+.voice { display: grid; grid-template-columns: 40px repeat(4, 1fr); align-items: center; gap: 6px; padding: 7px 10px; border: 2px solid transparent; border-radius: 16px; background: var(--panel) }
+.voice.owing { border-color: var(--clash) }
+.voice circle { fill: var(--player) }
+
+button { display: flex; align-items: center; justify-content: center; gap: 7px; min-width: 0; height: 44px; border-radius: 10px; background: color-mix(in srgb, var(--player) 14%, transparent); color: var(--player); touch-action: manipulation }
+button:hover { background: color-mix(in srgb, var(--player) 28%, transparent) }
+button:disabled { opacity: 0.3 }
+button.settles { background: var(--fits); color: var(--ink) }
+b { font-size: 1.6rem; line-height: 1; translate: 0 -2px }
+button :global(kbd) { border: 0; background: none; box-shadow: none; color: inherit; font-size: 0.8rem }

@@ -1,0 +1,80 @@
+// Buttons and keys for the small steps, for anyone who'd rather not drag.
+import widgets/shortcuts { Command, KeyCaps, Keys }
+import ./advice
+import ./dragging
+import ./ensemble { Ensemble }
+import ./pitch { Note }
+import ./players { Voice }
+import ./session
+import ./stage/pins { Instrument }
+
+pub data Step { voice: Voice, semitones: Int }
+
+const sizes: List<Int> = [-2, -1, 1, 2]
+
+// Each voice has a row of the keyboard, in the same order as the rails.
+const rows: List<List<Keys>> = [["q", "w", "e", "r"], ["a", "s", "d", "f"], ["z", "x", "c", "v"]]
+
+pub const commands: List<Command<Step>> = Voice.all.flat_map(commands_of)
+
+fn commands_of(voice: Voice) -> List<Command<Step>> {
+  List.filled_by(sizes.size, i => {
+    way = if sizes[i] < 0 { "down" } else { "up" }
+    Command {
+      id: Step { voice, semitones: sizes[i] },
+      label: "{voice.title} {way} {sizes[i].abs()}",
+      keys: rows[Int(voice)][i],
+    }
+  })
+}
+
+// It's none for a step off the end of the rail.
+fn destination(ensemble: Ensemble, step: Step) -> Note? {
+  note = ensemble.part(step.voice).note + step.semitones
+  if step.voice.can_reach(note) { Note(note) } else { none }
+}
+
+pub fn take_step(step: Step) {
+  to = destination(session.game.ensemble, step) else return
+  dragging.let_go_of(step.voice)
+  session.move(step.voice, to)
+}
+
+pub view Pads(ensemble: Ensemble) {
+  <div class="pads">
+    for voice in Voice.all.reversed() {
+      <div
+        class="voice by-{voice.name}"
+        class.owing={ensemble.part(voice).owes()}
+        role="group"
+        aria-label={voice.title}
+      >
+        <svg viewBox="-24 -24 48 48" aria-hidden="true">
+          <circle r="24"/><Instrument voice={voice}/>
+        </svg>
+        for command in commands_of(voice) key command.label {
+          <Pad ensemble={ensemble} command={command}/>
+        }
+      </div>
+    }
+  </div>
+}
+
+view Pad(ensemble: Ensemble, command: Command<Step>) {
+  Step { voice, semitones } = command.id
+  to = destination(ensemble, command.id)
+  arrow = if semitones < 0 { "‹" } else { "›" }
+  settles = to is some(note) and advice.ways_out(ensemble, voice).has(note)
+
+  <button
+    class="plain"
+    class.settles={settles}
+    aria-label={command.label}
+    aria-description={to.map(note => advice.outlook(ensemble, voice, note).words)}
+    disabled={to is none}
+    on.click={take_step(command.id)}
+  >
+    <b>{arrow.repeat(semitones.abs())}</b>
+    <span class="wide-only"><KeyCaps keys={command.keys}/></span>
+  </button>
+}

@@ -1,0 +1,46 @@
+import test_tabs { css }
+import ./helpers { debtors, note_at, notes_of, start, start_in_debt, voices, ways_out }
+
+with test_tabs
+
+test "each key moves its own voice by its own step" {
+  tab = start("Lullaby")
+  for row, letters in ["qwer", "asdf", "zxcv"] {
+    for column, size in [-2, -1, 1, 2] {
+      var expected = notes_of(tab, voices)
+      expected[row] += size
+      tab.press(letters[column..column + 1])
+      expect notes_of(tab, voices) == expected
+    }
+  }
+}
+
+test "the green buttons are the green spots, and one of them settles the debt" {
+  (tab, voice) = start_in_debt()
+  from = note_at(tab, ".pin.by-{voice}")
+  ways = ways_out(tab, voice)
+  arrows = ways.map(to => (if to < from { "‹" } else { "›" }).repeat((to - from).abs()))
+  expect tab.texts(css(".pads .settles b")) == arrows
+  tab.click(css(".pads .settles b", text: arrows[0]))
+  expect debtors(tab).is_empty() and notes_of(tab, [voice]) == [ways[0]]
+}
+
+test "a voice can't step off its rail" {
+  tab = start("Lullaby")
+  for _ in 0..3 { tab.click("Cello up 2") }
+  tab.click("Cello up 1")
+  expect tab.is_disabled("Cello up 2") and tab.is_enabled("Cello up 1")
+  tab.press("v")
+  expect notes_of(tab, ["cello"]) == [67]
+}
+
+test "a held key takes one step, and keys do nothing in a pause" {
+  tab = start("Lullaby")
+  tab.key_down("x")
+  tab.key_repeat("x")
+  tab.key_up("x")
+  tab.press("escape")
+  expect tab.is_visible("Paused")
+  tab.press("x")
+  expect notes_of(tab, ["cello"]) == [59]
+}
