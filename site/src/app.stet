@@ -4,6 +4,7 @@ import ./pads
 import ./piece { Piece }
 import ./playing { Playing }
 import ./session
+import ./sound/speaker
 
 var listener = shortcuts.Listener()
 
@@ -25,6 +26,14 @@ view Page() {
       if session.phase == :playing {
         <button class="ghost" on.click={session.pause()}><Icon name={icons.pause}/>"Pause"</button>
       }
+      <button
+        class="ghost icon"
+        aria-label="Mute"
+        aria-pressed={speaker.is_muted}
+        on.click={speaker.toggle_mute()}
+      >
+        <Icon name={if speaker.is_muted { icons.volume_x } else { icons.volume_2 }}/>
+      </button>
     </header>
     match session.phase {
       :choosing | :finished => for piece in Piece.all {

@@ -33,6 +33,9 @@ pub fn Game.new(piece: Piece, seed: Int) -> Game { Game { piece, rng: random.new
 
 pub fn Game.hops_made(self) -> Size { @score.steps.size }
 
+// There are eight beats to a hop, counted from the first landing.
+pub fn Game.beat(self) -> Int { (@now - @piece.crouch_time).floor_div(@piece.hop_time / 8) }
+
 // The last chord is held for as long as a hop takes, and then until every debt is settled or sour.
 pub fn Game.is_over(self) -> Bool {
   claim if result {

@@ -6,6 +6,9 @@ import ./pitch { Note }
 pub fn start(piece: Str) -> BrowserTab {
   tab = open_tab("/")
   tab.set_frame_rate(10)
+
+  // Sound would move every test to Chromium. test/sound.mjs listens to it instead.
+  tab.click("Mute")
   tab.click("Play {piece}")
   tab
 }

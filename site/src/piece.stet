@@ -6,7 +6,7 @@
 pub table Piece | title: Str | blurb: Str | hops: Size | solo_hops: Size | hop_time: Size
     | crouch_time: Size | debt_time: Size | mischief: Size {
   lullaby   | "Lullaby"   | "Sleepy paws. Start here." | 12 | 4 | 6400 | 2400 | 6000 | 1
-  promenade | "Promenade" | "A brisk, curious walk."   | 18 | 4 | 4400 | 2000 | 4000 | 2
+  promenade | "Promenade" | "A brisk, curious walk."   | 18 | 4 | 4400 | 2200 | 4000 | 2
   zoomies   | "Zoomies"   | "Nobody has had a nap."    | 28 | 3 | 2800 | 1400 | 3200 | 3
 }
 

@@ -39,10 +39,27 @@ pub fn Sounding.tone_count(self) -> Size { Set.of(@notes().map(pitch.tone_of)).s
 
 pub type Player = voice(Voice) | kitten(Kitten)
 
+pub const everyone: List<Player> =
+  Kitten.all.map(kitten => Player.kitten(kitten)) + Voice.all.map(voice => Player.voice(voice))
+
+pub fn Sounding.of(self, player: Player) -> Note? {
+  match player {
+    :voice(voice) => @voice(voice)
+    :kitten(kitten) => @paw(kitten)
+  }
+}
+
 pub fn Player.title(self) -> Text {
   match self {
     :voice(voice) => "the {voice.name}"
     :kitten(kitten) => kitten.title
+  }
+}
+
+pub fn Player.name(self) -> Text {
+  match self {
+    :voice(voice) => voice.name
+    :kitten(kitten) => kitten.name
   }
 }
 
@@ -53,15 +70,8 @@ pub fn Clash.semitones(self) -> Int { pitch.distance(@note, @other_note) }
 // Who a voice clashes with, with the kittens first.
 pub fn Sounding.clashes_of(self, voice: Voice) -> List<Clash> {
   note = @voice(voice) else return []
-  others = Kitten.all.map(kitten => (Player.kitten(kitten), @paw(kitten)))
-    + Voice.all.map(other => (Player.voice(other), @voice(other)))
-  others
-    .filter_map(((other, heard)) => heard.map(other_note => Clash {
-      voice,
-      note,
-      other,
-      other_note,
-    }))
+  everyone
+    .filter_map(other => @of(other).map(other_note => Clash { voice, note, other, other_note }))
     .filter(clash => pitch.clashes(clash.note, clash.other_note))
 }
 

@@ -3,7 +3,8 @@ import ./frames
 import ./game { Game }
 import ./piece { Piece }
 import ./pitch { Note }
-import ./players { Voice }
+import ./players { Sounding, Voice }
+import ./sound/speaker
 
 pub type Phase = choosing | playing | paused | finished
 
@@ -11,6 +12,7 @@ pub var phase = Phase.choosing
 pub var game = Game(:lullaby, 0)
 
 pub fn start(piece: Piece) {
+  speaker.wake()
   @game = Game(piece, Random.below(1_000_000_000))
   @phase = :playing
 }
@@ -24,6 +26,7 @@ pub fn pause() {
 }
 
 pub fn resume() {
+  speaker.wake()
   if @phase == :paused { @phase = :playing }
 }
 
@@ -39,6 +42,22 @@ task keep_time {
   }
 
   @phase = :finished
+}
+
+// The speaker plays the very notes that the rules judge.
+live heard = if @phase == :playing { @game.ensemble.sounding() } else { Sounding {} }
+live beat = @game.beat()
+
+task play_notes {
+  restart on @heard, speaker.is_muted
+
+  speaker.play(@heard)
+}
+
+task mark_beats {
+  restart on @beat
+
+  speaker.mark_beat(@beat)
 }
 
 task pause_when_away {

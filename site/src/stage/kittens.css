@@ -54,4 +54,4 @@
 @keyframes wiggle { from { rotate: -5deg } to { rotate: 5deg } }
 @keyframes land { from { scale: 1.18 0.78 } }
 @keyframes drift { to { translate: 6px -16px; opacity: 0 } }
-@keyframes beckon { to { fill-opacity: 0.5 } }
+@keyframes beckon { to { opacity: 0.5 } }

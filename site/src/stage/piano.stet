@@ -1,6 +1,6 @@
 // An upright piano with its front taken off, so that its strings show.
 import ../pitch { Note }
-import ../players { Kitten, Sounding, Voice }
+import ../players { Sounding }
 import ./layout { Layout, height, keys_top }
 
 pub view Cabinet(layout: Layout) {
@@ -39,15 +39,8 @@ pub view Keyboard(layout: Layout, sounding: Sounding) {
 
 // The class that colors a key. A kitten's color wins over that of a voice on the same note.
 fn player_of(sounding: Sounding, note: Note) -> HtmlName? {
-  for kitten in Kitten.all {
-    if sounding.paw(kitten) == note { return "by-{kitten.name}" }
-  }
-
-  for voice in Voice.all {
-    if sounding.voice(voice) == note { return "by-{voice.name}" }
-  }
-
-  none
+  player = try players.everyone.first_where(it => sounding.of(it) == note)
+  "by-{player.name()}"
 }
 
 view Key(layout: Layout, note: Note, player: HtmlName?) {
