@@ -1,5 +1,7 @@
 import icons { Icon }
 import widgets/shortcuts
+import ./encore
+import ./encore_screen { Encore }
 import ./pads
 import ./piece { Piece }
 import ./playing { Playing }
@@ -36,9 +38,10 @@ view Page() {
       </button>
     </header>
     match session.phase {
-      :choosing | :finished => for piece in Piece.all {
+      :choosing => for piece in Piece.all {
         <button on.click={session.start(piece)}>"Play {piece.title}"</button>
       }
+      :encore => if encore.duet is some(duet) { <Encore layout={:wide} duet={duet}/> }
       :playing | :paused => <Playing layout={:wide}/>
     }
   </main>

@@ -1,5 +1,5 @@
 // Reads the page as a player would, for the page tests.
-import test_tabs { BrowserTab, becomes_true, css, open_tab }
+import test_tabs { BrowserTab, becomes_true, css, open_tab, wait }
 import ./chord
 import ./pitch { Note }
 
@@ -54,4 +54,25 @@ pub fn start_in_debt() -> (BrowserTab, Text) {
 // The page's own namer is checked in chord.tests. This gives it the notes that the stage shows.
 pub fn name_on_stage(tab: BrowserTab) -> Text {
   chord.of(notes_of(tab, all_but("")).map(note => Note(note)))?.symbol() else "Silence"
+}
+
+// Plays until the piece ends, and settles the debts of the first `steps` landings. It gives the
+// name of each chord that it saw, looking after each move and once a second.
+pub fn play_through(tab: BrowserTab, steps: Int) -> List<Text> {
+  tab.set_frame_rate(4)
+  var names: List<Text> = [], before: List<List<Int>> = []
+  while tab.count(css("#chords")) == 0 {
+    notes = all_but("").map(player => notes_of(tab, [player]))
+    if notes != before { names.push(name_on_stage(tab)) }
+    before = notes
+    landings = tab.count(css("[data-verdict]:not([data-verdict=ahead])"))
+    if landings <= steps
+        and voices.first_where(it => not ways_out(tab, it).is_empty()) is some(voice) {
+      tab.click(css(".pads .by-{voice} .settles:not(.settles ~ *)"))
+    } else {
+      wait(1s)
+    }
+  }
+
+  names
 }

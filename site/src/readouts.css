@@ -15,4 +15,12 @@
 .multiplier { padding: 2px 10px; border-radius: 1em; background: var(--panel); color: var(--dim); font-size: 0.85rem }
 .multiplier.raised { background: var(--fits); color: var(--ink); font-weight: 700 }
 
+.review h2, .total strong { margin: 0; font: 700 1.5rem / 1.2 var(--font-heading) }
+.review p, .total p { margin: 0; color: var(--dim); font-size: 0.9rem }
+.review p { display: flex; align-items: center; gap: 8px }
+.total { text-align: end }
+
+.stars { display: inline-flex; color: #806878 }
+.stars .earned { color: #ffd466; fill: currentColor }
+
 @keyframes swell { from { scale: 1.25; color: var(--fits) } }

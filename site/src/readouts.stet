@@ -1,4 +1,5 @@
 // The figures above the stage.
+import icons { Icon }
 import ./chord
 import ./players { Sounding }
 import ./score { Score }
@@ -38,5 +39,32 @@ pub view Purrs(score: Score) {
       "Streak {score.streak} · ×{score.multiplier()}"
     </span>
     <strong key={score.purrs}>"{score.purrs.with_commas()} purrs"</strong>
+  </div>
+}
+
+const reviews: List<Text> = [
+  "Clearly a cat on a piano.",
+  "Daringly modern.",
+  "The critics are purring.",
+  "A born composer!",
+]
+
+pub view Review(score: Score) {
+  <div class="review">
+    <h2>"{score.percent_intentional()}% intentional"</h2>
+    <p><Stars count={score.stars()}/>{reviews[score.stars()]}</p>
+  </div>
+}
+
+pub view Stars(count: Int) {
+  <span class="stars" role="img" aria-label="{count} of 3 stars">
+    for star in 0..3 { <Icon name={icons.star} class.earned={star < count}/> }
+  </span>
+}
+
+pub view Total(score: Score) {
+  <div class="total">
+    <strong>"{score.purrs.with_commas()} purrs"</strong>
+    <p>"{score.count(:intentional)} of {score.steps.size} steps saved"</p>
   </div>
 }

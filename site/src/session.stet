@@ -1,18 +1,20 @@
 // Which screen is showing, and the performance that's under way.
+import ./encore
 import ./frames
 import ./game { Game }
 import ./piece { Piece }
 import ./pitch { Note }
-import ./players { Sounding, Voice }
+import ./players { Voice }
 import ./sound/speaker
 
-pub type Phase = choosing | playing | paused | finished
+pub type Phase = choosing | playing | paused | encore
 
 pub var phase = Phase.choosing
 pub var game = Game(:lullaby, 0)
 
 pub fn start(piece: Piece) {
   speaker.wake()
+  encore.close()
   @game = Game(piece, Random.below(1_000_000_000))
   @phase = :playing
 }
@@ -30,7 +32,10 @@ pub fn resume() {
   if @phase == :paused { @phase = :playing }
 }
 
-pub fn leave() { @phase = :choosing }
+pub fn leave() {
+  encore.close()
+  @phase = :choosing
+}
 
 task keep_time {
   run while @phase == :playing
@@ -41,12 +46,14 @@ task keep_time {
     @game.advance(tick)
   }
 
-  @phase = :finished
+  encore.open(@game.recording)
+  encore.play()
+  @phase = :encore
 }
 
 // The speaker plays the very notes that the rules judge.
-live heard = if @phase == :playing { @game.ensemble.sounding() } else { Sounding {} }
-live beat = @game.beat()
+live heard = if @phase == :playing { @game.ensemble.sounding() } else { encore.heard }
+live beat = if @phase == :playing { @game.beat() } else { encore.beat }
 
 task play_notes {
   restart on @heard, speaker.is_muted
@@ -64,5 +71,6 @@ task pause_when_away {
   loop {
     await Window.wait_for(["blur", "visibilitychange"])
     pause()
+    encore.stop()
   }
 }

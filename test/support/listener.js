@@ -70,6 +70,14 @@ async function play() {
     await wait(0.6)
     await expectNotes(`the end of ${stop}`)
   }
+
+  // Nobody plays the rest, so the playback has sour notes in it too.
+  while (!document.querySelector("#chords")) await wait(0.05)
+  for (const index of [0, 4, -1]) {
+    all("#chords button:not(.clashing)").at(index).click()
+    await wait(0.45)
+    await expectNotes(`sweet chord ${index} of the playback`)
+  }
 }
 
 // The amplitude at a note's frequency, in a Hann window.

@@ -2,6 +2,7 @@
 import math { pi }
 import ../game { Game, Hop }
 import ../pitch { Note }
+import ../playback { Playback }
 import ../players { Kitten, Sounding, Voice }
 import ./grip { Grip }
 import ./layout { Layout, keys_top }
@@ -28,6 +29,18 @@ pub fn of_game(game: Game, grips: [Grip]) -> Scene {
     hop: game.hop,
     now: game.now,
     is_tense: not ensemble.is_in_harmony(),
+  }
+}
+
+pub fn of_playback(duet: Playback, time: Int) -> Scene {
+  index = duet.index_at(time)
+  sounding = duet.chords[index]
+  Scene {
+    sounding,
+    pins: [duet.pin(index, :clarinet), duet.pin(index, :horn), duet.pin(index, :cello)],
+    hop: duet.hop_after(index),
+    now: time,
+    is_tense: not sounding.clashes().is_empty(),
   }
 }
 
