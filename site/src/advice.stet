@@ -70,9 +70,16 @@ pub fn detour(ensemble: Ensemble) -> Move? {
     .min_by(move => distance(ensemble.part(move.voice).note, move.to))
 }
 
-fn has_way_out(ensemble: Ensemble) -> Bool {
-  Voice.all.any(voice => not ways_out(ensemble, voice).is_empty())
+// A step that settles a debt, or else a detour.
+pub fn next_move(ensemble: Ensemble) -> Move? {
+  settling_steps(ensemble).first() else detour(ensemble)
 }
+
+fn settling_steps(ensemble: Ensemble) -> List<Move> {
+  Voice.all.flat_map(voice => ways_out(ensemble, voice).map(to => Move { voice, to }))
+}
+
+fn has_way_out(ensemble: Ensemble) -> Bool { not settling_steps(ensemble).is_empty() }
 
 fn every_move() -> List<Move> {
   Voice.all.flat_map(voice => voice.notes().map(to => Move { voice, to }))

@@ -28,8 +28,7 @@ test "following the advice gets out of any tangle" (changes: List<Change>) {
 
   // Each of three debts takes at most a detour and a step.
   for _ in 0..6 {
-    steps = Voice.all.flat_map(voice => ways_out(ensemble, voice).map(to => Move { voice, to }))
-    move = steps.first() else detour(ensemble) else break
+    move = next_move(ensemble) else break
     ensemble = imagine(ensemble, move.voice, move.to)
   }
 

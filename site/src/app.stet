@@ -2,8 +2,8 @@ import icons { Icon }
 import widgets/shortcuts
 import ./encore
 import ./encore_screen { Encore }
+import ./menu { Menu }
 import ./pads
-import ./piece { Piece }
 import ./playing { Playing }
 import ./session
 import ./sound/speaker
@@ -38,9 +38,7 @@ view Page() {
       </button>
     </header>
     match session.phase {
-      :choosing => for piece in Piece.all {
-        <button on.click={session.start(piece)}>"Play {piece.title}"</button>
-      }
+      :choosing => <Menu layout={:wide}/>
       :encore => if encore.duet is some(duet) { <Encore layout={:wide} duet={duet}/> }
       :playing | :paused => <Playing layout={:wide}/>
     }

@@ -5,16 +5,8 @@ fn wait(edit game: Game, time: Int) {
   for _ in 0..time / 100 { game.advance(100) }
 }
 
-// Takes the first piece of advice, if there is any.
 fn take_advice(edit game: Game) {
-  for voice in Voice.all {
-    if advice.ways_out(game.ensemble, voice).first() is some(note) {
-      game.move(voice, note)
-      return
-    }
-  }
-
-  if advice.detour(game.ensemble) is some(move) { game.move(move.voice, move.to) }
+  if advice.next_move(game.ensemble) is some(move) { game.move(move.voice, move.to) }
 }
 
 test "Miso crouches at once, and lands where she showed" {
