@@ -12,7 +12,7 @@
 .pieces { display: grid; grid-template-columns: repeat(3, 1fr); gap: 12px; margin-top: 4px }
 .pieces button { display: flex; align-items: center; gap: 14px; height: auto; min-height: 84px; padding: 10px 18px; border: 2px solid var(--edge); border-radius: 16px; background: var(--panel); color: var(--cream); text-align: start; transition: translate 0.15s, border-color 0.15s }
 .pieces button:hover { border-color: var(--cream); translate: 0 -2px }
-.pieces button.first { border-color: #f7a256; background: #f7a256; color: var(--ink) }
+.pieces button.first { --star: var(--ink); border-color: #f7a256; background: #f7a256; color: var(--ink) }
 .pieces button > :global(svg) { flex: none; width: 26px; height: 26px; fill: currentColor }
 .about, .record { display: grid; font-size: 0.9rem }
 .about { flex: 1 }

@@ -3,6 +3,8 @@ import icons { Icon }
 import ./demo { Demo }
 import ./frames
 import ./piece { Piece }
+import ./readouts { Stars }
+import ./records
 import ./session
 import ./stage/game_stage { GameStage }
 import ./stage/layout { Layout }
@@ -49,6 +51,14 @@ view PieceButton(piece: Piece) {
   >
     <Icon name={icons.play}/>
     <span class="about"><strong>{piece.title}</strong><span>{piece.blurb}</span></span>
-    <span class="record"><span>"{piece.hops} steps"</span><span>"{seconds} seconds"</span></span>
+    <span class="record">
+      if records.best_at(piece) is some(best) {
+        <Stars count={best.stars}/>
+        <span>"Best: {best.purrs.with_commas()}"</span>
+      } else {
+        <span>"{piece.hops} steps"</span>
+        <span>"{seconds} seconds"</span>
+      }
+    </span>
   </button>
 }

@@ -1,5 +1,5 @@
-import test_tabs { css, open_tab, wait }
-import ./helpers { all_but, notes_of }
+import test_tabs { css, open_tab, role, wait }
+import ./helpers { all_but, notes_of, play_through, start }
 
 with test_tabs
 
@@ -23,4 +23,21 @@ test "the rehearsal acts out each instruction in turn, and leaves no trace on a 
 test "each piece says how long it is" {
   expect open_tab("/").texts(css(".record > *"))
     == ["12 steps", "79 seconds", "18 steps", "81 seconds", "28 steps", "79 seconds"]
+}
+
+test "a piece's best is kept, and a worse or abandoned performance doesn't replace it" {
+  set_time_limit(120s)
+  tab = start("Lullaby")
+  _ = play_through(tab, 7)
+  (purrs, _) = tab.texts(css(".total strong"))[0].cut(' ')
+  tab.click("Play Lullaby again")
+  wait(81s)
+  expect tab.is_visible(role(:img, "0 of 3 stars"))
+  tab.click("Choose a piece")
+  tab.click("Play Zoomies")
+  tab.click("Pause")
+  tab.click("Leave this piece")
+  tab.reload()
+  expect tab.texts(css(".record")).map(it => it.starts_with("Best")) == [true, false, false]
+  expect tab.is_visible("Best: {purrs}") and tab.is_visible(role(:img, "1 of 3 stars"))
 }

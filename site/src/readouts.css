@@ -20,7 +20,7 @@
 .review p { display: flex; align-items: center; gap: 8px }
 .total { text-align: end }
 
-.stars { display: inline-flex; color: #806878 }
-.stars .earned { color: #ffd466; fill: currentColor }
+.stars { display: inline-flex; color: var(--star, #ffd466) }
+.stars .earned { fill: currentColor }
 
 @keyframes swell { from { scale: 1.25; color: var(--fits) } }

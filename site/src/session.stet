@@ -5,6 +5,7 @@ import ./game { Game }
 import ./piece { Piece }
 import ./pitch { Note }
 import ./players { Voice }
+import ./records
 import ./sound/speaker
 
 pub type Phase = choosing | playing | paused | encore
@@ -46,6 +47,7 @@ task keep_time {
     @game.advance(tick)
   }
 
+  records.enter(@game.piece, @game.score)
   encore.open(@game.recording)
   encore.play()
   @phase = :encore
