@@ -1,5 +1,6 @@
 import icons { Icon }
 import widgets/shortcuts
+import widgets/toasts
 import ./encore
 import ./encore_screen { Encore }
 import ./menu { Menu }
@@ -39,8 +40,15 @@ view Page() {
     </header>
     match session.phase {
       :choosing => <Menu layout={:wide}/>
-      :encore => if encore.duet is some(duet) { <Encore layout={:wide} duet={duet}/> }
+      :encore | :visiting => if encore.duet is some(duet) {
+        <Encore
+          layout={:wide}
+          duet={duet}
+          game={if session.phase == :encore { session.game } else { none }}
+        />
+      }
       :playing | :paused => <Playing layout={:wide}/>
     }
+    <toasts.ToastList/>
   </main>
 }

@@ -2,11 +2,13 @@
 import icons { Icon }
 import ./chord
 import ./encore
+import ./game { Game }
 import ./pitch
 import ./playback { Playback }
 import ./players { Sounding }
 import ./readouts
 import ./session
+import ./sharing
 import ./stage/layout { Layout }
 import ./stage/scene
 import ./stage/stage { Stage }
@@ -14,13 +16,18 @@ import ./stage/stage { Stage }
 // In pixels, with the gap after it.
 const card_width = 128
 
-pub view Encore(layout: Layout, duet: Playback) {
+// `game` is none for a duet that came in a link.
+pub view Encore(layout: Layout, duet: Playback, game: Game?) {
   live sounding = duet.chords[encore.index]
 
   <div class="above-stage">
-    <readouts.Review score={session.game.score}/>
+    if game is some(played) {
+      <readouts.Review score={played.score}/>
+    } else {
+      <readouts.Greeting/>
+    }
     <readouts.ChordName sounding={@sounding}/>
-    <readouts.Total score={session.game.score}/>
+    if game is some(played) { <readouts.Total score={played.score}/> }
   </div>
   <Stage layout={layout} scene={scene.of_playback(duet, encore.time)}>
     view badge(_) {}
@@ -39,10 +46,17 @@ pub view Encore(layout: Layout, duet: Playback) {
       }
     </button>
     <p>"Every chord that was played, set to a steady beat."</p>
-    <button on.click={session.leave()}>"Choose a piece"</button>
-    <button class="primary" on.click={session.start(session.game.piece)}>
-      "Play {session.game.piece.title} again"
-    </button>
+    if game is some(played) {
+      <button on.click={sharing.copy_link(duet.chords)}>
+        <Icon name={icons.link}/>"Copy link"
+      </button>
+      <button on.click={session.leave()}>"Choose a piece"</button>
+      <button class="primary" on.click={session.start(played.piece)}>
+        "Play {played.piece.title} again"
+      </button>
+    } else {
+      <button class="primary" on.click={sharing.end_visit()}>"Accompany a kitten yourself"</button>
+    }
   </div>
 }
 

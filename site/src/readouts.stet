@@ -56,6 +56,13 @@ pub view Review(score: Score) {
   </div>
 }
 
+pub view Greeting() {
+  <div class="review">
+    <h2>"A duet for you"</h2>
+    <p>"Press Listen. It was all on purpose."</p>
+  </div>
+}
+
 pub view Stars(count: Int) {
   <span class="stars" role="img" aria-label="{count} of 3 stars">
     for star in 0..3 { <Icon name={icons.star} class.earned={star < count}/> }

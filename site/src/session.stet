@@ -4,11 +4,12 @@ import ./frames
 import ./game { Game }
 import ./piece { Piece }
 import ./pitch { Note }
-import ./players { Voice }
+import ./players { Sounding, Voice }
 import ./records
 import ./sound/speaker
 
-pub type Phase = choosing | playing | paused | encore
+// `encore` plays back the game that has just ended, and `visiting` a duet from a link.
+pub type Phase = choosing | playing | paused | encore | visiting
 
 pub var phase = Phase.choosing
 pub var game = Game(:lullaby, 0)
@@ -36,6 +37,11 @@ pub fn resume() {
 pub fn leave() {
   encore.close()
   @phase = :choosing
+}
+
+pub fn visit(recording: [Sounding]) {
+  encore.open(recording)
+  @phase = :visiting
 }
 
 task keep_time {

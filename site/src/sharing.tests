@@ -1,0 +1,36 @@
+import test_tabs { css, open_tab, wait }
+import ./helpers { all_but, notes_of, start }
+
+with test_tabs
+
+test "a copied link opens the same chords for a friend" {
+  set_time_limit(120s)
+  tab = start("Lullaby")
+  tab.set_frame_rate(4)
+  tab.press("z")
+  wait(81s)
+  tab.click("Copy link")
+  (_, duet) = (tab.copied() else "").cut('#')
+  friend = open_tab("/#{duet else ""}", browser: "friend")
+  expect friend.texts(css("#chords li")) == tab.texts(css("#chords li"))
+  expect friend.count(css("#chords li")) > 12 and friend.count(css(".total")) == 0
+}
+
+test "a duet from a link waits to be played, and can be left for good" {
+  tab = open_tab("/#duet=2tm__2tmi_2umi_")
+  expect tab.texts(css("#chords li")) == ["C C G E", "A♭aug + G A♭ C G E", "A♭aug A♭ C A♭ E"]
+  wait(3s)
+  expect notes_of(tab, all_but("")) == [76, 67, 60]
+  tab.click("Mute")
+  tab.click("Listen")
+  wait(1500ms)
+  expect notes_of(tab, all_but("")) == [76, 68, 60, 56]
+  tab.click("Accompany a kitten yourself")
+  tab.reload()
+  expect tab.is_visible("Play Lullaby")
+}
+
+test "a damaged link says so, and leaves the menu" {
+  tab = open_tab("/#duet=2tm")
+  expect tab.has_text(css(".toast"), "chewed") and tab.is_visible("Play Lullaby")
+}
