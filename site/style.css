@@ -41,3 +41,5 @@ main { display: grid; gap: 10px; max-width: 1200px; margin: 0 auto; padding: 10p
 
 .above-stage { display: grid; grid-template-columns: 1fr auto 1fr; align-items: center; gap: 16px; height: 58px }
 .coach { margin: 0; text-align: center; font-size: 1.05rem }
+
+dialog { border-color: var(--edge); background: var(--panel); color: var(--cream) }

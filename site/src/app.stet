@@ -3,12 +3,14 @@ import widgets/shortcuts
 import widgets/toasts
 import ./encore
 import ./encore_screen { Encore }
+import ./help { Help }
 import ./menu { Menu }
 import ./pads
-import ./playing { Playing }
+import ./playing { Paused, Playing }
 import ./session
 import ./sound/speaker
 
+var is_helping = false
 var listener = shortcuts.Listener()
 
 fn press(event: KeyEvent) {
@@ -22,22 +24,14 @@ fn press(event: KeyEvent) {
   }
 }
 
+fn show_help() {
+  session.pause()
+  @is_helping = true
+}
+
 view Page() {
   <main class="dark" on.keydown={press(event)}>
-    <header class="masthead">
-      <h1>"Accompanist to a Kitten"</h1>
-      if session.phase == :playing {
-        <button class="ghost" on.click={session.pause()}><Icon name={icons.pause}/>"Pause"</button>
-      }
-      <button
-        class="ghost icon"
-        aria-label="Mute"
-        aria-pressed={speaker.is_muted}
-        on.click={speaker.toggle_mute()}
-      >
-        <Icon name={if speaker.is_muted { icons.volume_x } else { icons.volume_2 }}/>
-      </button>
-    </header>
+    <Masthead/>
     match session.phase {
       :choosing => <Menu layout={:wide}/>
       :encore | :visiting => if encore.duet is some(duet) {
@@ -49,6 +43,33 @@ view Page() {
       }
       :playing | :paused => <Playing layout={:wide}/>
     }
+    if @is_helping {
+      <Help on.close={@is_helping = false}/>
+    } else if session.phase == :paused {
+      <Paused/>
+    }
     <toasts.ToastList/>
   </main>
+}
+
+view Masthead() {
+  <header class="masthead">
+    <h1>"Accompanist to a Kitten"</h1>
+    if session.phase == :playing {
+      <button class="ghost icon" aria-label="Pause" on.click={session.pause()}>
+        <Icon name={icons.pause}/>
+      </button>
+    }
+    <button class="ghost icon" aria-label="How it works" on.click={show_help()}>
+      <Icon name={icons.circle_question_mark}/>
+    </button>
+    <button
+      class="ghost icon"
+      aria-label="Mute"
+      aria-pressed={speaker.is_muted}
+      on.click={speaker.toggle_mute()}
+    >
+      <Icon name={if speaker.is_muted { icons.volume_x } else { icons.volume_2 }}/>
+    </button>
+  </header>
 }

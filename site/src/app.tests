@@ -79,3 +79,13 @@ test "a debt counts down, and then sours and silences its voice" {
   expect tab.texts(css(".pin.by-{voice}")) == ["sour"] and notes_of(tab, [voice]).is_empty()
   expect tab.count(css(".snag")) == 0
 }
+
+test "the help pauses the piece, and marks the distances that clash" {
+  tab = start("Lullaby")
+  tab.click("How it works")
+  expect tab.texts(css(".ruler .harsh")).map(it => it.cut(' ').0.to_int() else 0)
+    == [1, 2, 6, 11, 13, 18, 23, 25, 30, 35]
+  wait(10s)
+  tab.click("Got it")
+  expect tab.is_visible("Paused") and tab.count(css(".key.by-miso")) == 0
+}

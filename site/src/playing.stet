@@ -19,10 +19,9 @@ pub view Playing(layout: Layout) {
   <PlayableStage layout={layout}/>
   <p class="coach" role="status">{coach.says(session.game)}</p>
   <Pads ensemble={@ensemble}/>
-  if session.phase == :paused { <Paused/> }
 }
 
-view Paused() {
+pub view Paused() {
   <dialog.AlertDialog aria-label="Paused" on.close={session.resume()}>
     <h2>"Paused"</h2>
     <p>"The kittens will wait, for once."</p>

@@ -1,0 +1,34 @@
+// The rules, for anyone who wants to know why.
+import widgets/dialog
+import ./pitch
+
+pub view Help(on.close) {
+  <dialog.Dialog aria-label="How it works" on.close={on.close()} class="help">
+    <h2 tabindex="-1" autofocus>"How it works"</h2>
+    <h3>"Clashes"</h3>
+    <p>
+      "From one key to the next, black or white, is a semitone. Two notes clash when they're one of the red distances apart. Every other distance fits."
+    </p>
+    <ol class="ruler" aria-label="Distances in semitones">
+      for semitones in 1..=pitch.highest - pitch.lowest {
+        <li class.harsh={pitch.is_harsh(semitones)}>
+          "{semitones}"
+          if pitch.is_harsh(semitones) { <span class="sr-only">" clashes"</span> }
+        </li>
+      }
+    </ol>
+    <h3>"Debts"</h3>
+    <p>
+      "A voice that clashes is in debt. It's settled only by a step of one or two semitones, to a note that fits everyone who's playing. A leap won't do, and nor will waiting for the kitten to leave. If the timer runs out, the voice goes sour, and is silent until you move it or a kitten lands."
+    </p>
+    <h3>"Purrs"</h3>
+    <p>
+      "Each paw step earns 10 purrs for every different note in the chord that resolves it, and a streak multiplies that by up to four. You can also move a voice early, while the kitten is still crouching."
+    </p>
+    <h3>"Moving a voice"</h3>
+    <p>
+      "Drag its pin, tap a spot on its rail, or use the arrow buttons. The letters on those buttons are keys, and Escape pauses."
+    </p>
+    <button class="primary" on.click={on.close()}>"Got it"</button>
+  </dialog.Dialog>
+}
