@@ -26,14 +26,11 @@ html, body { background: var(--night); color: var(--cream) }
 
 .stage { display: block; width: 100%; border-radius: 18px; user-select: none }
 
-main { display: grid; gap: 10px; max-width: 1200px; margin: 0 auto; padding: 10px 20px 16px; background: none; color: inherit }
+/* The stage is 1200 by 540, and gets whatever height the bars around it leave. */
+main { display: grid; grid-template-columns: minmax(0, 1fr); gap: 10px; max-width: clamp(800px, (100dvh - 268px) * 1200 / 540 + 40px, 1560px); margin: 0 auto; padding: 10px 20px 16px; background: none; color: inherit }
 
 .masthead { display: flex; align-items: center; gap: 4px }
 .masthead h1 { margin: 0 auto 0 0; font-size: 1.35rem; font-style: italic; font-weight: 400 }
-
-@media (prefers-reduced-motion: reduce) {
-  *, ::before, ::after { animation: none !important; transition: none !important }
-}
 
 .playable { touch-action: none }
 .playable .pin, .playable .track, .playable .stop, .playable .way-out { cursor: grab }
@@ -43,3 +40,19 @@ main { display: grid; gap: 10px; max-width: 1200px; margin: 0 auto; padding: 10p
 .coach { margin: 0; text-align: center; font-size: 1.05rem }
 
 dialog { border-color: var(--edge); background: var(--panel); color: var(--cream) }
+
+@media (max-width: 700px) and (orientation: portrait) {
+  main { gap: 8px; max-width: 480px; padding: 6px 8px 12px }
+  .above-stage { grid-template-columns: 1fr auto; gap: 2px 8px; height: auto }
+  .coach { min-height: 2.6em; font-size: 0.95rem; line-height: 1.3 }
+}
+
+/* A phone on its side has room for little but the stage. */
+@media (orientation: landscape) and (max-height: 480px) {
+  main { gap: 6px; padding-top: 2px }
+  .playable, main > .stage { width: min(100%, (100dvh - 115px) * 1200 / 540); margin: 0 auto }
+}
+
+@media (prefers-reduced-motion: reduce) {
+  *, ::before, ::after { animation: none !important; transition: none !important }
+}

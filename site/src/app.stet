@@ -9,9 +9,27 @@ import ./pads
 import ./playing { Paused, Playing }
 import ./session
 import ./sound/speaker
+import ./stage/layout { Layout }
 
+var layout = fitting_layout()
 var is_helping = false
 var listener = shortcuts.Listener()
+
+// The style sheets change at the same size.
+fn fitting_layout() -> Layout {
+  if Window.matches_media("(max-width: 700px) and (orientation: portrait)") {
+    :narrow
+  } else {
+    :wide
+  }
+}
+
+task follow_window {
+  loop {
+    await Window.wait_for(["resize"])
+    @layout = fitting_layout()
+  }
+}
 
 fn press(event: KeyEvent) {
   // A key that's held down would run its voice off along the rail.
@@ -33,15 +51,15 @@ view Page() {
   <main class="dark" on.keydown={press(event)}>
     <Masthead/>
     match session.phase {
-      :choosing => <Menu layout={:wide}/>
+      :choosing => <Menu layout={@layout}/>
       :encore | :visiting => if encore.duet is some(duet) {
         <Encore
-          layout={:wide}
+          layout={@layout}
           duet={duet}
           game={if session.phase == :encore { session.game } else { none }}
         />
       }
-      :playing | :paused => <Playing layout={:wide}/>
+      :playing | :paused => <Playing layout={@layout}/>
     }
     if @is_helping {
       <Help on.close={@is_helping = false}/>

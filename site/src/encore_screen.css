@@ -14,3 +14,8 @@ li .clashing strong { color: var(--clash); font-size: 0.95rem }
 @media (prefers-reduced-motion: no-preference) {
   ol { scroll-behavior: smooth }
 }
+
+@media (max-width: 700px) and (orientation: portrait) {
+  .controls p { flex-basis: 100%; order: -1; text-align: center }
+  .controls button { flex: 1 1 40%; min-height: 44px }
+}

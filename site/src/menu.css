@@ -18,3 +18,26 @@
 .about { flex: 1 }
 .about strong { font: 700 1.5rem / 1.2 var(--font-heading) }
 .record { justify-items: end; gap: 2px; white-space: nowrap }
+
+@media (max-width: 1000px) {
+  .demo p { width: 11em; font-size: 0.85rem }
+  .pieces button { gap: 8px; padding: 8px 10px }
+  .about strong { font-size: 1.25rem }
+  .about, .record { font-size: 0.8rem }
+}
+
+@media (max-width: 700px) and (orientation: portrait) {
+  .lessons { grid-template-columns: 1fr }
+  .lessons li { grid-area: 1 / 1; opacity: 0 }
+  .lessons li.current { opacity: 1 }
+  .demo p { position: static; width: auto; margin-top: 6px; font-size: 0.95rem; text-align: center }
+  .pieces { grid-template-columns: 1fr; gap: 8px; margin: 0 }
+  .pieces button { min-height: 64px; padding-inline: 16px; gap: 14px }
+}
+
+@media (orientation: landscape) and (max-height: 480px) {
+  .demo { width: calc((100dvh - 200px) * 1200 / 540); margin: 0 auto }
+  .demo p { display: none }
+  .lessons, .lessons strong { font-size: 0.9rem }
+  .pieces button { min-height: 64px }
+}

@@ -10,3 +10,13 @@ button:disabled { opacity: 0.3 }
 button.settles { background: var(--fits); color: var(--ink) }
 b { font-size: 1.6rem; line-height: 1; translate: 0 -2px }
 button :global(kbd) { border: 0; background: none; box-shadow: none; color: inherit; font-size: 0.8rem }
+
+/* On a phone they're stacked as the rails are, with the highest voice on top. */
+@media (max-width: 700px) and (orientation: portrait) {
+  .pads { display: flex; flex-direction: column-reverse; gap: 6px }
+  .voice { padding: 3px 8px }
+}
+
+@media (max-width: 900px) {
+  button :global(kbd) { display: none }
+}

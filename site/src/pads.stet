@@ -75,6 +75,6 @@ view Pad(ensemble: Ensemble, command: Command<Step>) {
     on.click={take_step(command.id)}
   >
     <b>{arrow.repeat(semitones.abs())}</b>
-    <span class="wide-only"><KeyCaps keys={command.keys}/></span>
+    <KeyCaps keys={command.keys}/>
   </button>
 }

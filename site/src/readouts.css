@@ -24,3 +24,14 @@
 .stars .earned { fill: currentColor }
 
 @keyframes swell { from { scale: 1.25; color: var(--fits) } }
+
+@media (max-width: 700px) and (orientation: portrait) {
+  .chord-name { grid-area: 2 / 1 / 3 / 3; height: 56px }
+  .chord-name strong { font-size: 1.5rem }
+  .chord-name span { font-size: 0.8rem }
+  .trail { gap: 0; max-width: 196px }
+  .trail svg { width: 14px; height: 14px }
+  .purrs { flex-direction: column-reverse; align-items: end; gap: 0 }
+  .purrs strong, .review h2, .total strong { font-size: 1.15rem }
+  .multiplier, .review p, .total p { font-size: 0.75rem }
+}

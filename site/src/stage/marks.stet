@@ -65,8 +65,10 @@ pub view WayOut(layout: Layout, voice: Voice, note: Note) {
     data-note={note}
     transform="translate({layout.x(note)} {rail_y(voice)})"
   >
-    <circle r="12"/>
-    <path d="M -5.5 0 l 4 4 l 7 -8"/>
+    <g transform="scale({min(1.0, layout.column / 20.0)})">
+      <circle r="12"/>
+      <path d="M -5.5 0 l 4 4 l 7 -8"/>
+    </g>
   </g>
 }
 
