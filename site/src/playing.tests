@@ -32,3 +32,23 @@ test "the coach names the clash, and then the voice that went sour" {
   expect tab.has_text(css(".coach"), "The {voice} went sour")
   expect tab.count(css("[data-verdict=sour]")) == 1
 }
+
+test "a sour voice comes back when it's moved, but its step stays sour" {
+  tab = start("Zoomies")
+  tab.press("x")
+  tab.press("x")
+  wait(3400ms)
+  expect notes_of(tab, ["cello"]).is_empty()
+  tab.press("v")
+  expect notes_of(tab, ["cello"]) == [60] and tab.count(css(".pin.by-cello .soured")) == 0
+  expect tab.count(css("[data-verdict=sour]")) == 1 and tab.is_visible("0 purrs")
+}
+
+test "the coach points out a detour for a voice that's boxed in" {
+  tab = start("Lullaby")
+  for _ in 0..4 { tab.press("f") }
+  expect tab.has_text(css(".coach"), "Boxed in! Move the horn") and note_at(tab, ".detour") == 74
+  tab.press("s")
+  expect tab.has_text(css(".coach"), "The horn clashes with the clarinet, 2 semitones away.")
+  expect tab.count(css(".detour")) == 0 and note_at(tab, ".way-out") == 72
+}
