@@ -33,8 +33,10 @@ fn read_tone(text: Str) -> (Int, Text) {
   (natural, rest)
 }
 
-// Each mark, with the semitones that it adds to a major triad and those that it takes away.
-const marks: List<(Text, List<Int>, List<Int>)> = [
+// A part of a name, with the semitones that it adds to a major triad and those that it takes away.
+type Mark = (Text, List<Int>, List<Int>)
+
+const symbol_marks: List<Mark> = [
   (" unison", [], [4, 7]), ("maj7", [11], []), ("maj9", [11, 2], []), ("m", [3], [4]),
   ("dim7", [3, 6, 9], [4, 7]), ("dim", [3, 6], [4, 7]), ("aug", [8], [7]), ("sus4", [5], [4]),
   ("sus2", [2], [4]), ("add9", [2], []), ("add11", [5], []), ("no3", [], [4]), ("no5", [], [7]),
@@ -42,7 +44,35 @@ const marks: List<(Text, List<Int>, List<Int>)> = [
   ("9", [10, 2], []), ("(", [], []), (")", [], []),
 ]
 
-fn read_steps(suffix: Str) -> List<Int> {
+const word_marks: List<Mark> = [
+  ("in unison", [], [4, 7]),
+  ("major seventh", [11], []),
+  ("major ninth", [11, 2], []),
+  ("major", [], []),
+  ("minor", [3], [4]),
+  ("dominant", [], []),
+  ("augmented", [8], [7]),
+  ("diminished seventh", [3, 6, 9], [4, 7]),
+  ("diminished", [3, 6], [4, 7]),
+  ("half-diminished", [3, 6, 10], [4, 7]),
+  ("suspended fourth", [5], [4]),
+  ("suspended second", [2], [4]),
+  ("open fifth", [], [4]),
+  ("bare", [], [4, 7]),
+  ("sixth", [9], []),
+  ("seventh", [10], []),
+  ("ninth", [10, 2], []),
+  ("a ninth", [2], []),
+  ("an eleventh", [5], []),
+  ("no third", [], [4]),
+  ("no fifth", [], [7]),
+  ("with", [], []),
+  ("and", [], []),
+  ("a ", [], []),
+  (" ", [], []),
+]
+
+fn read_steps(suffix: Str, marks: [Mark]) -> List<Int> {
   var steps: List<Int> = [0, 4, 7], rest: Text = suffix
   while not rest.is_empty() {
     (mark, added, dropped) = marks.first_where(it => rest.starts_with(it.0)) else panic("{rest}")
@@ -59,8 +89,8 @@ fn read_symbol(symbol: Str) -> (Int, List<Int>) {
   (name, slash) = pieces[0].cut('/')
   (root, suffix) = read_tone(name)
   bass = if slash is some(text) { read_tone(text).0 } else { root }
-  tones =
-    read_steps(suffix).map(step => (root + step) % 12) + pieces[1..].map(it => read_tone(it).0)
+  tones = read_steps(suffix, symbol_marks).map(step => (root + step) % 12)
+    + pieces[1..].map(it => read_tone(it).0)
   (bass, range(12).filter(tone => tone == bass or tones.has(tone)))
 }
 
@@ -93,5 +123,11 @@ test "notes that don't clash always make a whole chord, with no strays" {
       chord = of(voiced(tones, bass)) else panic("these notes aren't silence")
       expect chord.shape.quality.steps.size == tones.size
     }
+  }
+}
+
+test "the words for each kind of chord mean its notes too" {
+  for quality in Quality.all {
+    expect read_steps(quality.words, word_marks).sorted() == quality.steps
   }
 }

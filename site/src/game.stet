@@ -89,6 +89,20 @@ pub fn Game.advance(edit self, tick: Tick) {
     }
   }
 
+  // A debt that runs out spoils every paw step that was waiting for it.
+  claim every voice: Voice {
+    if (old @ensemble).part(voice).standing is :owing(due_at) and due_at <= @now {
+      every i, step in (old @score).steps { step != :pending or @score.steps[i] == :sour }
+    }
+  }
+
+  // A debt that a landing starts gets the piece's whole time.
+  claim every voice: Voice {
+    if not (old @ensemble).part(voice).owes() and @ensemble.part(voice).standing is :owing(due_at) {
+      due_at == @now + @piece.debt_time
+    }
+  }
+
   // A kitten keeps to the key that it crouched for, and lands there when it said that it would.
   claim if old @hop is some(hop) {
     if @now < hop.lands_at { @hop == hop } else { @ensemble.paw(hop.kitten) == hop.key }
