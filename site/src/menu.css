@@ -36,8 +36,11 @@
 }
 
 @media (orientation: landscape) and (max-height: 480px) {
-  .demo { width: calc((100dvh - 200px) * 1200 / 540); margin: 0 auto }
+  .demo { width: calc((100dvh - 180px) * 1200 / 540); margin: 0 auto }
   .demo p { display: none }
-  .lessons, .lessons strong { font-size: 0.9rem }
-  .pieces button { min-height: 64px }
+  .lessons { grid-template-columns: 1fr; justify-items: center; min-height: 0 }
+  .lessons li { grid-area: 1 / 1; opacity: 0 }
+  .lessons li.current { opacity: 1 }
+  .pieces button { min-height: 56px; padding-block: 4px }
+  .about span, .pieces button > :global(svg) { display: none }
 }
