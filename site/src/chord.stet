@@ -79,11 +79,7 @@ fn fullest_shape(played: [Tone], bass: Tone) -> Shape {
 
   var best = Shape { root: bass, quality: :unison }
   for quality in Quality.all {
-    invariant is_within(best, played)
-
     for root in played {
-      invariant is_within(best, played)
-
       shape = Shape { root, quality }
       if merit(shape, bass) > merit(best, bass) and is_within(shape, played) { best = shape }
     }

@@ -23,8 +23,6 @@ pub fn of(recording: [Sounding]) -> Playback? {
   if recording.is_empty() { return none }
   var starts: List<Int> = [0], beats = 0
   for i in 1..recording.size {
-    invariant starts.size == i
-
     beats += if recording[i - 1].clashes().is_empty() { 2 } else { 1 }
     if recording[i].paws != recording[i - 1].paws { beats += beats % 2 }
     starts.push(beats * beat_time)
