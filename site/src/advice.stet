@@ -40,6 +40,15 @@ pub table Outlook | words: Str {
 
 // What would come of a move.
 pub fn outlook(ensemble: Ensemble, voice: Voice, to: Note) -> Outlook {
+  // What's promised before a move is what the move does.
+  claim if voice.can_reach(to) {
+    after = imagine(ensemble, voice, to)
+    (result is :settles | :fits) == (after.part(voice).standing == :clear)
+      and (result == :settles) == (ensemble.part(voice).owes() and not after.part(voice).owes())
+  }
+
+  claim (result == :clashes) == not ensemble.fits(voice, to)
+
   part = ensemble.part(voice)
   if not ensemble.fits(voice, to) { return :clashes }
   if not part.owes() { return :fits }

@@ -1,5 +1,5 @@
 // Names the chord that some notes make.
-import ./pitch { Note, Tone, tone_name, tone_of }
+import ./pitch { Note, Tone, all_tones, tone_name, tone_of }
 
 // `steps` are semitones above the root. Where two names suit equally well, the earlier one is used.
 pub table Quality | suffix: Str | words: Str                        | steps: [Int] {
@@ -51,8 +51,6 @@ pub data Chord { shape: Shape, bass: Tone, strays: List<Tone> }
 pub fn Chord.has(self, tone: Tone) -> Bool {
   @shape.has(tone) or tone == @bass or @strays.has(tone)
 }
-
-const all_tones: List<Tone> = [0, 1, 2, 3, 4, 5, 6, 7, 8, 9, 10, 11]
 
 // There's no chord in silence.
 pub fn of(notes: [Note]) -> Chord? {

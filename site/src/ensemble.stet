@@ -7,11 +7,18 @@ pub type Standing = clear | owing(due_at: Int) | resting
 
 pub data Part { note: Note, standing: Standing = :clear }
 
-pub fn Part.owes(self) -> Bool { @standing is :owing(_) }
+pub fn Part.owes(self) -> Bool {
+  claim result == (@standing != :clear and @standing != :resting)
+
+  @standing is :owing(_)
+}
 
 pub fn Part.is_overdue(self, now: Int) -> Bool { @standing is :owing(due_at) and due_at <= now }
 
 pub fn Part.sound(self) -> Note? {
+  // A voice that owes is still heard.
+  claim if @standing is :clear | :owing(_) { result == @note } else { result is none }
+
   if @standing == :resting { none } else { @note }
 }
 
@@ -34,6 +41,24 @@ pub type Ensemble { parts: [Part; 3], paws: [Note?; 2] }
   // The kittens never clash with each other, since no voice could put that right.
   claim not rubs(@paws[0], @paws[1])
 
+// The claims above are written with `rubs`, so this says what they come to in what's heard.
+pub proof fn every_clash_is_owed(ensemble: Ensemble, voice: Voice) {
+  spec heard = ensemble.sounding()
+  claim every kitten: Kitten {
+    if heard.voice(voice) is some(note) and heard.paw(kitten) is some(key) and clashes(note, key) {
+      ensemble.part(voice).owes()
+    }
+  }
+
+  claim every other: Voice {
+    if heard.voice(voice) is some(a) and heard.voice(other) is some(b) and clashes(a, b) {
+      ensemble.part(voice).owes() or ensemble.part(other).owes()
+    }
+  }
+
+  claim if heard.paw(:miso) is some(a) and heard.paw(:pepper) is some(b) { not clashes(a, b) }
+}
+
 // The voices begin on a chord of C major, with no kitten on the keys.
 pub fn Ensemble.new() -> Ensemble {
   claim every voice: Voice { result.part(voice).standing == :clear }
@@ -53,10 +78,16 @@ pub fn Ensemble.sounding(self) -> Sounding {
   Sounding { voices: [@parts[0].sound(), @parts[1].sound(), @parts[2].sound()], paws: @paws }
 }
 
-pub fn Ensemble.debtors(self) -> List<Voice> { Voice.all.filter(voice => @part(voice).owes()) }
+pub fn Ensemble.debtors(self) -> List<Voice> {
+  claim every voice: Voice { result.has(voice) == @part(voice).owes() }
+
+  Voice.all.filter(voice => @part(voice).owes())
+}
 
 // Whether everyone is playing, and nobody owes.
 pub fn Ensemble.is_in_harmony(self) -> Bool {
+  claim result
+    == every voice: Voice { @part(voice).sound() is not none and not @part(voice).owes() }
   claim if result {
     every a in @sounding().notes() {
       every b in @sounding().notes() { not clashes(a, b) }
@@ -88,6 +119,8 @@ fn is_clear_of(parts: [Part; 3], paws: [Note?; 2], voice: Voice, note: Note) -> 
 
 // Whether moving `voice` to `note` would settle a debt, if it had one.
 pub fn Ensemble.would_settle(self, voice: Voice, note: Note) -> Bool {
+  claim result == (1 <= (note - @part(voice).note).abs() <= 2 and @fits(voice, note))
+
   is_small_step(@part(voice).note, note) and @fits(voice, note)
 }
 

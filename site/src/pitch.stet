@@ -11,6 +11,8 @@ pub const keys: List<Note> = List.filled_by(highest - lowest + 1, i => Note(lowe
 // A note without its octave, from 0 for C to 11 for B.
 pub type Tone = Int where 0 <= it < 12
 
+pub const all_tones: List<Tone> = [0, 1, 2, 3, 4, 5, 6, 7, 8, 9, 10, 11]
+
 pub fn tone_of(note: Note) -> Tone { note % 12 }
 
 // A key has one name wherever it's shown, so that a beginner never meets the same key under two.

@@ -35,7 +35,12 @@ pub fn Sounding.notes(self) -> List<Note> {
 }
 
 // How many different notes there are, where notes an octave apart count as one.
-pub fn Sounding.tone_count(self) -> Size { Set.of(@notes().map(pitch.tone_of)).size }
+pub fn Sounding.tone_count(self) -> Size {
+  claim result == range_list(0, 12).count(tone => @notes().any(note => note % 12 == tone))
+
+  played = @notes().map(pitch.tone_of)
+  pitch.all_tones.count(tone => played.has(tone))
+}
 
 pub type Player = voice(Voice) | kitten(Kitten)
 
@@ -67,8 +72,18 @@ pub data Clash { voice: Voice, note: Note, other: Player, other_note: Note }
 
 pub fn Clash.semitones(self) -> Int { pitch.distance(@note, @other_note) }
 
+spec fn Sounding.is_heard(self, clash: Clash) -> Bool {
+  @voice(clash.voice) == clash.note
+    and @of(clash.other) == clash.other_note
+    and pitch.clashes(clash.note, clash.other_note)
+}
+
 // Who a voice clashes with, with the kittens first.
 pub fn Sounding.clashes_of(self, voice: Voice) -> List<Clash> {
+  claim every clash: Clash {
+    result.has(clash) == (clash.voice == voice and @is_heard(clash))
+  }
+
   note = @voice(voice) else return []
   everyone
     .filter_map(other => @of(other).map(other_note => Clash { voice, note, other, other_note }))
@@ -77,6 +92,11 @@ pub fn Sounding.clashes_of(self, voice: Voice) -> List<Clash> {
 
 // Every clash, once. One between two voices is listed under the higher voice.
 pub fn Sounding.clashes(self) -> List<Clash> {
+  claim every clash: Clash {
+    result.has(clash)
+      == (@is_heard(clash) and if clash.other is :voice(other) { Int(clash.voice) < Int(other) })
+  }
+
   Voice.all
     .flat_map(voice => @clashes_of(voice))
     .filter(clash => not (clash.other is :voice(other) and Int(other) < Int(clash.voice)))
