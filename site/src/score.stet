@@ -15,7 +15,22 @@ pub type Score {
 }
   claim @streak >= 0
 
-pub fn Score.new() -> Score { Score {} }
+pub fn Score.new() -> Score {
+  claim result.steps.is_empty() and result.purrs == 0 and result.streak == 0
+
+  Score {}
+}
+
+// The steps once those that were waiting have been given `verdict`.
+pub spec fn judged(steps: [Verdict], verdict: Verdict) -> [Verdict] {
+  steps.map(step => if step == :pending { verdict } else { step })
+}
+
+// What `count` steps in a row earn, with a chord of `tones` different notes. The figures are
+// README.md's, and are written out so that the constants above are checked too.
+pub spec fn earnings(streak: Int, count: Int, tones: Int) -> Int {
+  range_list(streak, streak + count).sum(run => 10 * tones * min(1 + run / 4, 4))
+}
 
 pub fn Score.count(self, verdict: Verdict) -> Size { @steps.count(step => step == verdict) }
 
@@ -23,10 +38,22 @@ pub fn Score.multiplier(self) -> Int { min(1 + @streak / steps_per_level, top_mu
 
 // It's rounded down, so that only a perfect performance gets 100.
 pub fn Score.percent_intentional(self) -> Int {
+  spec saved = @steps.count(step => step == :intentional)
+  claim if @steps.is_empty() {
+    result == 0
+  } else {
+    0 <= 100 * saved - result * @steps.size < @steps.size
+  }
+
+  claim (result == 100) == (not @steps.is_empty() and @steps.all(step => step == :intentional))
+
   if @steps.is_empty() { 0 } else { 100 * @count(:intentional) / @steps.size }
 }
 
 pub fn Score.stars(self) -> Int {
+  spec saved = @steps.count(step => step == :intentional)
+  claim result == [40, 75, 100].count(percent => saved > 0 and 100 * saved >= percent * @steps.size)
+
   match @percent_intentional() {
     100 => 3
     75..=99 => 2
@@ -35,10 +62,18 @@ pub fn Score.stars(self) -> Int {
   }
 }
 
-pub fn Score.add_step(edit self) { @steps.push(:pending) }
+pub fn Score.add_step(edit self) {
+  claim @steps == old @steps + [:pending] and @purrs == old @purrs and @streak == old @streak
+
+  @steps.push(:pending)
+}
 
 // Pays for each pending step, by the number of different tones in the chord that resolved it.
 pub fn Score.resolve(edit self, tones: Size) {
+  spec waiting = (old @steps).count(step => step == :pending)
+  claim @steps == judged(old @steps, :intentional) and @streak == old @streak + waiting
+  claim @purrs == old @purrs + earnings(old @streak, waiting, tones)
+
   // A step is paid for just once, so making clashes in order to settle them earns nothing.
   claim every step in @steps { step != :pending }
   claim if not (old @steps).has(:pending) { @purrs == old @purrs }
@@ -53,6 +88,8 @@ pub fn Score.resolve(edit self, tones: Size) {
 }
 
 pub fn Score.sour(edit self) {
+  claim @steps == judged(old @steps, :sour) and @streak == 0 and @purrs == old @purrs
+
   @streak = 0
   @judge_pending(:sour)
 }
