@@ -4,7 +4,7 @@ import ./ensemble { Ensemble }
 import ./piece { Piece }
 import ./pitch { Note }
 import ./players { Kitten, Sounding, Voice }
-import ./score { Score }
+import ./score { Score, Verdict, earnings, judged }
 import ./stroll
 
 // The most time that can pass at once. It's far less than any crouch or debt lasts.
@@ -28,8 +28,31 @@ pub type Game {
   claim if @hop is some(hop) { @ensemble.has_room_for(hop.kitten, hop.key) }
   // No debt is open after its timer has ended, so none can be settled late.
   claim every voice: Voice { not @ensemble.part(voice).is_overdue(@now) }
+  // A paw step never waits on a silent voice, which nothing would make the player move.
+  claim if @score.steps.has(:pending) {
+    every voice: Voice { @ensemble.part(voice).standing != :resting }
+  }
+  // Nothing is won while any voice owes or is silent, even if no clash can be heard.
+  claim every pub method {
+    if any voice: Voice { @ensemble.part(voice).standing != :clear } {
+      @score.purrs == (old @score).purrs and every i, step in @score.steps {
+        step != :intentional or (old @score).steps.get(i) == step
+      }
+    }
+  }
+  // Purrs are never taken back, and a step's verdict is final.
+  claim every pub method {
+    @score.purrs >= (old @score).purrs
+      and every i, step in (old @score).steps { step == :pending or @score.steps.get(i) == step }
+  }
 
-pub fn Game.new(piece: Piece, seed: Int) -> Game { Game { piece, rng: random.new(seed) } }
+pub fn Game.new(piece: Piece, seed: Int) -> Game {
+  claim result.piece == piece and result.now == 0 and result.hop is none
+  claim result.ensemble == Ensemble() and result.score == Score()
+  claim result.recording == [result.ensemble.sounding()]
+
+  Game { piece, rng: random.new(seed) }
+}
 
 pub fn Game.hops_made(self) -> Size { @score.steps.size }
 
@@ -72,6 +95,9 @@ pub fn Game.move(edit self, voice: Voice, to: Note) {
 
   claim @hop == old @hop and @now == old @now
   claim if voice.can_reach(to) { @has_recorded(old @recording) }
+  claim if voice.can_reach(to) {
+    @has_scored((old @score).steps, (old @score).streak, (old @score).purrs)
+  }
 
   if not voice.can_reach(to) { return }
   @ensemble.move(voice, to, @now + @piece.debt_time)
@@ -79,6 +105,11 @@ pub fn Game.move(edit self, voice: Voice, to: Note) {
 }
 
 pub fn Game.advance(edit self, tick: Tick) {
+  spec runs_out = any voice: Voice {
+    (old @ensemble).part(voice).standing is :owing(due_at) and due_at <= old @now + tick
+  }
+
+  spec lands = old @hop is some(hop) and hop.lands_at <= old @now + tick
   claim @now == old @now + tick
   claim @has_recorded(old @recording)
 
@@ -95,6 +126,15 @@ pub fn Game.advance(edit self, tick: Tick) {
       every i, step in (old @score).steps { step != :pending or @score.steps[i] == :sour }
     }
   }
+
+  // Only that ends a streak, and only a landing adds a step. A step that lands as a debt runs out
+  // isn't spoiled by it.
+  spec kept = if runs_out { judged((old @score).steps, :sour) } else { (old @score).steps }
+  claim @has_scored(
+    if lands { kept + [Verdict.pending] } else { kept },
+    if runs_out { 0 } else { (old @score).streak },
+    (old @score).purrs,
+  )
 
   // A debt that a landing starts gets the piece's whole time.
   claim every voice: Voice {
@@ -132,6 +172,19 @@ fn Game.listen(edit self) {
   sounding = @ensemble.sounding()
   if @ensemble.is_in_harmony() { @score.resolve(sounding.tone_count()) }
   if @recording.last() != sounding { @recording.push(sounding) }
+}
+
+// Whether the score is the one given, with its waiting steps paid for if, and only if, all three
+// voices are playing and none owes.
+spec fn Game.has_scored(self, steps: [Verdict], streak: Int, purrs: Int) -> Bool {
+  waiting = steps.count(step => step == :pending)
+  if every voice: Voice { @ensemble.part(voice).standing == :clear } {
+    @score.steps == judged(steps, :intentional)
+      and @score.streak == streak + waiting
+      and @score.purrs == purrs + earnings(streak, waiting, @ensemble.sounding().tone_count())
+  } else {
+    @score.steps == steps and @score.streak == streak and @score.purrs == purrs
+  }
 }
 
 // Whether the recording has kept what it had, gained nothing but what's sounding, and ends with

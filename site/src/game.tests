@@ -100,3 +100,26 @@ test "making clashes in order to settle them earns nothing" {
   for to in [home - 1, home, home + 1, home] { game.move(:cello, Note(to)) }
   expect purrs > 0 and game.score.purrs == purrs and game.ensemble.is_in_harmony()
 }
+
+// Lands Miso in a lullaby, which puts one voice in debt.
+fn in_debt() -> (Game, Voice) {
+  var game = Game(:lullaby, 1)
+  wait(edit game, 2500)
+  [voice] = game.ensemble.debtors() else panic("there should be just one debt")
+  (game, voice)
+}
+
+test "a leap to a note that fits earns nothing, until a step from there settles the debt" {
+  (start, voice) = in_debt()
+  var game = start
+  from = game.ensemble.part(voice).note
+  to = voice.notes()
+    .first_where(note => (note - from).abs() > 2 and game.ensemble.fits(voice, note))
+  game.move(voice, to else panic("no leap fits"))
+  wait(edit game, 500)
+  expect game.ensemble.sounding().clashes().is_empty()
+  expect game.score.steps == [:pending] and game.score.purrs == 0
+
+  for _ in 0..2 { take_advice(edit game) }
+  expect game.score.steps == [:intentional] and game.score.purrs > 0
+}
