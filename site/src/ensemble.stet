@@ -181,6 +181,20 @@ pub fn Ensemble.land(edit self, kitten: Kitten, key: Note, due_at: Int) {
     }
   }
 
+  // A voice that was playing answers only for the key that's landed on. One that comes back from a
+  // rest also answers for the voices that were playing.
+  claim every voice: Voice {
+    before = (old self).part(voice)
+    (if before.standing == :clear { @part(voice).owes() == clashes(before.note, key) })
+      and if before.standing == :resting {
+        every other: Voice {
+          if (old self).part(other).sound() is some(note) and clashes(before.note, note) {
+            @part(voice).owes()
+          }
+        }
+      }
+  }
+
   var paws = @paws
   paws[Int(kitten)] = key
   var parts = @parts

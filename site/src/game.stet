@@ -32,6 +32,14 @@ pub type Game {
   claim if @score.steps.has(:pending) {
     every voice: Voice { @ensemble.part(voice).standing != :resting }
   }
+  // A debt gets the piece's whole time, whatever starts it.
+  claim every pub method {
+    @piece == old @piece and every voice: Voice {
+      if @ensemble.part(voice).standing is :owing(due_at) {
+        (old @ensemble).part(voice).standing == :owing(due_at) or due_at == @now + @piece.debt_time
+      }
+    }
+  }
   // Nothing is won while any voice owes or is silent, even if no clash can be heard.
   claim every pub method {
     if any voice: Voice { @ensemble.part(voice).standing != :clear } {
@@ -89,10 +97,18 @@ pub fn Game.move(edit self, voice: Voice, to: Note) {
     @ensemble.part(voice).standing == before.standing
   }
 
+  // A voice that didn't owe is put in debt by just the moves that clash.
+  claim if voice.can_reach(to) and not before.owes() {
+    @ensemble.part(voice).standing
+      == if (old @ensemble).fits(voice, to) { :clear } else { :owing(@now + @piece.debt_time) }
+  }
+
+  claim every kitten: Kitten { @ensemble.paw(kitten) == (old @ensemble).paw(kitten) }
   claim every other: Voice {
     other == voice or @ensemble.part(other) == (old @ensemble).part(other)
   }
 
+  claim if not voice.can_reach(to) { identical(self, old self) }
   claim @hop == old @hop and @now == old @now
   claim if voice.can_reach(to) { @has_recorded(old @recording) }
   claim if voice.can_reach(to) {
@@ -112,6 +128,31 @@ pub fn Game.advance(edit self, tick: Tick) {
   spec lands = old @hop is some(hop) and hop.lands_at <= old @now + tick
   claim @now == old @now + tick
   claim @has_recorded(old @recording)
+
+  // No voice moves by itself.
+  claim every voice: Voice {
+    @ensemble.part(voice).note == (old @ensemble).part(voice).note
+  }
+
+  // Between landings, all that time does to a voice is to silence it when its debt runs out.
+  claim if not lands {
+    every voice: Voice {
+      before = (old @ensemble).part(voice).standing
+      @ensemble.part(voice).standing
+        == if before is :owing(due_at) and due_at <= @now { :resting } else { before }
+    }
+  }
+
+  // A landing brings back every silent voice, and puts none in debt without a clash. One that was
+  // playing owes only if it's the kitten that it clashes with.
+  claim if lands and old @hop is some(hop) {
+    every voice: Voice {
+      (before, after) = ((old @ensemble).part(voice), @ensemble.part(voice))
+      after.standing != :resting
+        and (if before.standing == :clear { after.owes() == pitch.clashes(after.note, hop.key) })
+        and if after.owes() and after != before { not @ensemble.fits(voice, after.note) }
+    }
+  }
 
   // Waiting never settles a debt, and never sours one early.
   claim every voice: Voice {
@@ -145,7 +186,11 @@ pub fn Game.advance(edit self, tick: Tick) {
 
   // A kitten keeps to the key that it crouched for, and lands there when it said that it would.
   claim if old @hop is some(hop) {
-    if @now < hop.lands_at { @hop == hop } else { @ensemble.paw(hop.kitten) == hop.key }
+    if @now < hop.lands_at {
+      @hop == hop
+    } else {
+      @ensemble.paw(hop.kitten) == hop.key and @hop is none
+    }
   }
 
   // No kitten moves without that warning, which lasts at least a second.

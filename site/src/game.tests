@@ -123,3 +123,16 @@ test "a leap to a note that fits earns nothing, until a step from there settles 
   for _ in 0..2 { take_advice(edit game) }
   expect game.score.steps == [:intentional] and game.score.purrs > 0
 }
+
+test "a debt that a move starts lasts as long as the piece allows, and no longer" {
+  for (piece, time) in [(Piece.lullaby, 6000), (Piece.promenade, 4000), (Piece.zoomies, 3200)] {
+    var game = Game(piece, 1)
+    wait(edit game, 500)
+    game.move(:cello, 66)
+    wait(edit game, time - 100)
+    game.advance(99)
+    expect game.ensemble.part(:cello).owes()
+    game.advance(1)
+    expect game.ensemble.part(:cello).standing == :resting
+  }
+}
