@@ -28,9 +28,17 @@ pub type Game {
   claim if @hop is some(hop) { @ensemble.has_room_for(hop.kitten, hop.key) }
   // No debt is open after its timer has ended, so none can be settled late.
   claim every voice: Voice { not @ensemble.part(voice).is_overdue(@now) }
+  // The kittens take no more steps than the piece has.
+  claim @score.steps.size + (if @hop is none { 0 } else { 1 }) <= @piece.hops
   // A paw step never waits on a silent voice, which nothing would make the player move.
   claim if @score.steps.has(:pending) {
     every voice: Voice { @ensemble.part(voice).standing != :resting }
+  }
+  // A step only waits while a voice owes, so none is left without a verdict when the piece ends.
+  claim every pub method {
+    if @score.steps.has(:pending) and not identical(self, old self) {
+      any voice: Voice { @ensemble.part(voice).owes() }
+    }
   }
   // A debt gets the piece's whole time, whatever starts it.
   claim every pub method {
@@ -72,6 +80,8 @@ pub fn Game.is_over(self) -> Bool {
   claim if result {
     every voice: Voice { not @ensemble.part(voice).owes() }
   }
+
+  claim if result { @score.steps.size == @piece.hops and @hop is none }
 
   @hops_made() >= @piece.hops
     and @now >= @piece.hops * @piece.hop_time + @piece.crouch_time
@@ -232,14 +242,15 @@ spec fn Game.has_scored(self, steps: [Verdict], streak: Int, purrs: Int) -> Bool
   }
 }
 
-// Whether the recording has kept what it had, gained nothing but what's sounding, and ends with
-// that.
+// Whether the recording has kept what it had, and has gained what's sounding if that's a change.
 spec fn Game.has_recorded(self, before: [Sounding]) -> Bool {
-  @recording.last() == @ensemble.sounding()
-    and (@recording == before or @recording == before + [@ensemble.sounding()])
+  heard = @ensemble.sounding()
+  if before.last() == heard { @recording == before } else { @recording == before + [heard] }
 }
 
 fn Game.crouch(edit self) {
+  proved require @hops_made() < @piece.hops
+
   // After Miso's solo they take turns.
   turn = @hops_made() - @piece.solo_hops
   kitten: Kitten = if turn >= 0 and turn % 2 == 0 { :pepper } else { :miso }

@@ -136,3 +136,24 @@ test "a debt that a move starts lasts as long as the piece allows, and no longer
     expect game.ensemble.part(:cello).standing == :resting
   }
 }
+
+test "Pepper is on the keys within half a minute, and then takes every other hop" (
+  piece: Piece,
+  seed: u8,
+) {
+  var game = Game(piece, seed), hoppers = ""
+  while not game.is_over() {
+    if game.hop is some(hop) and hoppers.size == game.hops_made() {
+      hoppers.add(hop.kitten.title[..1])
+    }
+
+    game.advance(250)
+    if game.now == 30_000 { expect game.ensemble.paw(:pepper) is not none }
+  }
+
+  expect hoppers == match piece {
+    :lullaby => "MMMM" + "PM".repeat(4)
+    :promenade => "MMMM" + "PM".repeat(7)
+    :zoomies => "MMM" + "PM".repeat(12) + "P"
+  }
+}
