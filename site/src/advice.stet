@@ -43,7 +43,8 @@ pub fn outlook(ensemble: Ensemble, voice: Voice, to: Note) -> Outlook {
   // What's promised before a move is what the move does.
   claim if voice.can_reach(to) {
     after = imagine(ensemble, voice, to)
-    (result is :settles | :fits) == (after.part(voice).standing == :clear)
+    (result is :settles | :fits)
+        == (after.part(voice).standing == :clear and ensemble.fits(voice, to))
       and (result == :settles) == (ensemble.part(voice).owes() and not after.part(voice).owes())
   }
 

@@ -100,3 +100,12 @@ test "a key that moves a held voice takes it out of the hand" {
   tab.pointer_up()
   expect notes_of(tab, ["cello"]) == [59]
 }
+
+test "a pin that's put back where it was hasn't moved, so it owes nothing" {
+  tab = start("Lullaby")
+  for _ in 0..3 { tab.press("v") }
+  carry(tab, "horn", 69)
+  tab.point_at(css(".stage"), x_of(67) + 20.0, rail_of("horn") - 37.0)
+  tab.pointer_up()
+  expect notes_of(tab, ["cello", "horn"]) == [66, 67] and debtors(tab) == ["cello"]
+}

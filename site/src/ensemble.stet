@@ -141,8 +141,15 @@ pub fn Ensemble.move(edit self, voice: Voice, to: Note, due_at: Int) {
     }
   }
 
+  // A playing voice that's put back where it was has moved into nothing, even if another voice has
+  // come to clash with it.
+  spec stays = before.standing == :clear and to == before.note
   claim if not before.owes() {
-    if fits { @part(voice).standing == :clear } else { @part(voice).standing == :owing(due_at) }
+    if fits or stays {
+      @part(voice).standing == :clear
+    } else {
+      @part(voice).standing == :owing(due_at)
+    }
   }
 
   claim every other: Voice { other == voice or @part(other) == (old self).part(other) }
@@ -151,6 +158,7 @@ pub fn Ensemble.move(edit self, voice: Voice, to: Note, due_at: Int) {
   part = @part(voice)
   standing: Standing = match part.standing {
     :owing(_) => if @would_settle(voice, to) { :clear } else { part.standing }
+    :clear if to == part.note => :clear
     :clear | :resting => if @fits(voice, to) { :clear } else { :owing(due_at) }
   }
 

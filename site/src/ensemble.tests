@@ -48,6 +48,13 @@ test "a voice that moves into a clash owes for it, and the other voice doesn't" 
   expect ensemble.debtors() == [:cello] and ensemble.part(:cello).standing == :owing(700)
 }
 
+test "a voice that stays where it is doesn't take on another's debt" {
+  var ensemble = Ensemble()
+  ensemble.move(:cello, 66, 700)
+  ensemble.move(:horn, 67, 900)
+  expect ensemble.debtors() == [:cello]
+}
+
 test "a debt sours on time, and its voice is silent until the next landing" {
   var ensemble = after_landing_on(56)
   ensemble.sour(4999)

@@ -107,8 +107,11 @@ pub fn Game.move(edit self, voice: Voice, to: Note) {
     @ensemble.part(voice).standing == before.standing
   }
 
-  // A voice that didn't owe is put in debt by just the moves that clash.
-  claim if voice.can_reach(to) and not before.owes() {
+  // A voice that didn't owe is put in debt by just the moves that clash. One that's playing is
+  // never the worse for staying where it is.
+  spec stays = before.standing != :resting and to == before.note
+  claim if stays { @ensemble.part(voice) == before }
+  claim if voice.can_reach(to) and not before.owes() and not stays {
     @ensemble.part(voice).standing
       == if (old @ensemble).fits(voice, to) { :clear } else { :owing(@now + @piece.debt_time) }
   }
