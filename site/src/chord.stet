@@ -102,6 +102,9 @@ pub fn Chord.symbol(self) -> Text {
 
 // The same in words, as in "A minor seventh, over C".
 pub fn Chord.words(self) -> Text {
+  claim result.starts_with("{tone_name(@shape.root)} {@shape.quality.words}")
+  claim if @bass != @shape.root { result.contains(", over {tone_name(@bass)}") }
+
   var text = "{tone_name(@shape.root)} {@shape.quality.words}"
   if @bass != @shape.root { text.add(", over {tone_name(@bass)}") }
   if not @strays.is_empty() {

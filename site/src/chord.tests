@@ -1,3 +1,4 @@
+import ./name_reader { range, read_steps, read_symbol, read_words, word_marks }
 import ./pitch
 
 fn symbol_of(notes: [Note]) -> Text { of(notes)?.symbol() else "silence" }
@@ -17,84 +18,13 @@ test "the lowest note chooses between names, or is written after a slash" {
   expect symbol_of([60, 64, 67, 69]) == "C6" and symbol_of([60, 64, 67, 57]) == "Am7"
   expect symbol_of([60, 65, 67]) == "Csus4" and symbol_of([60, 53, 67]) == "Fsus2"
   expect symbol_of([60, 52, 67]) == "C/E" and words_of([60, 52, 67]) == "C major, over E"
+  expect symbol_of([60, 64, 55]) == "C/G" and words_of([60, 64, 55]) == "C major, over G"
 }
 
 test "notes that are in no chord are named as strays" {
   expect symbol_of([60, 64, 67, 78]) == "C + F♯"
   expect words_of([60, 64, 67, 78, 73]) == "C major, plus a stray C♯ and F♯"
 }
-
-// What follows reads a name as a musician would, without looking at the table of qualities.
-fn read_tone(text: Str) -> (Int, Text) {
-  natural = "C D EF G A B".bytes.find(text[0]) else panic("no note begins {text}")
-  rest = text[1..]
-  if rest.strip_prefix("♯") is some(after) { return (natural + 1, after) }
-  if rest.strip_prefix("♭") is some(after) { return (natural - 1, after) }
-  (natural, rest)
-}
-
-// A part of a name, with the semitones that it adds to a major triad and those that it takes away.
-type Mark = (Text, List<Int>, List<Int>)
-
-const symbol_marks: List<Mark> = [
-  (" unison", [], [4, 7]), ("maj7", [11], []), ("maj9", [11, 2], []), ("m", [3], [4]),
-  ("dim7", [3, 6, 9], [4, 7]), ("dim", [3, 6], [4, 7]), ("aug", [8], [7]), ("sus4", [5], [4]),
-  ("sus2", [2], [4]), ("add9", [2], []), ("add11", [5], []), ("no3", [], [4]), ("no5", [], [7]),
-  (",5", [], [7]), ("♭5", [6], [7]), ("5", [], [4]), ("6", [9], []), ("7", [10], []),
-  ("9", [10, 2], []), ("(", [], []), (")", [], []),
-]
-
-const word_marks: List<Mark> = [
-  ("in unison", [], [4, 7]),
-  ("major seventh", [11], []),
-  ("major ninth", [11, 2], []),
-  ("major", [], []),
-  ("minor", [3], [4]),
-  ("dominant", [], []),
-  ("augmented", [8], [7]),
-  ("diminished seventh", [3, 6, 9], [4, 7]),
-  ("diminished", [3, 6], [4, 7]),
-  ("half-diminished", [3, 6, 10], [4, 7]),
-  ("suspended fourth", [5], [4]),
-  ("suspended second", [2], [4]),
-  ("open fifth", [], [4]),
-  ("bare", [], [4, 7]),
-  ("sixth", [9], []),
-  ("seventh", [10], []),
-  ("ninth", [10, 2], []),
-  ("a ninth", [2], []),
-  ("an eleventh", [5], []),
-  ("no third", [], [4]),
-  ("no fifth", [], [7]),
-  ("with", [], []),
-  ("and", [], []),
-  ("a ", [], []),
-  (" ", [], []),
-]
-
-fn read_steps(suffix: Str, marks: [Mark]) -> List<Int> {
-  var steps: List<Int> = [0, 4, 7], rest: Text = suffix
-  while not rest.is_empty() {
-    (mark, added, dropped) = marks.first_where(it => rest.starts_with(it.0)) else panic("{rest}")
-    steps = steps.filter(step => not dropped.has(step)) + added
-    rest = copy rest[mark.size..]
-  }
-
-  steps
-}
-
-// The lowest tone, and then all of the tones in order.
-fn read_symbol(symbol: Str) -> (Int, List<Int>) {
-  pieces = symbol.split_text(" + ")
-  (name, slash) = pieces[0].cut('/')
-  (root, suffix) = read_tone(name)
-  bass = if slash is some(text) { read_tone(text).0 } else { root }
-  tones = read_steps(suffix, symbol_marks).map(step => (root + step) % 12)
-    + pieces[1..].map(it => read_tone(it).0)
-  (bass, range(12).filter(tone => tone == bass or tones.has(tone)))
-}
-
-fn range(size: Size) -> List<Int> { List.filled_by(size, i => i) }
 
 // Every set of from one to five tones.
 fn playable_sets() -> List<List<Int>> {
@@ -111,7 +41,26 @@ test "every name that can be played reads back as exactly its notes" {
   set_time_limit(120s)
   for tones in playable_sets() {
     for bass in tones {
-      expect read_symbol(symbol_of(voiced(tones, bass))) == (bass, tones)
+      chord = of(voiced(tones, bass)) else panic("these notes aren't silence")
+      expect read_symbol(chord.symbol()) == (bass, tones)
+      expect read_words(chord.words()) == (bass, tones)
+    }
+  }
+}
+
+// The order of the notes can change which of two equally good names is chosen, so the test above
+// doesn't meet every shape.
+test "every shape reads back as its notes, over any bass and with a stray" {
+  set_time_limit(120s)
+  for quality in Quality.all {
+    for root in all_tones {
+      for bass in all_tones {
+        // The roots and basses take the stray through all twelve tones.
+        chord = Chord { shape: Shape { root, quality }, bass, strays: [(root + bass) % 12] }
+        tones = range(12).filter(tone => chord.has(Tone(tone)))
+        expect read_symbol(chord.symbol()) == (bass, tones)
+        expect read_words(chord.words()) == (bass, tones)
+      }
     }
   }
 }

@@ -1,5 +1,5 @@
 import test_tabs { becomes_true, css, role, wait }
-import ./helpers { all_but, name_on_stage, notes_of, play_through, start }
+import ./helpers { all_but, is_named_truly, name_on_stage, notes_of, play_through, start }
 
 with test_tabs
 
@@ -19,6 +19,7 @@ test "the duet plays back with every chord that was played, by its name" {
     if notes != before {
       name = name_on_stage(tab)
       expect tab.texts(css(".chord-name strong, {current} strong")) == [name, name]
+      expect is_named_truly(tab)
       expect tab.texts(css("{current} .notes span"))
         == notes.sorted().map(it => pitch.name(pitch.Note(it)))
       replayed.push(name)

@@ -1,6 +1,7 @@
 // Reads the page as a player would, for the page tests.
 import test_tabs { BrowserTab, becomes_true, css, open_tab, wait }
 import ./chord
+import ./name_reader { range, read_symbol, read_words }
 import ./pitch { Note }
 
 pub fn start(piece: Str) -> BrowserTab {
@@ -54,6 +55,15 @@ pub fn start_in_debt() -> (BrowserTab, Text) {
 // The page's own namer is checked in chord.tests. This gives it the notes that the stage shows.
 pub fn name_on_stage(tab: BrowserTab) -> Text {
   chord.of(notes_of(tab, all_but("")).map(note => Note(note)))?.symbol() else "Silence"
+}
+
+// Whether the symbol and the words that show both read back as the notes on the stage.
+pub fn is_named_truly(tab: BrowserTab) -> Bool {
+  notes = notes_of(tab, all_but(""))
+  name = tab.texts(css(".chord-name > *"))
+  lowest = notes.min() else return name == ["Silence"]
+  played = (lowest % 12, range(12).filter(tone => notes.any(note => note % 12 == tone)))
+  read_symbol(name[0]) == played and read_words(name[1]) == played
 }
 
 // Plays until the piece ends, and settles the debts of the first `steps` landings. It gives the

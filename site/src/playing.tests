@@ -1,5 +1,5 @@
 import test_tabs { css, role, wait }
-import ./helpers { all_but, name_on_stage, note_at, notes_of, start, start_in_debt }
+import ./helpers { all_but, is_named_truly, name_on_stage, note_at, notes_of, start, start_in_debt }
 
 with test_tabs
 
@@ -8,7 +8,7 @@ test "the chord's name follows the notes on the stage, through clashes and sour 
   expect tab.texts(css(".chord-name > *")) == ["C", "C major"]
   for _ in 0..30 {
     wait(700ms)
-    expect tab.texts(css(".chord-name strong")) == [name_on_stage(tab)]
+    expect tab.texts(css(".chord-name strong")) == [name_on_stage(tab)] and is_named_truly(tab)
     expect tab.count(css(".chord-name.clashing")) == min(tab.count(css(".snag")), 1)
   }
 }
