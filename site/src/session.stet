@@ -1,47 +1,41 @@
 // Which screen is showing, and the performance that's under way.
+import ./concert { Concert }
 import ./encore
 import ./frames
-import ./game { Game }
 import ./piece { Piece }
 import ./pitch { Note }
 import ./players { Sounding, Voice }
 import ./records
 import ./sound/speaker
 
-// `encore` plays back the game that has just ended, and `visiting` a duet from a link.
-pub type Phase = choosing | playing | paused | encore | visiting
+var concert = Concert()
 
-pub var phase = Phase.choosing
-pub var game = Game(:lullaby, 0)
+pub live phase = @concert.phase
+pub live game = @concert.game
 
 pub fn start(piece: Piece) {
   speaker.wake()
   encore.close()
-  @game = Game(piece, Random.below(1_000_000_000))
-  @phase = :playing
+  @concert.start(piece, Random.below(1_000_000_000))
 }
 
-pub fn move(voice: Voice, to: Note) {
-  if @phase == :playing { @game.move(voice, to) }
-}
+pub fn move(voice: Voice, to: Note) { @concert.move(voice, to) }
 
-pub fn pause() {
-  if @phase == :playing { @phase = :paused }
-}
+pub fn pause() { @concert.pause() }
 
 pub fn resume() {
   speaker.wake()
-  if @phase == :paused { @phase = :playing }
+  @concert.resume()
 }
 
 pub fn leave() {
   encore.close()
-  @phase = :choosing
+  @concert.leave()
 }
 
 pub fn visit(recording: [Sounding]) {
   encore.open(recording)
-  @phase = :visiting
+  @concert.visit()
 }
 
 task keep_time {
@@ -50,13 +44,13 @@ task keep_time {
   var ticker = await frames.start()
   while not @game.is_over() {
     tick = await ticker.next()
-    @game.advance(tick)
+    @concert.advance(tick)
   }
 
   records.enter(@game.piece, @game.score)
   encore.open(@game.recording)
   encore.play()
-  @phase = :encore
+  @concert.finish()
 }
 
 // The speaker plays the very notes that the rules judge.
