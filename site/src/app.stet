@@ -1,8 +1,12 @@
 import icons { Icon }
 import widgets/shortcuts
 import widgets/toasts
+import ./concert { Concert }
+import ./demo { Demo }
+import ./dragging
 import ./encore
 import ./encore_screen { Encore }
+import ./game { Game }
 import ./help { Help }
 import ./menu { Menu }
 import ./pads
@@ -10,6 +14,26 @@ import ./playing { Paused, Playing }
 import ./session
 import ./sound/speaker
 import ./stage/layout { Layout }
+
+// These carry Concert's rules to every handler and task on the page, even one that's added later.
+// A game changes only through a Concert, apart from the menu's rehearsal, which has its own.
+claim never uses Game.move except [Concert.move, Demo.advance]
+claim never uses Game.advance except [Concert.advance, Demo.advance]
+
+// The page has just one Concert, so its rules can't be skipped by swapping it for another.
+claim never uses Concert.new except [session.concert]
+
+// Only a release, a button or a key moves a voice.
+claim never uses Concert.move except [session.move]
+claim never uses session.move except [dragging.release, pads.take_step]
+claim never uses dragging.release except [dragging.PlayableStage]
+claim never uses pads.take_step except [pads.Pad, press]
+
+// Time passes by one clock, a pause is resumed only from its dialog, and a piece is started only
+// from the menu or a playback.
+claim never uses Concert.advance except [session.keep_time]
+claim never uses Concert.resume except [Paused]
+claim never uses Concert.start except [Menu, Encore]
 
 var layout = fitting_layout()
 var is_helping = false
