@@ -7,6 +7,8 @@ import ./stage/layout { Layout }
 
 var grips: List<Grip> = []
 
+tested claim if session.phase != :playing { @grips.is_empty() }
+
 // A pause drops whatever is held, and leaves its voice where it was.
 task drop_on_pause {
   restart on session.phase

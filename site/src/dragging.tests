@@ -1,5 +1,7 @@
 import test_tabs { BrowserTab, css, wait }
-import ./helpers { all_but, debtors, is_clash, note_at, notes_of, start, start_in_debt, ways_out }
+import ./helpers {
+  all_but, debtors, is_clash, note_at, notes_of, start, start_in_debt, voices, ways_out,
+}
 
 with test_tabs
 
@@ -108,4 +110,42 @@ test "a pin that's put back where it was hasn't moved, so it owes nothing" {
   tab.point_at(css(".stage"), x_of(67) + 20.0, rail_of("horn") - 37.0)
   tab.pointer_up()
   expect notes_of(tab, ["cello", "horn"]) == [66, 67] and debtors(tab) == ["cello"]
+}
+
+test "hovering, scrolling, a right click and a tap beside the rails move nothing" {
+  tab = start("Lullaby")
+  for voice in voices {
+    tab.point_at(css(".stage"), x_of(65), rail_of(voice))
+    tab.right_click(css(".stage"))
+    tab.scroll_by(css(".stage"), 100.0, 0.0)
+    expect notes_of(tab, voices) == [76, 67, 60] and tab.count(css(".forecast")) == 0
+  }
+
+  // These are on the keyboard, past the end of the cello's rail and short of the clarinet's.
+  for (note, y) in [(65, 480.0), (72, rail_of("cello")), (60, rail_of("clarinet"))] {
+    tab.point_at(css(".stage"), x_of(note), y)
+    tab.pointer_down()
+    tab.pointer_up()
+    expect notes_of(tab, voices) == [76, 67, 60]
+  }
+}
+
+test "a pin that's carried off the stage is still held, and moves when it's let go" {
+  tab = start("Lullaby")
+  carry(tab, "cello", 57)
+  tab.point_at(css(".stage"), x_of(57) + 20.0, -40.0)
+  wait(1s)
+  expect notes_of(tab, ["cello"]) == [60] and note_at(tab, ".pin.by-cello") == 57
+  tab.pointer_up()
+  expect notes_of(tab, ["cello"]) == [57]
+}
+
+test "a second finger can't take a voice that's held, or let go of it" {
+  tab = start("Lullaby")
+  tab.finger_down(css(".stage"), x_of(57), rail_of("cello"), finger: 1)
+  tab.finger_down(css(".stage"), x_of(52), rail_of("cello"), finger: 2)
+  tab.finger_up(finger: 2)
+  expect notes_of(tab, ["cello"]) == [60]
+  tab.finger_up(finger: 1)
+  expect notes_of(tab, ["cello"]) == [57]
 }

@@ -44,3 +44,23 @@ test "a held key takes one step, and keys do nothing in a pause" {
   tab.press("x")
   expect notes_of(tab, ["cello"]) == [59]
 }
+
+test "no other key moves a voice, and nor does a browser's shortcut" {
+  tab = start("Lullaby")
+  for key in ["t", "g", "b", "1", "left", "right", "up", "ctrl+s", "ctrl+c", "alt+d", "meta+z"] {
+    tab.press(key)
+    expect notes_of(tab, voices) == [76, 67, 60]
+  }
+}
+
+test "each button moves its own voice by its own step" {
+  tab = start("Lullaby")
+  for row, title in ["Clarinet", "Horn", "Cello"] {
+    for (label, size) in [("down 2", -2), ("down 1", -1), ("up 1", 1), ("up 2", 2)] {
+      var expected = notes_of(tab, voices)
+      expected[row] += size
+      tab.click("{title} {label}")
+      expect notes_of(tab, voices) == expected
+    }
+  }
+}

@@ -13,6 +13,8 @@ var concert = Concert()
 pub live phase = @concert.phase
 pub live game = @concert.game
 
+tested claim if @phase == :encore { encore.duet?.chords == @game.recording }
+
 pub fn start(piece: Piece) {
   speaker.wake()
   encore.close()
@@ -56,6 +58,8 @@ task keep_time {
 // The speaker plays the very notes that the rules judge.
 live heard = if @phase == :playing { @game.ensemble.sounding() } else { encore.heard }
 live beat = if @phase == :playing { @game.beat() } else { encore.beat }
+
+tested claim if @phase is :paused | :choosing { @heard == Sounding {} }
 
 task play_notes {
   restart on @heard, speaker.is_muted

@@ -41,8 +41,10 @@ async function wait(seconds) {
 const checks = []
 
 async function expectNotes(what, notes = shownNotes()) {
+  const before = shownNotes().join()
   checks.push({ what, notes, at: now })
   await wait(0.4)
+  if (notes.length && shownNotes().join() !== before) throw Error(`The notes changed in ${what}.`)
 }
 
 async function play() {
@@ -62,12 +64,16 @@ async function play() {
     await wait(0.2)
   }
 
-  for (const [stop, start] of [["Mute", "Mute"], ["Pause", "Carry on"]]) {
-    button(stop).click()
+  // A page test can't take the focus from the window, so that way of pausing is tried here. Each
+  // wait ends in a stretch with no landing and no souring.
+  const stops = [["Mute", "Mute", 0.6], ["Pause", "Carry on", 0.6], ["blur", "Carry on", 2]]
+  for (const [stop, start, seconds] of stops) {
+    if (stop === "blur") window.dispatchEvent(new Event("blur"))
+    else button(stop).click()
     await wait(2.4)
     await expectNotes(stop, [])
     button(start).click()
-    await wait(0.6)
+    await wait(seconds)
     await expectNotes(`the end of ${stop}`)
   }
 

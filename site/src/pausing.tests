@@ -1,0 +1,58 @@
+import test_tabs { BrowserTab, css, wait }
+import ./helpers { debtors, notes_of, start_in_debt, voices }
+
+with test_tabs
+
+type Interruption = escape | button | help | hidden_tab
+
+fn interrupt(tab: BrowserTab, way: Interruption) {
+  match way {
+    :escape => tab.press("escape")
+    :button => tab.click("Pause")
+    :help => tab.click("How it works")
+    :hidden_tab => {
+      tab.hide()
+      tab.show()
+    }
+  }
+}
+
+// The voices, the kittens, the timer to a thousandth of its ring, and the score.
+fn state_of(tab: BrowserTab) -> List<Text> {
+  voices.map(voice => tab.attribute(css(".pin.by-{voice}"), "data-note") else "")
+    + ["miso", "pepper"].map(kitten => tab.attribute(css(".cat.by-{kitten}"), "transform") else "")
+    + [tab.attribute(css(".timer .left"), "stroke-dasharray") else ""]
+    + tab.texts(css(".key.down, .chord-name, .purrs, .coach"))
+    + [tab.name_of(css(".trail"))]
+}
+
+test "however a pause begins, no key or wait changes anything in it" {
+  way = each(Interruption.escape, :button, :help, :hidden_tab)
+  (tab, voice) = start_in_debt()
+  wait(2s)
+  interrupt(tab, way)
+  before = state_of(tab)
+  for key in "qwerasdfzxcv".chars {
+    tab.press("{key}")
+    expect state_of(tab) == before
+  }
+
+  wait(1m)
+  if way == :help { tab.click("Got it") }
+  wait(1s)
+  expect state_of(tab) == before
+
+  // The debt still has the four seconds that it had.
+  tab.click("Carry on")
+  wait(3700ms)
+  expect debtors(tab).has(voice)
+  wait(600ms)
+  expect notes_of(tab, [voice]).is_empty()
+}
+
+test "a stalled page takes only a quarter of a second from a debt for each frame" {
+  (tab, _) = start_in_debt()
+  tab.set_frame_rate(1)
+  wait(10s)
+  expect tab.texts(css(".timer")) == ["4"]
+}
