@@ -4,9 +4,9 @@ import ./chord
 import ./name_reader { range, read_symbol, read_words }
 import ./pitch { Note }
 
-pub fn start(piece: Str) -> BrowserTab {
+pub fn start(piece: Str, frame_rate: Int = 10) -> BrowserTab {
   tab = open_tab("/")
-  tab.set_frame_rate(10)
+  tab.set_frame_rate(frame_rate)
 
   // Sound would move every test to Chromium. test/sound.mjs listens to it instead.
   tab.click("Mute")

@@ -1,0 +1,170 @@
+// Plays generated games on the page, beside a referee who knows only README.md's rules. The referee
+// uses none of the page's code, and takes from the page only where each kitten said it would land.
+import random
+import test_tabs { BrowserTab, css, wait }
+import ./helpers { is_clash, is_named_truly, note_at, notes_of, start, voices }
+
+with test_tabs
+
+// These are in milliseconds, and the piece is Zoomies.
+const frame_time = 200
+const debt_time = 3200
+
+const kittens: List<Text> = ["miso", "pepper"]
+const ranges: List<(Int, Int)> = [(64, 84), (55, 75), (48, 68)]
+
+data Seat { note: Int, time_left: Int? = none, is_silent: Bool = false }
+
+data Referee {
+  seats: List<Seat> = [Seat { note: 76 }, Seat { note: 67 }, Seat { note: 60 }],
+  paws: List<Int?> = [none, none],
+  steps: List<Text> = [],
+  streak: Int = 0,
+  purrs: Int = 0,
+}
+
+fn Referee.heard(self, without: Int? = none) -> List<Int> {
+  playing = [0, 1, 2].filter(row => row != without and not @seats[row].is_silent)
+  playing.map(row => @seats[row].note) + @paws.filter_map(paw => paw)
+}
+
+fn Referee.fits(self, row: Int, note: Int) -> Bool {
+  ranges[row].0 <= note <= ranges[row].1
+    and not @heard(without: row).any(other => is_clash(note, other))
+}
+
+fn Referee.step(edit self, row: Int, to: Int) {
+  if not (ranges[row].0 <= to <= ranges[row].1) { return }
+  time_left = if @fits(row, to) { none } else { some(@seats[row].time_left else debt_time) }
+  @seats[row] = Seat { note: to, time_left }
+  @pay()
+}
+
+fn Referee.pass_frame(edit self, landing: (Int, Int)?) {
+  for row in 0..3 {
+    left = @seats[row].time_left else continue
+    @seats[row].time_left = left - frame_time
+    if left <= frame_time {
+      @seats[row] = Seat { note: @seats[row].note, is_silent: true }
+      @steps = @steps.map(step => if step == "pending" { "sour" } else { step })
+      @streak = 0
+    }
+  }
+
+  if landing is some((kitten, key)) {
+    @paws[kitten] = key
+    @steps.push("pending")
+    for row in 0..3 {
+      Seat { note, time_left, is_silent } = copy @seats[row]
+      owes = if is_silent { not @fits(row, note) } else { is_clash(note, key) }
+      @seats[row] = Seat {
+        note,
+        time_left: if owes { time_left else debt_time } else { time_left },
+      }
+    }
+  }
+
+  @pay()
+}
+
+fn Referee.pay(edit self) {
+  if @seats.any(seat => seat.is_silent or seat.time_left is not none) { return }
+  while @steps.find("pending") is some(at) {
+    @steps[at] = "intentional"
+    @purrs += 10 * Set.of(@heard().map(note => note % 12)).size * min(1 + @streak / 4, 4)
+    @streak += 1
+  }
+}
+
+fn Referee.check(self, tab: BrowserTab) {
+  for row, voice in voices {
+    seat = @seats[row]
+    expect note_at(tab, ".pin.by-{voice}") == seat.note
+    expect notes_of(tab, [voice]).first() == if seat.is_silent { none } else { seat.note }
+    expect tab.texts(css(".pin.by-{voice} .timer")).first()
+      == seat.time_left.map(left => "{left.ceil_div(1000)}")
+  }
+
+  expect kittens.map(kitten => notes_of(tab, [kitten]).first()) == @paws
+  expect tab.texts(css(".purrs > *"))
+    == ["Streak {@streak} · ×{min(1 + @streak / 4, 4)}", "{@purrs.with_commas()} purrs"]
+  for verdict in ["pending", "intentional", "sour"] {
+    expect tab.count(css("[data-verdict={verdict}]")) == @steps.count(step => step == verdict)
+  }
+
+  expect is_named_truly(tab)
+}
+
+fn pass_frame(tab: BrowserTab, edit referee: Referee) {
+  target = if tab.count(css(".target")) == 1 { some(note_at(tab, ".target")) } else { none }
+  hopper =
+    kittens.find_where(it => tab.count(css(".cat.by-{it}:is(.is-crouching, .is-leaping)")) > 0)
+  wait(Duration.from_ms(frame_time))
+  if target is some(key) and hopper is some(kitten) and tab.count(css(".target")) == 0 {
+    referee.pass_frame((kitten, key))
+  } else {
+    referee.pass_frame(none)
+  }
+}
+
+const sizes: List<Int> = [-2, -1, 1, 2]
+
+fn press_key(tab: BrowserTab, edit referee: Referee, row: Int, column: Int) {
+  tab.press(["qwer", "asdf", "zxcv"][row][column..column + 1])
+  referee.step(row, referee.seats[row].note + sizes[column])
+}
+
+fn settle_debts(tab: BrowserTab, edit referee: Referee) {
+  for row in 0..3 {
+    if referee.seats[row].time_left is none { continue }
+    column =
+      sizes.find_where(size => referee.fits(row, referee.seats[row].note + size)) else continue
+    press_key(tab, edit referee, row, column)
+  }
+}
+
+type Act = press(row: Int, column: Int) | settle | dawdle | pause
+
+fn play(acts: [Act]) -> Referee {
+  tab = start("Zoomies", frame_rate: 1000 / frame_time)
+  var referee = Referee {}
+  for act in acts {
+    match act {
+      :press(row, column) => press_key(tab, edit referee, row, column)
+      :settle => settle_debts(tab, edit referee)
+      :dawdle => for _ in 0..6 { pass_frame(tab, edit referee) }
+      :pause => {
+        tab.press("escape")
+        wait(5s)
+        referee.check(tab)
+        tab.click("Carry on")
+      }
+    }
+
+    referee.check(tab)
+    pass_frame(tab, edit referee)
+    referee.check(tab)
+  }
+
+  referee
+}
+
+// A game on the page takes seconds, so this plays a few long ones and not hundreds of short ones.
+test "the page agrees with the referee, however it's played" {
+  set_time_limit(120s)
+  var rng = random.new(each(0..4))
+  _ = play(List.filled_by(50, _ => match rng.below(10) {
+    0 => Act.pause
+    1..=2 => :dawdle
+    3..=5 => :settle
+    else => :press(rng.below(3), rng.below(4))
+  }))
+}
+
+// Those games are too careless to reach the top multiplier.
+test "the page agrees with the referee through a long streak, and the sour note that ends it" {
+  set_time_limit(120s)
+  careful = List.filled(32, 0).flat_map(_ => [Act.dawdle, :settle])
+  referee = play(careful + [:dawdle, :pause, :dawdle, :dawdle, :dawdle, :dawdle])
+  expect referee.steps[..16].all(step => step == "intentional") and referee.steps.has("sour")
+}
