@@ -13,6 +13,12 @@ pub type Playback {
   pub readonly length: Int,
 }
   claim @chords.size > 0 and @starts.size == @chords.size
+  // The chords come in order, on the beat, and each lasts for at least one.
+  claim @starts[0] == 0 and every i, start in @starts {
+    start % beat_time == 0
+      and start + beat_time <= @length
+      and every later in i + 1..@starts.size { start + beat_time <= @starts[later] }
+  }
 
 // A clash is a passing note of one beat, and a sweet chord is held for two. A chord is held for one
 // more where that lets a kitten land on a strong beat.
@@ -36,6 +42,15 @@ pub fn Playback.start_of(self, index: Size) -> Int { @starts[index] }
 // Which chord is sounding at `time`.
 pub fn Playback.index_at(self, time: Int) -> Size {
   @starts.find_last_where(start => start <= time) else 0
+}
+
+// No chord is skipped, even on a page that's stalling: each is the one that's played for a whole
+// beat, which is longer than any tick.
+pub proof fn every_chord_is_played(playback: Playback, index: Size, time: Int) {
+  require index < playback.chords.size
+  require playback.start_of(index) <= time < playback.start_of(index) + beat_time
+  claim playback.index_at(time) == index and time < playback.length
+  claim game.longest_tick < beat_time
 }
 
 // The hop that leads from this chord to the next, if one does.
