@@ -41,3 +41,18 @@ test "a piece's best is kept, and a worse or abandoned performance doesn't repla
   expect tab.texts(css(".record")).map(it => it.starts_with("Best")) == [true, false, false]
   expect tab.is_visible("Best: {purrs}") and tab.is_visible(role(:img, "1 of 3 stars"))
 }
+
+test "two tabs that play at once both keep their bests, and a better one replaces a worse" {
+  set_time_limit(120s)
+  first = start("Zoomies", frame_rate: 4)
+  second = start("Lullaby", frame_rate: 4)
+  wait(82s)
+  first.click("Choose a piece")
+  expect first.texts(css(".record")).map(it => it.starts_with("Best")) == [true, false, true]
+  expect first.count(role(:img, "0 of 3 stars")) == 2
+
+  second.click("Play Lullaby again")
+  _ = play_through(second, 12)
+  (purrs, _) = second.texts(css(".total strong"))[0].cut(' ')
+  expect first.is_visible("Best: {purrs}") and first.is_visible(role(:img, "3 of 3 stars"))
+}

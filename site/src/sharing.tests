@@ -34,3 +34,13 @@ test "a damaged link says so, and leaves the menu" {
   tab = open_tab("/#duet=2tm")
   expect tab.has_text(css(".toast"), "chewed") and tab.is_visible("Play Lullaby")
 }
+
+test "a link that's opened in the middle of a piece abandons it, and sets no record" {
+  tab = start("Zoomies", frame_rate: 4)
+  wait(2s)
+  tab.visit("/#duet=2tmi_")
+  wait(90s)
+  expect tab.texts(css("#chords strong")) == ["A♭aug + G"] and tab.count(css(".total")) == 0
+  tab.click("Accompany a kitten yourself")
+  expect not tab.texts(css(".record")).any(it => it.starts_with("Best"))
+}
