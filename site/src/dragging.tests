@@ -149,3 +149,12 @@ test "a second finger can't take a voice that's held, or let go of it" {
   tab.finger_up(finger: 1)
   expect notes_of(tab, ["cello"]) == [57]
 }
+
+test "a pin that's caught by its very edge stays on its note, and the forecast names where it's going" {
+  tab = start("Lullaby")
+  tab.point_at(css(".stage"), x_of(60) + 30.0, rail_of("cello") - 37.0)
+  tab.pointer_down()
+  expect tab.texts(css(".forecast")) == ["C · Fits"]
+  tab.point_at(css(".stage"), x_of(57) + 30.0, rail_of("cello") - 37.0)
+  expect tab.texts(css(".forecast")) == ["A · Fits"]
+}

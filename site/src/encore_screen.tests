@@ -1,5 +1,7 @@
-import test_tabs { becomes_true, css, role, wait }
-import ./helpers { all_but, is_named_truly, name_on_stage, notes_of, play_through, start }
+import test_tabs { becomes_true, css, open_tab, role, wait }
+import ./helpers {
+  all_but, is_named_truly, name_on_stage, note_at, notes_of, play_through, start, voices,
+}
 
 with test_tabs
 
@@ -51,4 +53,43 @@ test "the review counts the steps that were saved, and the playback can be steer
 
   tab.click("Play Lullaby again")
   expect tab.is_visible("0 purrs") and notes_of(tab, all_but("")) == [76, 67, 60]
+}
+
+// Miso lands on A flat, which the horn settles. Then the cello steps into a clash and goes sour,
+// and the clarinet leaps to C.
+const duet = "/#duet=2tm__2tmi_2umi_2uoi_2u_i_Zu_i_"
+
+test "each card plays from its own chord, and is marked if that clashes" {
+  tab = open_tab(duet)
+  tab.click("Mute")
+  chords: List<(List<Int>, Bool)> = [
+    ([76, 67, 60], false), ([76, 67, 60], true), ([76, 68, 60], false),
+    ([76, 68, 62], true), ([76, 68, 62], false), ([84, 68, 62], false),
+  ]
+  for i, (pins, clashes) in chords {
+    card = "#chords li:nth-child({i + 1}) button"
+    tab.click(css(card))
+    expect tab.attribute(css(card), "aria-current") == "true" and is_named_truly(tab)
+    expect voices.map(voice => note_at(tab, ".pin.by-{voice}")) == pins
+    expect (tab.count(css("{card}.clashing")) == 1) == clashes
+  }
+}
+
+test "hiding the tab stops a playback where it is" {
+  tab = open_tab(duet)
+  tab.click("Mute")
+  tab.click("Listen")
+  wait(1s)
+  tab.hide()
+  tab.show()
+  wait(5s)
+  expect tab.is_visible("Listen") and tab.count(css("li:nth-child(2) [aria-current=true]")) == 1
+}
+
+test "playing again is the same piece again" {
+  set_time_limit(120s)
+  tab = start("Promenade", frame_rate: 4)
+  wait(85s)
+  tab.click("Play Promenade again")
+  expect tab.count(css("[data-verdict=ahead]")) == 18
 }

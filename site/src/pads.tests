@@ -64,3 +64,14 @@ test "each button moves its own voice by its own step" {
     }
   }
 }
+
+test "each button tells a screen reader what its step would do" {
+  tab = start("Lullaby")
+
+  // The cello owes on C sharp, a tritone below the horn's G, and the clarinet is on E.
+  tab.press("c")
+  said = [
+    "Cello down 1", "Cello up 1", "Horn up 1", "Horn down 1", "Clarinet up 1", "Clarinet down 2",
+  ].map(label => tab.attribute(label, "aria-description") else "")
+  expect said == ["Settles it", "Settles it", "Fits", "Fits", "Fits", "Clashes"]
+}

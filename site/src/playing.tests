@@ -1,5 +1,8 @@
 import test_tabs { css, role, wait }
-import ./helpers { all_but, is_named_truly, name_on_stage, note_at, notes_of, start, start_in_debt }
+import ./helpers {
+  all_but, debtors, is_named_truly, name_on_stage, note_at, notes_of, start, start_in_debt,
+}
+import ./pitch { Note }
 
 with test_tabs
 
@@ -51,4 +54,29 @@ test "the coach points out a detour for a voice that's boxed in" {
   tab.press("s")
   expect tab.has_text(css(".coach"), "The horn clashes with the clarinet, 2 semitones away.")
   expect tab.count(css(".detour")) == 0 and note_at(tab, ".way-out") == 72
+}
+
+test "the coach names the key that's coming, and the debt that's due first" {
+  tab = start("Lullaby")
+  wait(500ms)
+  expect tab.has_text(
+    css(".coach"),
+    "Miso is about to land on {pitch.name(Note(note_at(tab, ".target")))}.",
+  )
+  tab.press("c")
+  wait(500ms)
+  tab.press("r")
+  expect debtors(tab) == ["clarinet", "cello"] and tab.has_text(css(".coach"), "The cello clashes")
+}
+
+test "the kittens take a different stroll each time" {
+  tab = start("Zoomies")
+  var first_keys = Set<Int>()
+  for _ in 0..8 {
+    wait(200ms)
+    first_keys.add(note_at(tab, ".target"))
+    for label in ["Pause", "Leave this piece", "Play Zoomies"] { tab.click(label) }
+  }
+
+  expect first_keys.size > 1
 }

@@ -2,7 +2,7 @@
 // uses none of the page's code, and takes from the page only where each kitten said it would land.
 import random
 import test_tabs { BrowserTab, css, wait }
-import ./helpers { is_clash, is_named_truly, note_at, notes_of, start, voices }
+import ./helpers { is_clash, is_named_truly, note_at, notes_of, start, voices, ways_out }
 
 with test_tabs
 
@@ -11,6 +11,7 @@ const frame_time = 200
 const debt_time = 3200
 
 const kittens: List<Text> = ["miso", "pepper"]
+const sizes: List<Int> = [-2, -1, 1, 2]
 const ranges: List<(Int, Int)> = [(64, 84), (55, 75), (48, 68)]
 
 data Seat { note: Int, time_left: Int? = none, is_silent: Bool = false }
@@ -83,6 +84,12 @@ fn Referee.check(self, tab: BrowserTab) {
     expect notes_of(tab, [voice]).first() == if seat.is_silent { none } else { seat.note }
     expect tab.texts(css(".pin.by-{voice} .timer")).first()
       == seat.time_left.map(left => "{left.ceil_div(1000)}")
+    if seat.time_left is some(left) {
+      expect tab.attribute(css(".pin.by-{voice} .timer .left"), "stroke-dasharray")
+        == "{(100.0 * F64(left) / F64(debt_time)).to_fixed(1)} 100"
+      expect ways_out(tab, voice)
+        == sizes.map(size => seat.note + size).filter(to => @fits(row, to))
+    }
   }
 
   expect kittens.map(kitten => notes_of(tab, [kitten]).first()) == @paws
@@ -106,8 +113,6 @@ fn pass_frame(tab: BrowserTab, edit referee: Referee) {
     referee.pass_frame(none)
   }
 }
-
-const sizes: List<Int> = [-2, -1, 1, 2]
 
 fn press_key(tab: BrowserTab, edit referee: Referee, row: Int, column: Int) {
   tab.press(["qwer", "asdf", "zxcv"][row][column..column + 1])
