@@ -50,6 +50,14 @@ test "however a pause begins, no key or wait changes anything in it" {
   expect notes_of(tab, [voice]).is_empty()
 }
 
+test "an Escape that's held down leaves the piece paused" {
+  (tab, _) = start_in_debt()
+  tab.key_down("escape")
+  tab.key_repeat("escape")
+  tab.key_up("escape")
+  expect tab.is_visible("Paused")
+}
+
 test "a stalled page takes only a quarter of a second from a debt for each frame" {
   (tab, _) = start_in_debt()
   tab.set_frame_rate(1)
