@@ -1,5 +1,5 @@
 import test_tabs { BrowserTab, css, wait }
-import ./helpers { debtors, notes_of, start_in_debt, voices }
+import ./helpers { debtors, notes_of, start, start_in_debt, voices }
 
 with test_tabs
 
@@ -56,6 +56,31 @@ test "an Escape that's held down leaves the piece paused" {
   tab.key_repeat("escape")
   tab.key_up("escape")
   expect tab.is_visible("Paused")
+}
+
+test "holding a key does just what pressing it does, whatever has the focus" {
+  (control, key) = each(
+    ("Mute", "escape"),
+    ("Mute", "x"),
+    ("Pause", "enter"),
+    ("Cello down 1", "enter"),
+    ("Carry on", "escape"),
+    ("Carry on", "enter"),
+    ("Got it", "escape"),
+    ("Got it", "enter"),
+  )
+  tab = start("Lullaby")
+  if control == "Carry on" { interrupt(tab, :button) }
+  if control == "Got it" { interrupt(tab, :help) }
+  tab.focus(control)
+  before = tab.screen()
+  tab.key_down(key)
+  pressed = tab.screen()
+  expect pressed != before
+  for _ in 0..3 {
+    tab.key_repeat(key)
+    expect tab.screen() == pressed
+  }
 }
 
 test "a stalled page takes only a quarter of a second from a debt for each frame" {
