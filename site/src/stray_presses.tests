@@ -1,0 +1,28 @@
+// A screen can change under a hand that's already on its way down.
+import test_tabs { BoundingBox, BrowserTab, becomes_true, css, wait }
+import ./helpers { start }
+
+with test_tabs
+
+// Clicks whatever is now where `box` was.
+fn click_in(tab: BrowserTab, box: BoundingBox) {
+  page = tab.bounding_box(css("html"))
+  tab.point_at(css("html"), box.x + box.width / 2.0 - page.x, box.y + box.height / 2.0 - page.y)
+  tab.pointer_down()
+  tab.pointer_up()
+}
+
+fn wait_for_the_end(tab: BrowserTab) {
+  wait(79s)
+  expect becomes_true(2s, () => tab.count(css("#chords")) == 1)
+}
+
+test "on a phone, a tap for the cello that comes just after the end leaves the duet" {
+  set_time_limit(120s)
+  tab = start("Lullaby", frame_rate: 4)
+  tab.resize(390, 760)
+  pad = tab.bounding_box("Cello up 1")
+  wait_for_the_end(tab)
+  click_in(tab, pad)
+  expect tab.count(css("#chords")) == 1
+}
