@@ -26,3 +26,23 @@ test "on a phone, a tap for the cello that comes just after the end leaves the d
   click_in(tab, pad)
   expect tab.count(css("#chords")) == 1
 }
+
+// This doesn't depend on where a screen's size puts the buttons.
+test "no button can throw a duet away in the moment after its piece ends" {
+  set_time_limit(120s)
+  tab = start("Lullaby", frame_rate: 4)
+  for _ in 0..2 {
+    wait_for_the_end(tab)
+    chords = tab.texts(css("#chords li"))
+    for _ in 0..2 {
+      for label in tab.texts(css("button:not([disabled], #chords *, .masthead *, .toast *)")) {
+        tab.click(label)
+        expect tab.texts(css("#chords li")) == chords
+      }
+
+      wait(600ms)
+    }
+
+    tab.click("Play Lullaby again")
+  }
+}
