@@ -3,6 +3,7 @@ import icons { Icon }
 import ./chord
 import ./encore
 import ./game { Game }
+import ./piece { Piece }
 import ./pitch
 import ./playback { Playback }
 import ./players { Sounding }
@@ -50,14 +51,26 @@ pub view Encore(layout: Layout, duet: Playback, game: Game?) {
       <button on.click={sharing.copy_link(duet.chords)}>
         <Icon name={icons.link}/>"Copy link"
       </button>
-      <button on.click={session.leave()}>"Choose a piece"</button>
-      <button class="primary" on.click={session.start(played.piece)}>
-        "Play {played.piece.title} again"
-      </button>
+      <Exits piece={played.piece}/>
     } else {
       <button class="primary" on.click={sharing.end_visit()}>"Accompany a kitten yourself"</button>
     }
   </div>
+}
+
+// These throw the duet away, and can appear under a finger that was going for an arrow button.
+view Exits(piece: Piece) {
+  var has_just_ended = true
+
+  task let_hands_stop {
+    await sleep(1s)
+    @has_just_ended = false
+  }
+
+  <button disabled={@has_just_ended} on.click={session.leave()}>"Choose a piece"</button>
+  <button class="primary" disabled={@has_just_ended} on.click={session.start(piece)}>
+    "Play {piece.title} again"
+  </button>
 }
 
 view Chords(chords: [Sounding]) {

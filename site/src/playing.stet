@@ -23,7 +23,11 @@ pub view Playing(layout: Layout) {
 
 // The Escape that brought this up may still be held down, and mustn't close it again.
 pub view Paused() {
-  <dialog.AlertDialog aria-label="Paused" on.close={session.resume()} on.keydown.escape={if event.repeat { event.prevent_default() }}>
+  <dialog.AlertDialog
+    aria-label="Paused"
+    on.close={session.resume()}
+    on.keydown.escape={if event.repeat { event.prevent_default() }}
+  >
     <h2>"Paused"</h2>
     <p>"The kittens will wait, for once."</p>
     <footer class="row">
