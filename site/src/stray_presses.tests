@@ -1,6 +1,6 @@
 // A screen can change under a hand that's already on its way down.
-import test_tabs { BoundingBox, BrowserTab, becomes_true, css, wait }
-import ./helpers { start }
+import test_tabs { BoundingBox, BrowserTab, becomes_true, css, open_tab, wait }
+import ./helpers { notes_of, start, voices }
 
 with test_tabs
 
@@ -45,4 +45,12 @@ test "no button can throw a duet away in the moment after its piece ends" {
 
     tab.click("Play Lullaby again")
   }
+}
+
+test "a double click on a piece starts it, and moves no voice" {
+  tab = open_tab("/")
+  tab.click("Mute")
+  button = tab.bounding_box("Play Promenade")
+  for _ in 0..2 { click_in(tab, button) }
+  expect notes_of(tab, voices) == [76, 67, 60]
 }
