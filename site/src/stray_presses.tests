@@ -1,13 +1,14 @@
 // A screen can change under a hand that's already on its way down.
-import test_tabs { BoundingBox, BrowserTab, becomes_true, css, open_tab, wait }
+import test_tabs { BoundingBox, BrowserTab, becomes_true, css, open_tab, role, wait }
 import ./helpers { notes_of, start, voices }
 
 with test_tabs
 
 // Clicks whatever is now where `box` was.
 fn click_in(tab: BrowserTab, box: BoundingBox) {
-  page = tab.bounding_box(css("html"))
-  tab.point_at(css("html"), box.x + box.width / 2.0 - page.x, box.y + box.height / 2.0 - page.y)
+  front = css(if tab.count(css("dialog")) > 0 { "dialog" } else { "html" })
+  corner = tab.bounding_box(front)
+  tab.point_at(front, box.x + box.width / 2.0 - corner.x, box.y + box.height / 2.0 - corner.y)
   tab.pointer_down()
   tab.pointer_up()
 }
@@ -53,4 +54,35 @@ test "a double click on a piece starts it, and moves no voice" {
   button = tab.bounding_box("Play Promenade")
   for _ in 0..2 { click_in(tab, button) }
   expect notes_of(tab, voices) == [76, 67, 60]
+}
+
+test "a click that changes the screen does nothing more if it's doubled" {
+  set_time_limit(120s)
+  (width, height) = each((1280, 800), (390, 760), (844, 390))
+  tab = start("Lullaby", frame_rate: 4)
+  tab.resize(width, height)
+  for label in [
+    "Pause", "Carry on", "Pause", "Leave this piece", "Play Lullaby", "Pause", "Leave this piece",
+    "Play Zoomies",
+  ] {
+    button = tab.bounding_box(label)
+    click_in(tab, button)
+    shown = (tab.texts(css("button")), notes_of(tab, voices))
+    expect not tab.is_visible(role(:button, label))
+    wait(250ms)
+    click_in(tab, button)
+    expect (tab.texts(css("button")), notes_of(tab, voices)) == shown
+    wait(250ms)
+  }
+}
+
+test "keys work at once on a new screen, and quick clicks do a third of a second later" {
+  tab = open_tab("/")
+  tab.click("Mute")
+  tab.click("Play Promenade")
+  tab.press("x")
+  expect notes_of(tab, voices) == [76, 67, 59]
+  wait(333ms)
+  for _ in 0..2 { click_in(tab, tab.bounding_box("Horn down 1")) }
+  expect notes_of(tab, voices) == [76, 65, 59]
 }
