@@ -28,6 +28,7 @@ html, body { background: var(--night); color: var(--cream) }
 
 /* The stage is 1200 by 540, and gets whatever height the bars around it leave. */
 main { display: grid; grid-template-columns: minmax(0, 1fr); gap: 10px; max-width: clamp(800px, (100dvh - 268px) * 1200 / 540 + 40px, 1560px); margin: 0 auto; padding: 10px 20px 16px; background: none; color: inherit }
+.untouchable { pointer-events: none; user-select: none }
 
 .masthead { display: flex; align-items: center; gap: 4px }
 .masthead h1 { margin: 0 auto 0 0; font-size: 1.35rem; font-style: italic; font-weight: 400 }

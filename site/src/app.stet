@@ -3,6 +3,7 @@ import widgets/shortcuts
 import widgets/toasts
 import ./concert { Concert }
 import ./demo { Demo }
+import ./double_click
 import ./dragging
 import ./encore
 import ./encore_screen { Encore }
@@ -56,6 +57,8 @@ task follow_window {
 }
 
 fn press(event: KeyEvent) {
+  double_click.note_key()
+
   // A key that's held down would run its voice off along the rail.
   if session.phase != :playing or event.repeat { return }
   if @listener.press(event, pads.commands) is some(step) { pads.take_step(step) }
@@ -72,7 +75,12 @@ fn show_help() {
 }
 
 view Page() {
-  <main class="dark" on.keydown={press(event)}>
+  <main
+    class="dark"
+    class.untouchable={double_click.would_stray}
+    on.keydown={press(event)}
+    on.pointerup={double_click.note_click()}
+  >
     <Masthead/>
     match session.phase {
       :choosing => <Menu layout={@layout}/>

@@ -1,6 +1,6 @@
 import test_tabs { css, open_tab, wait }
 import ./helpers {
-  all_but, debtors, is_clash, note_at, notes_of, start, start_in_debt, voices, ways_out,
+  all_but, debtors, go_by, is_clash, note_at, notes_of, start, start_in_debt, voices, ways_out,
 }
 
 with test_tabs
@@ -98,11 +98,11 @@ test "each screen fits a phone, where a finger can drag a pin" {
     expect not tab.overflows_horizontally(css("html"))
     expect tab.bounding_boxes(css("main > * > button, .pads"))
       .all(box => box.y + box.height <= 720.0)
-    tab.click(next)
+    go_by(tab, next)
   }
 
   tab.click("Got it")
-  tab.click("Carry on")
+  go_by(tab, "Carry on")
   tab.finger_down(css(".stage"), 216.0, 227.0)
   tab.finger_move(css(".stage"), 174.0, 227.0)
   tab.finger_up()

@@ -10,8 +10,16 @@ pub fn start(piece: Str, frame_rate: Int = 10) -> BrowserTab {
 
   // Sound would move every test to Chromium. test/sound.mjs listens to it instead.
   tab.click("Mute")
-  tab.click("Play {piece}")
+
+  // After a click, the page would ignore the pointer for a moment of the piece's time.
+  tab.press_in("Play {piece}", "enter")
   tab
+}
+
+// Clicks a button that changes the screen, and waits until the next click isn't a double one.
+pub fn go_by(tab: BrowserTab, button: Str) {
+  tab.click(button)
+  wait(333ms)
 }
 
 pub fn note_at(tab: BrowserTab, selector: Str) -> Int {

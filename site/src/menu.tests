@@ -1,5 +1,5 @@
 import test_tabs { css, open_tab, role, wait }
-import ./helpers { all_but, notes_of, play_through, start }
+import ./helpers { all_but, go_by, notes_of, play_through, start }
 
 with test_tabs
 
@@ -33,10 +33,10 @@ test "a piece's best is kept, and a worse or abandoned performance doesn't repla
   tab.click("Play Lullaby again")
   wait(81s)
   expect tab.is_visible(role(:img, "0 of 3 stars"))
-  tab.click("Choose a piece")
-  tab.click("Play Zoomies")
-  tab.click("Pause")
-  tab.click("Leave this piece")
+  for button in ["Choose a piece", "Play Zoomies", "Pause", "Leave this piece"] {
+    go_by(tab, button)
+  }
+
   tab.reload()
   expect tab.texts(css(".record")).map(it => it.starts_with("Best")) == [true, false, false]
   expect tab.is_visible("Best: {purrs}") and tab.is_visible(role(:img, "1 of 3 stars"))

@@ -1,6 +1,6 @@
 import test_tabs { css, role, wait }
 import ./helpers {
-  all_but, debtors, is_named_truly, name_on_stage, note_at, notes_of, start, start_in_debt,
+  all_but, debtors, go_by, is_named_truly, name_on_stage, note_at, notes_of, start, start_in_debt,
 }
 import ./pitch { Note }
 
@@ -75,7 +75,7 @@ test "the kittens take a different stroll each time" {
   for _ in 0..8 {
     wait(200ms)
     first_keys.add(note_at(tab, ".target"))
-    for label in ["Pause", "Leave this piece", "Play Zoomies"] { tab.click(label) }
+    for label in ["Pause", "Leave this piece", "Play Zoomies"] { go_by(tab, label) }
   }
 
   expect first_keys.size > 1

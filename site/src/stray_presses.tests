@@ -70,7 +70,8 @@ test "a click that changes the screen does nothing more if it's doubled" {
     shown = (tab.texts(css("button")), notes_of(tab, voices))
     expect not tab.is_visible(role(:button, label))
     wait(250ms)
-    click_in(tab, button)
+    tab.pointer_down()
+    tab.pointer_up()
     expect (tab.texts(css("button")), notes_of(tab, voices)) == shown
     wait(250ms)
   }
