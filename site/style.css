@@ -37,7 +37,7 @@ main { display: grid; grid-template-columns: minmax(0, 1fr); gap: 10px; max-widt
 .playable .pin, .playable .track, .playable .stop, .playable .way-out { cursor: grab }
 .playable:active, .playable:active * { cursor: grabbing }
 
-.above-stage { display: grid; grid-template-columns: 1fr auto 1fr; align-items: center; gap: 16px; height: 58px }
+.above-stage { display: grid; grid-template-columns: minmax(170px, 1fr) auto 1fr; align-items: center; gap: 16px; height: 58px; container-type: inline-size }
 .coach { margin: 0; text-align: center; font-size: 1.05rem }
 
 dialog { border-color: var(--edge); background: var(--panel); color: var(--cream) }

@@ -25,13 +25,20 @@
 
 @keyframes swell { from { scale: 1.25; color: var(--fits) } }
 
-@media (max-width: 700px) and (orientation: portrait) {
-  .chord-name { grid-area: 2 / 1 / 3 / 3; height: 56px }
-  .chord-name strong { font-size: 1.5rem }
-  .chord-name span { font-size: 0.8rem }
+/* The bar's height is fixed, so that the stage never moves. These leave room in it for a long name. */
+@container (max-width: 1100px) {
   .trail { gap: 0; max-width: 196px }
   .trail svg { width: 14px; height: 14px }
+}
+
+@container (max-width: 900px) {
+  .chord-name strong { font-size: 1.5rem }
+  .chord-name span { font-size: 0.8rem }
   .purrs { flex-direction: column-reverse; align-items: end; gap: 0 }
   .purrs strong, .review h2, .total strong { font-size: 1.15rem }
   .multiplier, .review p, .total p { font-size: 0.75rem }
+}
+
+@media (max-width: 700px) and (orientation: portrait) {
+  .chord-name { grid-area: 2 / 1 / 3 / 3; height: 56px }
 }
