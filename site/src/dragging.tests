@@ -158,3 +158,11 @@ test "a pin that's caught by its very edge stays on its note, and the forecast n
   tab.point_at(css(".stage"), x_of(57) + 30.0, rail_of("cello") - 37.0)
   expect tab.texts(css(".forecast")) == ["A · Fits"]
 }
+
+// A browser's own menu can take the mouse in the middle of a drag, and then no release is sent.
+test "a pin is put back when the browser takes the pointer away" {
+  tab = start("Lullaby")
+  carry(tab, "cello", 55)
+  tab.fire_event(css(".playable"), "lostpointercapture")
+  expect note_at(tab, ".pin.by-cello") == 60
+}
