@@ -166,3 +166,19 @@ test "a pin is put back when the browser takes the pointer away" {
   tab.fire_event(css(".playable"), "lostpointercapture")
   expect note_at(tab, ".pin.by-cello") == 60
 }
+
+test "however a drag is cut short, its pin goes back, and the next click moves only its own voice" {
+  tab = start("Lullaby")
+  carry(tab, each("cello", "clarinet"), 66)
+  match each("lostpointercapture", "pointercancel", "pause") {
+    "pause" => for _ in 0..2 { tab.press("escape") }
+    name => tab.fire_event(css(".playable"), name)
+  }
+
+  tab.point_at(css(".stage"), x_of(69), rail_of("horn"))
+  expect voices.map(voice => note_at(tab, ".pin.by-{voice}")) == [76, 67, 60]
+  tab.pointer_up()
+  tab.pointer_down()
+  tab.pointer_up()
+  expect notes_of(tab, voices) == [76, 69, 60]
+}
