@@ -49,6 +49,7 @@ pub view PlayableStage(layout: Layout) {
     on.pointermove={slide(layout, event)}
     on.pointerup={release(event.id)}
     on.pointercancel={drop(event.id)}
+    on.lostpointercapture={drop(event.id)}
   >
     <GameStage layout={layout} game={session.game} grips={@grips}/>
   </div>
