@@ -44,3 +44,10 @@ test "a link that's opened in the middle of a piece abandons it, and sets no rec
   tab.click("Accompany a kitten yourself")
   expect not tab.texts(css(".record")).any(it => it.starts_with("Best"))
 }
+
+test "going back from a link returns to the menu" {
+  tab = open_tab("/")
+  tab.visit("/#duet=2tm__")
+  tab.back()
+  expect tab.is_visible("Play Lullaby")
+}
