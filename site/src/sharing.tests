@@ -51,3 +51,12 @@ test "going back from a link returns to the menu" {
   tab.back()
   expect tab.is_visible("Play Lullaby")
 }
+
+test "an address shows the same duet, or the menu, however it's reached" {
+  addresses: List<Text> = ["/#", "/#top", "/#duet=2tm", "/#duet=2tm__", "/#duet=2tmi_2umi_"]
+  (from, to) = (addresses[each(0..5)], addresses[each(0..5)])
+  tab = open_tab(from)
+  tab.visit(to)
+  shown = css("#chords li, .pieces button")
+  expect tab.texts(shown) == open_tab(to).texts(shown) and tab.count(shown) > 0
+}
