@@ -19,16 +19,15 @@ pub action copy_link(take recording: List<Sounding>) {
   }
 }
 
-pub fn end_visit() {
-  router.replace("#")
-  session.leave()
-}
+pub fn end_visit() { router.replace("#") }
 
 live fragment = router.fragment()
 
 task open_link {
   restart on @fragment
 
+  // A visit lasts only while its link is the address.
+  if session.phase == :visiting { session.leave() }
   text = @fragment.strip_prefix(prefix) else return
   if link.read(text) is some(recording) {
     session.visit(recording)
