@@ -26,3 +26,5 @@ test "a recording reads back as it was written" (chords: List<Sounding>) {
 test "a damaged link is refused" {
   expect read(each("", "2tmZ", "2tm!_", "2t♯", "atmZ_")) is none
 }
+
+test "a link in which the kittens clash with each other is refused" { expect read("___ab") is none }
