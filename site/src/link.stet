@@ -23,6 +23,11 @@ fn letter_of(note: Note?) -> u8 {
 
 // It's none for text that's been cut short within a chord, or that the page couldn't have written.
 pub fn read(text: Str) -> List<Sounding>? {
+  // A chord that's shown as sweet has no clash in it.
+  claim if result is some(recording) {
+    every chord in recording { chord.hides_no_clash() }
+  }
+
   if text.is_empty() or text.size % letters_per_chord != 0 { return none }
   if not text.bytes.all(letter => letter == silence or letters.has(letter)) { return none }
   recording = text.bytes.chunks(letters_per_chord).map(read_chord)

@@ -90,7 +90,7 @@ pub fn Sounding.clashes_of(self, voice: Voice) -> List<Clash> {
     .filter(clash => pitch.clashes(clash.note, clash.other_note))
 }
 
-// Every clash, once. One between two voices is listed under the higher voice.
+// Every clash that a voice is in, once. One between two voices is listed under the higher voice.
 pub fn Sounding.clashes(self) -> List<Clash> {
   claim every clash: Clash {
     result.has(clash)
@@ -100,4 +100,13 @@ pub fn Sounding.clashes(self) -> List<Clash> {
   Voice.all
     .flat_map(voice => @clashes_of(voice))
     .filter(clash => not (clash.other is :voice(other) and Int(other) < Int(clash.voice)))
+}
+
+// Whether the chord has a clash listed whenever any two of its notes clash, whoever plays them.
+pub spec fn Sounding.hides_no_clash(self) -> Bool {
+  every a in @notes() {
+    every b in @notes() {
+      if pitch.clashes(a, b) { not @clashes().is_empty() }
+    }
+  }
 }
