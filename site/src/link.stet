@@ -1,4 +1,5 @@
 // Writes a recording in letters, so that a whole duet fits in a link.
+import ./ensemble { Ensemble }
 import ./pitch { Note }
 import ./players { Sounding, Voice }
 
@@ -40,5 +41,14 @@ fn read_chord(text: [u8]) -> Sounding {
 }
 
 fn is_playable(chord: Sounding) -> Bool {
+  claim if result { chord.hides_no_clash() }
+
+  proof players.only_kittens_hide_a_clash(chord)
   Voice.all.all(voice => voice.can_reach(chord.voice(voice) else voice.lowest))
+    and not (chord.paws is [some(miso), some(pepper)] and pitch.clashes(miso, pepper))
+}
+
+// So no chord that a game plays is ever taken for damage.
+pub proof fn every_ensemble_is_playable(ensemble: Ensemble) {
+  claim is_playable(ensemble.sounding())
 }

@@ -110,3 +110,37 @@ pub spec fn Sounding.hides_no_clash(self) -> Bool {
     }
   }
 }
+
+pub proof fn only_kittens_hide_a_clash(chord: Sounding) {
+  claim chord.hides_no_clash()
+    or (chord.paws is [some(miso), some(pepper)] and pitch.clashes(miso, pepper))
+
+  prove every a: Note {
+    every b: Note {
+      if chord.voices.has(a) and chord.notes().has(b) and pitch.clashes(a, b) {
+        not chord.clashes().is_empty()
+      }
+    }
+  } by {
+    clash_is_listed(chord, a, b)
+  }
+}
+
+proof fn clash_is_listed(chord: Sounding, note: Note, other_note: Note) {
+  claim if chord.voices.has(note)
+      and chord.notes().has(other_note)
+      and pitch.clashes(note, other_note) {
+    not chord.clashes().is_empty()
+  }
+
+  if pitch.clashes(note, other_note)
+      and Voice.all.first_where(it => chord.voice(it) == note) is some(voice)
+      and everyone.first_where(it => chord.of(it) == other_note) is some(other) {
+    if other is :voice(higher) and Int(higher) < Int(voice) {
+      prove chord.clashes()
+        .has(Clash { voice: higher, note: other_note, other: :voice(voice), other_note: note })
+    } else {
+      prove chord.clashes().has(Clash { voice, note, other, other_note })
+    }
+  }
+}
