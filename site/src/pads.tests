@@ -75,3 +75,10 @@ test "each button tells a screen reader what its step would do" {
   ].map(label => tab.attribute(label, "aria-description") else "")
   expect said == ["Settles it", "Settles it", "Fits", "Fits", "Fits", "Clashes"]
 }
+
+test "in a narrow window, the help still says which keys move the cello" {
+  tab = start("Lullaby")
+  tab.resize(800, 700)
+  tab.click("How it works")
+  expect tab.texts(css("dialog kbd")).has("Z")
+}
