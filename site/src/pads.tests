@@ -76,9 +76,10 @@ test "each button tells a screen reader what its step would do" {
   expect said == ["Settles it", "Settles it", "Fits", "Fits", "Fits", "Clashes"]
 }
 
-test "in a narrow window, the help still says which keys move the cello" {
+test "at any width, the help shows the keys of each voice in the order of its arrows" {
   tab = start("Lullaby")
-  tab.resize(800, 700)
+  tab.resize(each(360, 800, 1280), 700)
   tab.click("How it works")
-  expect tab.texts(css("dialog kbd")).has("Z")
+  expect tab.texts(css("dialog .keys li")).map(line => line.replace(" ", ""))
+    == ["ClarinetQWER", "HornASDF", "CelloZXCV"]
 }
