@@ -8,3 +8,6 @@ button { margin-top: 16px }
 .ruler { display: grid; grid-template-columns: repeat(12, 1fr); gap: 3px; margin: 10px 0 0; padding: 0; list-style: none }
 .ruler li { margin: 0; padding: 2px 0; border-radius: 6px; background: var(--night); color: var(--dim); font-size: 0.8rem; text-align: center }
 .ruler .harsh { background: var(--clash); color: var(--ink); font-weight: 700 }
+
+.keys { display: flex; flex-wrap: wrap; gap: 6px 20px; margin: 8px 0 0; padding: 0 }
+.keys li { display: flex; align-items: center; gap: 4px; margin: 0 }

@@ -1,6 +1,9 @@
 // The rules, for anyone who wants to know why.
 import widgets/dialog
+import widgets/shortcuts { KeyCaps }
+import ./pads
 import ./pitch
+import ./players { Voice }
 
 pub view Help(on.close) {
   <dialog.Dialog aria-label="How it works" on.close={on.close()} class="help">
@@ -27,8 +30,16 @@ pub view Help(on.close) {
     </p>
     <h3>"Moving a voice"</h3>
     <p>
-      "Drag its pin, tap a spot on its rail, or use the arrow buttons. The letters on those buttons are keys, and Escape pauses."
+      "Drag its pin, tap a spot on its rail, or use the arrow buttons. These keys press the arrows, from left to right, and Escape pauses."
     </p>
+    <ul class="keys">
+      for voice in Voice.all {
+        <li>
+          {voice.title}
+          for command in pads.commands_of(voice) key command.label { <KeyCaps keys={command.keys}/> }
+        </li>
+      }
+    </ul>
     <button class="primary" on.click={on.close()}>"Got it"</button>
   </dialog.Dialog>
 }

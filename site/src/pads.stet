@@ -17,7 +17,7 @@ const rows: List<List<Keys>> = [["q", "w", "e", "r"], ["a", "s", "d", "f"], ["z"
 
 pub const commands: List<Command<Step>> = Voice.all.flat_map(commands_of)
 
-fn commands_of(voice: Voice) -> List<Command<Step>> {
+pub fn commands_of(voice: Voice) -> List<Command<Step>> {
   List.filled_by(sizes.size, i => {
     way = if sizes[i] < 0 { "down" } else { "up" }
     Command {
