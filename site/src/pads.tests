@@ -83,3 +83,10 @@ test "at any width, the help shows the keys of each voice in the order of its ar
   expect tab.texts(css("dialog .keys li")).map(line => line.replace(" ", ""))
     == ["ClarinetQWER", "HornASDF", "CelloZXCV"]
 }
+
+test "with only a keyboard, you can see that a step would clash before you take it" {
+  tab = start("Lullaby")
+  tab.focus("Cello down 1")
+  tab.press("tab")
+  expect tab.has_text(css(".pads"), "C♯ · Clashes")
+}
