@@ -1,5 +1,7 @@
 import test_tabs { css }
-import ./helpers { debtors, note_at, notes_of, start, start_in_debt, voices, ways_out }
+import ./helpers {
+  all_but, debtors, is_clash, note_at, notes_of, start, start_in_debt, voices, ways_out,
+}
 
 with test_tabs
 
@@ -89,4 +91,18 @@ test "with only a keyboard, you can see that a step would clash before you take 
   tab.focus("Cello down 1")
   tab.press("tab")
   expect tab.has_text(css(".pads"), "C♯ · Clashes")
+}
+
+test "each arrow that Tab reaches shows where it leads and whether that clashes, and no other does" {
+  (tab, debtor) = start_in_debt()
+  tab.focus("Mute")
+  for voice in voices.reversed() {
+    for size in [-2, -1, 1, 2] {
+      tab.press("tab")
+      to = note_at(tab, ".pin.by-{voice}") + size
+      clashes = notes_of(tab, all_but(voice)).any(other => is_clash(to, other))
+      words = if clashes { "Clashes" } else if voice == debtor { "Settles it" } else { "Fits" }
+      expect tab.texts(css(".pads .outlook")) == ["{pitch.name(Note(to))} · {words}"]
+    }
+  }
 }
