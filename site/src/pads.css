@@ -4,12 +4,16 @@
 .voice.owing { border-color: var(--clash) }
 .voice circle { fill: var(--player) }
 
-button { display: flex; align-items: center; justify-content: center; gap: 7px; min-width: 0; height: 44px; border-radius: 10px; background: color-mix(in srgb, var(--player) 14%, transparent); color: var(--player); touch-action: manipulation }
+button { position: relative; display: flex; align-items: center; justify-content: center; gap: 7px; min-width: 0; height: 44px; border-radius: 10px; background: color-mix(in srgb, var(--player) 14%, transparent); color: var(--player); touch-action: manipulation }
 button:hover { background: color-mix(in srgb, var(--player) 28%, transparent) }
 button:disabled { opacity: 0.3 }
 button.settles { background: var(--fits); color: var(--ink) }
 b { font-size: 1.6rem; line-height: 1; translate: 0 -2px }
 button :global(kbd) { border: 0; background: none; box-shadow: none; color: inherit; font-size: 0.8rem }
+
+/* An arrow that the keyboard is on gives the same forecast as a pin that's held. */
+.outlook { display: none; position: absolute; bottom: calc(100% + 4px); padding: 1px 8px; border-radius: 1em; background: var(--cream); color: var(--ink); font-size: 0.8rem; font-weight: 700; white-space: nowrap; pointer-events: none }
+button:focus-visible .outlook { display: block }
 
 /* On a phone they're stacked as the rails are, with the highest voice on top. */
 @media (max-width: 700px) and (orientation: portrait) {

@@ -76,5 +76,10 @@ view Pad(ensemble: Ensemble, command: Command<Step>) {
   >
     <b>{arrow.repeat(semitones.abs())}</b>
     <KeyCaps keys={command.keys}/>
+    if to is some(note) {
+      <span class="outlook">
+        "{pitch.name(note)} · {advice.outlook(ensemble, voice, note).words}"
+      </span>
+    }
   </button>
 }
