@@ -49,6 +49,10 @@ pub fn outlook(ensemble: Ensemble, voice: Voice, to: Note) -> Outlook {
   }
 
   claim (result == :clashes) == not ensemble.fits(voice, to)
+  claim (result == :too_far)
+    == (ensemble.part(voice).owes()
+      and ensemble.fits(voice, to)
+      and (to - ensemble.part(voice).note).abs() > 2)
 
   part = ensemble.part(voice)
   if not ensemble.fits(voice, to) { return :clashes }

@@ -105,6 +105,12 @@ pub fn Chord.words(self) -> Text {
   claim result.starts_with("{tone_name(@shape.root)} {@shape.quality.words}")
   claim if @bass != @shape.root { result.contains(", over {tone_name(@bass)}") }
 
+  // Nothing follows that could turn "C major" into "C major seventh", or "over C" into "over C♯".
+  claim if @strays.is_empty() {
+    result == "{tone_name(@shape.root)} {@shape.quality.words}"
+      or result == "{tone_name(@shape.root)} {@shape.quality.words}, over {tone_name(@bass)}"
+  }
+
   var text = "{tone_name(@shape.root)} {@shape.quality.words}"
   if @bass != @shape.root { text.add(", over {tone_name(@bass)}") }
   if not @strays.is_empty() {

@@ -1,5 +1,6 @@
 // One performance of a piece, as time passes. Times are in milliseconds from its start.
 import random { Rng }
+import ./advice
 import ./ensemble { Ensemble }
 import ./piece { Piece }
 import ./pitch { Note }
@@ -91,6 +92,15 @@ pub fn Game.is_over(self) -> Bool {
 // Whether a kitten is crouching for a key that would clash with this voice.
 pub fn Game.is_threatened(self, voice: Voice) -> Bool {
   @hop is some(hop) and pitch.clashes(hop.key, @ensemble.part(voice).note)
+}
+
+// The voices that are warned are just the ones that the landing would put in debt.
+pub proof fn warnings_come_true(game: Game, voice: Voice) {
+  claim if game.ensemble.part(voice).standing == :clear {
+    game.is_threatened(voice)
+      == (game.hop is some(hop)
+        and advice.imagine_landing(game.ensemble, hop.kitten, hop.key).part(voice).owes())
+  }
 }
 
 pub fn Game.move(edit self, voice: Voice, to: Note) {

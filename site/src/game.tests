@@ -1,4 +1,3 @@
-import ./advice
 import ./pitch
 
 fn wait(edit game: Game, time: Int) {

@@ -36,7 +36,9 @@ pub view Help(on.close) {
       for voice in Voice.all {
         <li>
           {voice.title}
-          for command in pads.commands_of(voice) key command.label { <KeyCaps keys={command.keys}/> }
+          for command in pads.commands_of(voice) key command.label {
+            <KeyCaps keys={command.keys}/>
+          }
         </li>
       }
     </ul>

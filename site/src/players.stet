@@ -10,6 +10,11 @@ pub table Voice | title: Str | lowest: Note | highest: Note {
 
 pub fn Voice.can_reach(self, note: Int) -> Bool { @lowest <= note <= @highest }
 
+// A move that's out of reach is ignored, so this keeps any stop on a rail from being a dead one.
+claim every voice: Voice {
+  every note in voice.lowest..=voice.highest { voice.can_reach(note) }
+}
+
 pub fn Voice.notes(self) -> List<Note> { keys.filter(note => @can_reach(note)) }
 
 pub table Kitten | title: Str {
@@ -48,6 +53,14 @@ pub const everyone: List<Player> =
   Kitten.all.map(kitten => Player.kitten(kitten)) + Voice.all.map(voice => Player.voice(voice))
 
 pub fn Sounding.of(self, player: Player) -> Note? {
+  claim every voice: Voice {
+    if player == :voice(voice) { result == @voice(voice) }
+  }
+
+  claim every kitten: Kitten {
+    if player == :kitten(kitten) { result == @paw(kitten) }
+  }
+
   match player {
     :voice(voice) => @voice(voice)
     :kitten(kitten) => @paw(kitten)
@@ -70,7 +83,11 @@ pub fn Player.name(self) -> Text {
 
 pub data Clash { voice: Voice, note: Note, other: Player, other_note: Note }
 
-pub fn Clash.semitones(self) -> Int { pitch.distance(@note, @other_note) }
+pub fn Clash.semitones(self) -> Int {
+  claim min(@note, @other_note) + result == max(@note, @other_note)
+
+  pitch.distance(@note, @other_note)
+}
 
 spec fn Sounding.is_heard(self, clash: Clash) -> Bool {
   @voice(clash.voice) == clash.note
