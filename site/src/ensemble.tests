@@ -68,3 +68,11 @@ test "a debt sours on time, and its voice is silent until the next landing" {
   ensemble.land(:miso, 64, 9000)
   expect ensemble.debtors() == [:horn]
 }
+
+test "when two silent voices come back into a clash with each other, the one on the lower rail owes" {
+  var ensemble = after_landing_on(56)
+  ensemble.move(:cello, 68, 5000)
+  ensemble.sour(5000)
+  ensemble.land(:miso, 64, 9000)
+  expect ensemble.debtors() == [:cello]
+}

@@ -156,3 +156,13 @@ test "Pepper is on the keys within half a minute, and then takes every other hop
     :zoomies => "MMM" + "PM".repeat(12) + "P"
   }
 }
+
+test "the last chord is held for a whole hop, even if it's settled at once" (piece: Piece) {
+  var game = Game(piece, 1)
+  while game.hops_made() < piece.hops { game.advance(100) }
+  for _ in 0..6 { take_advice(edit game) }
+  wait(edit game, piece.hop_time - 100)
+  expect not game.is_over()
+  wait(edit game, 100)
+  expect game.is_over()
+}

@@ -56,3 +56,13 @@ test "two tabs that play at once both keep their bests, and a better one replace
   (purrs, _) = second.texts(css(".total strong"))[0].cut(' ')
   expect first.is_visible("Best: {purrs}") and first.is_visible(role(:img, "3 of 3 stars"))
 }
+
+test "more purrs are a new best even with fewer stars, and the stars are kept" {
+  set_time_limit(120s)
+  tab = start("Lullaby")
+  tab.store(:local, "records", `{"by_piece":{"lullaby":{"stars":3,"purrs":1}}}`)
+  _ = play_through(tab, 1)
+  (purrs, _) = tab.texts(css(".total strong"))[0].cut(' ')
+  tab.reload()
+  expect tab.is_visible("Best: {purrs}") and tab.is_visible(role(:img, "3 of 3 stars"))
+}
