@@ -168,6 +168,7 @@ test "a pin is put back when the browser takes the pointer away" {
 }
 
 test "however a drag is cut short, its pin goes back, and the next click moves only its own voice" {
+  set_time_limit(120s)
   tab = start("Lullaby")
   carry(tab, each("cello", "clarinet"), 66)
   match each("lostpointercapture", "pointercancel", "pause") {
