@@ -166,3 +166,19 @@ test "the last chord is held for a whole hop, even if it's settled at once" (pie
   wait(edit game, 100)
   expect game.is_over()
 }
+
+// Plays Zoomies until `time` after its first landing, with Miso landing on each of `keys` in turn.
+fn stroll_until(edit game: Game, keys: [Note], time: Int) {
+  game.advance(0)
+  while game.now < game.piece.crouch_time + time {
+    made = game.hops_made()
+    if edit game.hop is some(hop) { hop.key = keys.get(made) else hop.key }
+    game.advance(100)
+  }
+}
+
+test "a step that lands on a voice that's late isn't spoiled with the step before" {
+  var game = Game(:zoomies, 1)
+  stroll_until(edit game, [71, 62], 3200)
+  expect game.hops_made() == 2 and game.score.count(:sour) == 1
+}
