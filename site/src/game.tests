@@ -63,26 +63,32 @@ test "a kitten has somewhere to go, wherever the other one is" {
 type Act = pause(Tick) | dawdle | nudge(Voice, Nudge) | leap(Voice, Note) | take_advice
 type Nudge = Int where -2 <= it <= 2
 
+// Dawdling lasts for many ticks, and the game is looked at after each.
+fn expand(act: Act) -> List<Act> {
+  List.filled(if act is :dawdle { 12 } else { 1 }, act)
+}
+
+fn perform(edit game: Game, act: Act) {
+  match act {
+    :pause(tick) => game.advance(tick)
+    :dawdle => game.advance(250)
+    :nudge(voice, by) => if Note.of(game.ensemble.part(voice).note + by) is some(to) {
+      game.move(voice, to)
+    }
+    :leap(voice, to) => game.move(voice, to)
+    :take_advice => take_advice(edit game)
+  }
+}
+
 test "however it's played, the recording is what was heard and every step gets a verdict" (
   piece: Piece,
   seed: u8,
   acts: List<Act>,
 ) {
   var game = Game(piece, seed), heard: List<Sounding> = [game.ensemble.sounding()]
-  for act in acts {
-    for _ in 0..(if act is :dawdle { 12 } else { 1 }) {
-      match act {
-        :pause(tick) => game.advance(tick)
-        :dawdle => game.advance(250)
-        :nudge(voice, by) => if Note.of(game.ensemble.part(voice).note + by) is some(to) {
-          game.move(voice, to)
-        }
-        :leap(voice, to) => game.move(voice, to)
-        :take_advice => take_advice(edit game)
-      }
-
-      if heard.last() != game.ensemble.sounding() { heard.push(game.ensemble.sounding()) }
-    }
+  for act in acts.flat_map(expand) {
+    perform(edit game, act)
+    if heard.last() != game.ensemble.sounding() { heard.push(game.ensemble.sounding()) }
   }
 
   expect game.recording == heard
@@ -181,4 +187,40 @@ test "a step that lands on a voice that's late isn't spoiled with the step befor
   var game = Game(:zoomies, 1)
   stroll_until(edit game, [71, 62], 3200)
   expect game.hops_made() == 2 and game.score.count(:sour) == 1
+}
+
+// What a listener knows of a paw step: when it landed, and which voices have yet to answer its key.
+data Landing { at: Int, unanswered: List<Voice> }
+
+// This knows nothing of debts. It watches only the notes, the clock and the verdicts.
+test "no step sours before it has had its whole time, or is saved without an answer in that time" (
+  piece: Piece,
+  seed: u8,
+  acts: List<Act>,
+) {
+  var game = Game(piece, seed), landings = List<Landing>()
+  for act in acts.flat_map(expand) + List.filled(40, Act.pause(250)) {
+    before = copy game
+    perform(edit game, act)
+    if game.hops_made() > before.hops_made() and before.hop is some(hop) {
+      clashing = Voice.all.filter(voice => pitch.clashes(hop.key, game.ensemble.part(voice).note))
+      landings.push(Landing { at: game.now, unanswered: clashing })
+    }
+
+    for i, step in game.score.steps {
+      is_in_time = game.now < landings[i].at + piece.debt_time
+      if is_in_time {
+        landings[i].unanswered.retain(voice => not has_answered(before, game, voice))
+      }
+
+      if step == :sour { expect not is_in_time }
+      if step == :intentional { expect landings[i].unanswered.is_empty() }
+    }
+  }
+}
+
+fn has_answered(before: Game, after: Game, voice: Voice) -> Bool {
+  (from, to) = (before.ensemble.part(voice).note, after.ensemble.part(voice).note)
+  1 <= (to - from).abs() <= 2
+    and not after.ensemble.sounding().notes().any(other => pitch.clashes(to, other))
 }

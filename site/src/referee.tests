@@ -14,12 +14,14 @@ const kittens: List<Text> = ["miso", "pepper"]
 const sizes: List<Int> = [-2, -1, 1, 2]
 const ranges: List<(Int, Int)> = [(64, 84), (55, 75), (48, 68)]
 
-data Seat { note: Int, time_left: Int? = none, is_silent: Bool = false }
+// `debts` has the time that's left on each, and `age` is the time since a step landed.
+data Seat { note: Int, debts: List<Int> = [], is_silent: Bool = false }
+data Step { verdict: Text = "pending", age: Int = 0 }
 
 data Referee {
   seats: List<Seat> = [Seat { note: 76 }, Seat { note: 67 }, Seat { note: 60 }],
   paws: List<Int?> = [none, none],
-  steps: List<Text> = [],
+  steps: List<Step> = [],
   streak: Int = 0,
   purrs: Int = 0,
 }
@@ -36,32 +38,37 @@ fn Referee.fits(self, row: Int, note: Int) -> Bool {
 
 fn Referee.step(edit self, row: Int, to: Int) {
   if not (ranges[row].0 <= to <= ranges[row].1) { return }
-  time_left = if @fits(row, to) { none } else { some(@seats[row].time_left else debt_time) }
-  @seats[row] = Seat { note: to, time_left }
+  var debts = copy @seats[row].debts
+  if @fits(row, to) { debts.clear() } else if debts.is_empty() { debts.push(debt_time) }
+  @seats[row] = Seat { note: to, debts }
   @pay()
 }
 
 fn Referee.pass_frame(edit self, landing: (Int, Int)?) {
-  for row in 0..3 {
-    left = @seats[row].time_left else continue
-    @seats[row].time_left = left - frame_time
-    if left <= frame_time {
-      @seats[row] = Seat { note: @seats[row].note, is_silent: true }
-      @steps = @steps.map(step => if step == "pending" { "sour" } else { step })
-      @streak = 0
+  var has_run_out = false
+  for edit seat in @seats {
+    left = seat.debts.map(time => time - frame_time)
+    seat.debts = left.filter(time => time > 0)
+    if seat.debts.size < left.size {
+      has_run_out = true
+      seat.is_silent = seat.debts.is_empty()
     }
+  }
+
+  if has_run_out { @streak = 0 }
+  spoils = has_run_out or @seats.any(seat => seat.is_silent)
+  for edit step in @steps {
+    step.age += frame_time
+    if spoils and step.verdict == "pending" and step.age >= debt_time { step.verdict = "sour" }
   }
 
   if landing is some((kitten, key)) {
     @paws[kitten] = key
-    @steps.push("pending")
+    @steps.push(Step {})
     for row in 0..3 {
-      Seat { note, time_left, is_silent } = copy @seats[row]
+      Seat { note, debts, is_silent } = copy @seats[row]
       owes = if is_silent { not @fits(row, note) } else { is_clash(note, key) }
-      @seats[row] = Seat {
-        note,
-        time_left: if owes { time_left else debt_time } else { time_left },
-      }
+      @seats[row] = Seat { note, debts: if owes { debts + [debt_time] } else { debts } }
     }
   }
 
@@ -69,9 +76,9 @@ fn Referee.pass_frame(edit self, landing: (Int, Int)?) {
 }
 
 fn Referee.pay(edit self) {
-  if @seats.any(seat => seat.is_silent or seat.time_left is not none) { return }
-  while @steps.find("pending") is some(at) {
-    @steps[at] = "intentional"
+  if @seats.any(seat => seat.is_silent or not seat.debts.is_empty()) { return }
+  while @steps.find_where(step => step.verdict == "pending") is some(at) {
+    @steps[at].verdict = "intentional"
     @purrs += 10 * Set.of(@heard().map(note => note % 12)).size * min(1 + @streak / 4, 4)
     @streak += 1
   }
@@ -83,8 +90,8 @@ fn Referee.check(self, tab: BrowserTab) {
     expect note_at(tab, ".pin.by-{voice}") == seat.note
     expect notes_of(tab, [voice]).first() == if seat.is_silent { none } else { seat.note }
     expect tab.texts(css(".pin.by-{voice} .timer")).first()
-      == seat.time_left.map(left => "{left.ceil_div(1000)}")
-    if seat.time_left is some(left) {
+      == seat.debts.min().map(left => "{left.ceil_div(1000)}")
+    if seat.debts.min() is some(left) {
       expect tab.attribute(css(".pin.by-{voice} .timer .left"), "stroke-dasharray")
         == "{(100.0 * F64(left) / F64(debt_time)).to_fixed(1)} 100"
       expect ways_out(tab, voice)
@@ -96,7 +103,8 @@ fn Referee.check(self, tab: BrowserTab) {
   expect tab.texts(css(".purrs > *"))
     == ["Streak {@streak} · ×{min(1 + @streak / 4, 4)}", "{@purrs.with_commas()} purrs"]
   for verdict in ["pending", "intentional", "sour"] {
-    expect tab.count(css("[data-verdict={verdict}]")) == @steps.count(step => step == verdict)
+    expect tab.count(css("[data-verdict={verdict}]"))
+      == @steps.count(step => step.verdict == verdict)
   }
 
   expect is_named_truly(tab)
@@ -121,7 +129,7 @@ fn press_key(tab: BrowserTab, edit referee: Referee, row: Int, column: Int) {
 
 fn settle_debts(tab: BrowserTab, edit referee: Referee) {
   for row in 0..3 {
-    if referee.seats[row].time_left is none { continue }
+    if referee.seats[row].debts.is_empty() { continue }
     column =
       sizes.find_where(size => referee.fits(row, referee.seats[row].note + size)) else continue
     press_key(tab, edit referee, row, column)
@@ -171,5 +179,6 @@ test "the page agrees with the referee through a long streak, and the sour note 
   set_time_limit(120s)
   careful = List.filled(32, 0).flat_map(_ => [Act.dawdle, :settle])
   referee = play(careful + [:dawdle, :pause, :dawdle, :dawdle, :dawdle, :dawdle])
-  expect referee.steps[..16].all(step => step == "intentional") and referee.steps.has("sour")
+  verdicts = referee.steps.map(step => step.verdict)
+  expect verdicts[..16].all(verdict => verdict == "intentional") and verdicts.has("sour")
 }
