@@ -65,7 +65,7 @@ pub fn outlook(ensemble: Ensemble, voice: Voice, to: Note) -> Outlook {
 pub fn can_be_untangled(ensemble: Ensemble) -> Bool {
   debtors = ensemble.debtors()
   debtors.is_empty() or debtors.any(voice => {
-    ways_out(ensemble, voice).any(note => can_be_untangled(imagine(ensemble, voice, note)))
+    ways_out(ensemble, voice).any(note => can_be_untangled(imagine(copy ensemble, voice, note)))
   })
 }
 
@@ -78,7 +78,7 @@ pub fn detour(ensemble: Ensemble) -> Move? {
   if debts == 0 or has_way_out(ensemble) { return none }
   every_move()
     .filter(move => {
-      after = imagine(ensemble, move.voice, move.to)
+      after = imagine(copy ensemble, move.voice, move.to)
       after.debtors().size == debts and has_way_out(after)
     })
     .min_by(move => distance(ensemble.part(move.voice).note, move.to))

@@ -33,7 +33,7 @@ pub fn says(game: Game) -> Text {
 fn most_urgent(game: Game) -> Voice? {
   Voice.all
     .filter(voice => not advice.ways_out(game.ensemble, voice).is_empty())
-    .min_by(voice => if game.ensemble.part(voice).standing is :owing(due_at) { due_at } else { 0 })
+    .min_by(voice => game.ensemble.part(voice).next_deadline() else 0)
 }
 
 fn about_debt(game: Game, voice: Voice) -> Text {

@@ -2,8 +2,11 @@
 import ./pitch { Note, clashes, is_small_step }
 import ./players { Kitten, Sounding, Voice }
 
-// A voice rests, in silence, from when its debt sours until it's moved or a kitten next lands.
-pub type Standing = clear | owing(due_at: Int) | resting
+// When each of a voice's open debts falls due.
+pub type Deadlines = List<Int> where not it.is_empty()
+
+// A voice rests, in silence, from when its last debt sours until it's moved or a kitten next lands.
+pub type Standing = clear | owing(Deadlines) | resting
 
 pub data Part { note: Note, standing: Standing = :clear }
 
@@ -13,7 +16,21 @@ pub fn Part.owes(self) -> Bool {
   @standing is :owing(_)
 }
 
-pub fn Part.is_overdue(self, now: Int) -> Bool { @standing is :owing(due_at) and due_at <= now }
+pub fn Part.deadlines(self) -> List<Int> {
+  claim if @standing is :owing(deadlines) { result == deadlines } else { result.is_empty() }
+
+  if @standing is :owing(deadlines) { deadlines } else { [] }
+}
+
+// When the debt that's due first runs out.
+pub fn Part.next_deadline(self) -> Int? {
+  claim (result is not none) == @owes()
+  claim if result is some(first) {
+    @deadlines().has(first) and every due_at in @deadlines() { first <= due_at }
+  }
+
+  @deadlines().min()
+}
 
 pub fn Part.sound(self) -> Note? {
   // A voice that owes is still heard.
@@ -84,6 +101,27 @@ pub fn Ensemble.debtors(self) -> List<Voice> {
   Voice.all.filter(voice => @part(voice).owes())
 }
 
+pub fn Ensemble.has_silent_voice(self) -> Bool {
+  claim result == any voice: Voice { @part(voice).standing == :resting }
+
+  @parts.any(part => part.standing == :resting)
+}
+
+// The latest deadline that has come by `now`, of the debts that are still open.
+pub fn Ensemble.last_missed(self, now: Int) -> Int? {
+  claim if result is some(last) {
+    last <= now and any voice: Voice { @part(voice).deadlines().has(last) }
+  }
+
+  claim every voice: Voice {
+    every due_at in @part(voice).deadlines() {
+      due_at > now or (result is some(last) and due_at <= last)
+    }
+  }
+
+  @parts.flat_map(part => part.deadlines()).filter(due_at => due_at <= now).max()
+}
+
 // Whether everyone is playing, and nobody owes.
 pub fn Ensemble.is_in_harmony(self) -> Bool {
   claim result
@@ -131,8 +169,8 @@ pub fn Ensemble.move(edit self, voice: Voice, to: Note, due_at: Int) {
   spec fits = (old self).fits(voice, to)
   claim @part(voice).note == to
 
-  // A debt clears if, and only if, its voice moves one or two semitones to a note that fits. Any
-  // other move leaves it with the same deadline.
+  // A voice's debts all clear if, and only if, it moves one or two semitones to a note that fits.
+  // Any other move leaves it with the same deadlines, and no more.
   claim if before.owes() {
     if 1 <= (to - before.note).abs() <= 2 and fits {
       @part(voice).standing == :clear
@@ -148,7 +186,7 @@ pub fn Ensemble.move(edit self, voice: Voice, to: Note, due_at: Int) {
     if fits or stays {
       @part(voice).standing == :clear
     } else {
-      @part(voice).standing == :owing(due_at)
+      @part(voice).standing == :owing([due_at])
     }
   }
 
@@ -159,7 +197,7 @@ pub fn Ensemble.move(edit self, voice: Voice, to: Note, due_at: Int) {
   standing: Standing = match part.standing {
     :owing(_) => if @would_settle(voice, to) { :clear } else { part.standing }
     :clear if to == part.note => :clear
-    :clear | :resting => if @fits(voice, to) { :clear } else { :owing(due_at) }
+    :clear | :resting => if @fits(voice, to) { :clear } else { :owing([due_at]) }
   }
 
   @parts[Int(voice)] = Part { note: to, standing }
@@ -176,16 +214,25 @@ pub fn Ensemble.land(edit self, kitten: Kitten, key: Note, due_at: Int) {
   claim @paw(kitten) == key and @paw(kitten.other()) == (old self).paw(kitten.other())
   claim every voice: Voice { @part(voice).note == (old self).part(voice).note }
 
-  // A debt isn't forgiven because the kitten has walked away from it.
+  // A debt isn't forgiven because the kitten has walked away from it, and a voice that owes gets
+  // another if, and only if, it clashes with the key that's landed on.
   claim every voice: Voice {
-    if (old self).part(voice).owes() { @part(voice) == (old self).part(voice) }
+    before = (old self).part(voice)
+    if before.owes() {
+      @part(voice).deadlines()
+        == if clashes(before.note, key) {
+          before.deadlines() + [due_at]
+        } else {
+          before.deadlines()
+        }
+    }
   }
 
   // Nobody is put in debt without a clash, or given less time than anyone else.
   claim every voice: Voice {
     if not (old self).part(voice).owes() {
       @part(voice).standing == :clear
-        or (@part(voice).standing == :owing(due_at) and not @fits(voice, @part(voice).note))
+        or (@part(voice).standing == :owing([due_at]) and not @fits(voice, @part(voice).note))
     }
   }
 
@@ -206,41 +253,45 @@ pub fn Ensemble.land(edit self, kitten: Kitten, key: Note, due_at: Int) {
   var paws = @paws
   paws[Int(kitten)] = key
   var parts = @parts
-  parts[0] = after_landing(parts, paws, :clarinet, due_at)
-  parts[1] = after_landing(parts, paws, :horn, due_at)
-  parts[2] = after_landing(parts, paws, :cello, due_at)
+  parts[0] = after_landing(parts, paws, :clarinet, key, due_at)
+  parts[1] = after_landing(parts, paws, :horn, key, due_at)
+  parts[2] = after_landing(parts, paws, :cello, key, due_at)
   self = Ensemble { parts, paws }
 }
 
-// A voice that was playing answers only for the kittens. One that comes back from a rest is the
-// newcomer, so it also answers for any clash with the other voices.
-fn after_landing(parts: [Part; 3], paws: [Note?; 2], voice: Voice, due_at: Int) -> Part {
+// A voice that was playing answers only for the `key` that's landed on. One that comes back from a
+// rest is the newcomer, so it answers for any clash at all.
+fn after_landing(parts: [Part; 3], paws: [Note?; 2], voice: Voice, key: Note, due_at: Int) -> Part {
   part = parts[Int(voice)]
-  is_clear = match part.standing {
-    :owing(_) => return part
-    :clear => not paws.any(paw => rubs(part.note, paw))
-    :resting => is_clear_of(parts, paws, voice, part.note)
+  has_new_debt = match part.standing {
+    :clear | :owing(_) => clashes(part.note, key)
+    :resting => not is_clear_of(parts, paws, voice, part.note)
   }
 
-  Part { note: part.note, standing: if is_clear { :clear } else { :owing(due_at) } }
+  if has_new_debt {
+    return Part { ..part, standing: :owing(part.deadlines() + [due_at]) }
+  }
+
+  if part.owes() { part } else { Part { ..part, standing: :clear } }
 }
 
-// Sours each debt whose time is up, which silences its voice.
-pub fn Ensemble.sour(edit self, now: Int) {
-  claim every voice: Voice {
-    before = (old self).part(voice)
-    if before.standing is :owing(due_at) and due_at <= now {
-      @part(voice) == Part { note: before.note, standing: :resting }
-    } else {
-      @part(voice) == before
-    }
-  }
+// Whether `after` is `before` without the debts whose time is up, and silent if that's all of them.
+pub spec fn has_soured(before: Part, after: Part, now: Int) -> Bool {
+  after.note == before.note
+    and after.deadlines() == before.deadlines().filter(due_at => due_at > now)
+    and (after.standing == :clear) == (before.standing == :clear)
+}
 
+// Sours each debt whose time is up. That silences its voice, unless it has another debt open.
+pub fn Ensemble.sour(edit self, now: Int) {
+  claim every voice: Voice { has_soured((old self).part(voice), @part(voice), now) }
   claim every kitten: Kitten { @paw(kitten) == (old self).paw(kitten) }
 
   @parts = [soured(@parts[0], now), soured(@parts[1], now), soured(@parts[2], now)]
 }
 
 fn soured(part: Part, now: Int) -> Part {
-  if part.is_overdue(now) { Part { ..part, standing: :resting } } else { part }
+  :owing(deadlines) = part.standing else return part
+  open = deadlines.filter(due_at => due_at > now)
+  Part { ..part, standing: if open.is_empty() { :resting } else { :owing(open) } }
 }

@@ -22,13 +22,13 @@ test "a small step to a note that fits settles a debt" {
 test "a small step to a note that clashes with another voice settles nothing" {
   var ensemble = after_landing_on(56)
   ensemble.move(:horn, 65, 6000)
-  expect ensemble.part(:horn).standing == :owing(5000)
+  expect ensemble.part(:horn).standing == :owing([5000])
 }
 
 test "a leap to a note that fits leaves the debt, which a step from there settles" {
   var ensemble = after_landing_on(56)
   ensemble.move(:horn, 64, 6000)
-  expect ensemble.fits(:horn, 64) and ensemble.part(:horn).standing == :owing(5000)
+  expect ensemble.fits(:horn, 64) and ensemble.part(:horn).standing == :owing([5000])
   ensemble.move(:horn, 64, 6000)
   expect ensemble.part(:horn).owes()
   ensemble.move(:horn, 70, 6000)
@@ -39,13 +39,27 @@ test "a leap to a note that fits leaves the debt, which a step from there settle
 test "a debt outlasts the kitten that caused it" {
   var ensemble = after_landing_on(56)
   ensemble.land(:miso, 64, 9000)
-  expect ensemble.part(:horn).standing == :owing(5000)
+  expect ensemble.part(:horn).standing == :owing([5000])
+}
+
+test "each landing that clashes is a debt of its own, and the voice is silent only after the last" {
+  var ensemble = after_landing_on(56)
+  ensemble.land(:miso, 56, 7000)
+
+  // Miso still clashes with the horn, but Pepper's key doesn't.
+  ensemble.land(:pepper, 72, 8000)
+  ensemble.move(:horn, 69, 9000)
+  expect ensemble.part(:horn).standing == :owing([5000, 7000])
+  ensemble.sour(5000)
+  expect ensemble.part(:horn).standing == :owing([7000])
+  ensemble.sour(7000)
+  expect ensemble.part(:horn).standing == :resting
 }
 
 test "a voice that moves into a clash owes for it, and the other voice doesn't" {
   var ensemble = Ensemble()
   ensemble.move(:cello, 66, 700)
-  expect ensemble.debtors() == [:cello] and ensemble.part(:cello).standing == :owing(700)
+  expect ensemble.debtors() == [:cello] and ensemble.part(:cello).standing == :owing([700])
 }
 
 test "a voice that stays where it is doesn't take on another's debt" {

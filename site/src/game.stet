@@ -1,11 +1,11 @@
 // One performance of a piece, as time passes. Times are in milliseconds from its start.
 import random { Rng }
 import ./advice
-import ./ensemble { Ensemble }
+import ./ensemble { Ensemble, has_soured }
 import ./piece { Piece }
 import ./pitch { Note }
 import ./players { Kitten, Sounding, Voice }
-import ./score { Score, Verdict, earnings, judged }
+import ./score { Score, Verdict, earnings, paid, spoiled }
 import ./stroll
 
 // The most time that can pass at once. It's far less than any crouch or debt lasts.
@@ -28,24 +28,57 @@ pub type Game {
 }
   claim if @hop is some(hop) { @ensemble.has_room_for(hop.kitten, hop.key) }
   // No debt is open after its timer has ended, so none can be settled late.
-  claim every voice: Voice { not @ensemble.part(voice).is_overdue(@now) }
+  claim every voice: Voice {
+    every due_at in @ensemble.part(voice).deadlines() { due_at > @now }
+  }
   // The kittens take no more steps than the piece has.
   claim @score.steps.size + (if @hop is none { 0 } else { 1 }) <= @piece.hops
-  // A paw step never waits on a silent voice, which nothing would make the player move.
-  claim if @score.steps.has(:pending) {
-    every voice: Voice { @ensemble.part(voice).standing != :resting }
+  // While a voice is silent there's no streak, and no step waits beyond its time.
+  claim if @ensemble.has_silent_voice() {
+    @score.streak == 0 and every step in @score.steps {
+      if step is :pending(due_at) { due_at > @now }
+    }
   }
-  // A step only waits while a voice owes, so none is left without a verdict when the piece ends.
+  // A step only waits while a voice owes or is silent.
   claim every pub method {
-    if @score.steps.has(:pending) and not identical(self, old self) {
-      any voice: Voice { @ensemble.part(voice).owes() }
+    if @score.waiting() > 0 and not identical(self, old self) {
+      any voice: Voice { @ensemble.part(voice).standing != :clear }
     }
   }
   // A debt gets the piece's whole time, whatever starts it.
   claim every pub method {
     @piece == old @piece and every voice: Voice {
-      if @ensemble.part(voice).standing is :owing(due_at) {
-        (old @ensemble).part(voice).standing == :owing(due_at) or due_at == @now + @piece.debt_time
+      every due_at in @ensemble.part(voice).deadlines() {
+        (old @ensemble).part(voice).deadlines().has(due_at) or due_at == @now + @piece.debt_time
+      }
+    }
+  }
+  // No step goes sour before it has had the piece's whole time. It's given that as it lands, and
+  // its deadline never changes.
+  claim every pub method {
+    every i, step in @score.steps {
+      match (old @score).steps.get(i) {
+        none => step == :intentional or step == :pending(@now + @piece.debt_time)
+        some(:pending(due_at)) =>
+          step == :intentional or step == :pending(due_at) or (step == :sour and due_at <= @now)
+        some(_) => true
+      }
+    }
+  }
+  // A step is saved only if every voice that its key clashed with was settled in time. As it lands,
+  // each of those gets a debt with the step's own deadline (see `advance`). From then on the step
+  // is sour, or it waits for that debt, until the voice takes a small step to a note that fits.
+  claim every pub method {
+    every voice: Voice {
+      (before, after) = ((old @ensemble).part(voice), @ensemble.part(voice))
+      every i, step in (old @score).steps {
+        if step is :pending(due_at) and before.deadlines().has(due_at) {
+          @score.steps.get(i) == :sour
+            or (@score.steps.get(i) == step and after.deadlines().has(due_at))
+            or (@now < due_at
+              and 1 <= (after.note - before.note).abs() <= 2
+              and @ensemble.fits(voice, after.note))
+        }
       }
     }
   }
@@ -60,7 +93,7 @@ pub type Game {
   // Purrs are never taken back, and a step's verdict is final.
   claim every pub method {
     @score.purrs >= (old @score).purrs
-      and every i, step in (old @score).steps { step == :pending or @score.steps.get(i) == step }
+      and every i, step in (old @score).steps { step is :pending(_) or @score.steps.get(i) == step }
   }
 
 pub fn Game.new(piece: Piece, seed: Int) -> Game {
@@ -76,17 +109,22 @@ pub fn Game.hops_made(self) -> Size { @score.steps.size }
 // There are eight beats to a hop, counted from the first landing.
 pub fn Game.beat(self) -> Int { (@now - @piece.crouch_time).floor_div(@piece.hop_time / 8) }
 
-// The last chord is held for as long as a hop takes, and then until every debt is settled or sour.
+// The last chord is held for as long as a hop takes, and then until every debt is settled or sour
+// and every step has a verdict.
 pub fn Game.is_over(self) -> Bool {
   claim if result {
     every voice: Voice { not @ensemble.part(voice).owes() }
   }
 
   claim if result { @score.steps.size == @piece.hops and @hop is none }
+  claim if result {
+    every step in @score.steps { step is :intentional | :sour }
+  }
 
   @hops_made() >= @piece.hops
     and @now >= @piece.hops * @piece.hop_time + @piece.crouch_time
     and @ensemble.debtors().is_empty()
+    and @score.waiting() == 0
 }
 
 // Whether a kitten is crouching for a key that would clash with this voice.
@@ -123,7 +161,7 @@ pub fn Game.move(edit self, voice: Voice, to: Note) {
   claim if stays { @ensemble.part(voice) == before }
   claim if voice.can_reach(to) and not before.owes() and not stays {
     @ensemble.part(voice).standing
-      == if (old @ensemble).fits(voice, to) { :clear } else { :owing(@now + @piece.debt_time) }
+      == if (old @ensemble).fits(voice, to) { :clear } else { :owing([@now + @piece.debt_time]) }
   }
 
   claim every kitten: Kitten { @ensemble.paw(kitten) == (old @ensemble).paw(kitten) }
@@ -144,8 +182,12 @@ pub fn Game.move(edit self, voice: Voice, to: Note) {
 }
 
 pub fn Game.advance(edit self, tick: Tick) {
-  spec runs_out = any voice: Voice {
-    (old @ensemble).part(voice).standing is :owing(due_at) and due_at <= old @now + tick
+  spec missed = (old @ensemble).last_missed(old @now + tick)
+
+  // Whether a voice is silent once this tick's debts have run out, before any landing.
+  spec has_silence = any voice: Voice {
+    before = (old @ensemble).part(voice)
+    before.standing != :clear and every due_at in before.deadlines() { due_at <= old @now + tick }
   }
 
   spec lands = old @hop is some(hop) and hop.lands_at <= old @now + tick
@@ -157,55 +199,58 @@ pub fn Game.advance(edit self, tick: Tick) {
     @ensemble.part(voice).note == (old @ensemble).part(voice).note
   }
 
-  // Between landings, all that time does to a voice is to silence it when its debt runs out.
+  // Between landings, all that time does to a voice is to end its debts as they run out, and to
+  // silence it with the last of them.
   claim if not lands {
     every voice: Voice {
-      before = (old @ensemble).part(voice).standing
-      @ensemble.part(voice).standing
-        == if before is :owing(due_at) and due_at <= @now { :resting } else { before }
+      has_soured((old @ensemble).part(voice), @ensemble.part(voice), @now)
     }
   }
 
-  // A landing brings back every silent voice, and puts none in debt without a clash. One that was
-  // playing owes only if it's the kitten that it clashes with.
+  // A landing brings back every silent voice. Each voice that clashes with its key gets a debt with
+  // the piece's whole time, whatever it owed before. Another gets one only if it was silent, and
+  // comes back into a clash.
   claim if lands and old @hop is some(hop) {
     every voice: Voice {
       (before, after) = ((old @ensemble).part(voice), @ensemble.part(voice))
+      open = before.deadlines().filter(due_at => due_at > @now)
+      gains = after.deadlines() == open + [@now + @piece.debt_time]
       after.standing != :resting
-        and (if before.standing == :clear { after.owes() == pitch.clashes(after.note, hop.key) })
-        and if after.owes() and after != before { not @ensemble.fits(voice, after.note) }
+        and if pitch.clashes(after.note, hop.key) {
+          gains
+        } else {
+          after.deadlines() == open
+            or (gains
+              and before.standing != :clear
+              and open.is_empty()
+              and not @ensemble.fits(voice, after.note))
+        }
     }
   }
 
   // Waiting never settles a debt, and never sours one early.
   claim every voice: Voice {
-    if (old @ensemble).part(voice).standing is :owing(due_at) and due_at > @now {
-      @ensemble.part(voice) == (old @ensemble).part(voice)
+    every due_at in (old @ensemble).part(voice).deadlines() {
+      if due_at > @now { @ensemble.part(voice).deadlines().has(due_at) }
     }
   }
 
-  // A debt that runs out spoils every paw step that was waiting for it.
-  claim every voice: Voice {
-    if (old @ensemble).part(voice).standing is :owing(due_at) and due_at <= @now {
-      every i, step in (old @score).steps { step != :pending or @score.steps[i] == :sour }
-    }
+  // A step that has had its whole time is spoiled by a voice that's silent, or by a debt that runs
+  // out from then on, and by nothing else. Only a debt that runs out ends a streak, and only a
+  // landing adds a step.
+  spec kept = if has_silence {
+    spoiled((old @score).steps, old @now + tick)
+  } else if missed is some(due_at) {
+    spoiled((old @score).steps, due_at)
+  } else {
+    (old @score).steps
   }
 
-  // Only that ends a streak, and only a landing adds a step. A step that lands as a debt runs out
-  // isn't spoiled by it.
-  spec kept = if runs_out { judged((old @score).steps, :sour) } else { (old @score).steps }
   claim @has_scored(
-    if lands { kept + [Verdict.pending] } else { kept },
-    if runs_out { 0 } else { (old @score).streak },
+    if lands { kept + [Verdict.pending(@now + @piece.debt_time)] } else { kept },
+    if missed is none { (old @score).streak } else { 0 },
     (old @score).purrs,
   )
-
-  // A debt that a landing starts gets the piece's whole time.
-  claim every voice: Voice {
-    if not (old @ensemble).part(voice).owes() and @ensemble.part(voice).standing is :owing(due_at) {
-      due_at == @now + @piece.debt_time
-    }
-  }
 
   // A kitten keeps to the key that it crouched for, and lands there when it said that it would.
   claim if old @hop is some(hop) {
@@ -224,15 +269,27 @@ pub fn Game.advance(edit self, tick: Tick) {
 
   claim if old @hop is none and @hop is some(hop) { hop.lands_at >= @now + 1000 }
 
-  if Voice.all.any(voice => @ensemble.part(voice).is_overdue(@now + tick)) { @score.sour() }
-  @now += tick
-  @ensemble.sour(@now)
+  @pass_time(tick)
   match @hop {
     some(hop) => if @now >= hop.lands_at { @land() }
     none => if @hops_made() < @piece.hops and @now >= @hops_made() * @piece.hop_time { @crouch() }
   }
 
   @listen()
+}
+
+// Ends the debts that run out in this tick. One that leaves its voice playing is timed by its
+// deadline, and not by the tick that notices it, so that a slow frame spoils no more steps than a
+// quick one.
+fn Game.pass_time(edit self, tick: Tick) {
+  @now += tick
+  missed = @ensemble.last_missed(@now)
+  @ensemble.sour(@now)
+  if @ensemble.has_silent_voice() {
+    @score.sour(@now)
+  } else if missed is some(due_at) {
+    @score.sour(due_at)
+  }
 }
 
 // Scores and records whatever is sounding now.
@@ -245,9 +302,9 @@ fn Game.listen(edit self) {
 // Whether the score is the one given, with its waiting steps paid for if, and only if, all three
 // voices are playing and none owes.
 spec fn Game.has_scored(self, steps: [Verdict], streak: Int, purrs: Int) -> Bool {
-  waiting = steps.count(step => step == :pending)
+  waiting = steps.count(step => step is :pending(_))
   if every voice: Voice { @ensemble.part(voice).standing == :clear } {
-    @score.steps == judged(steps, :intentional)
+    @score.steps == paid(steps)
       and @score.streak == streak + waiting
       and @score.purrs == purrs + earnings(streak, waiting, @ensemble.sounding().tone_count())
   } else {
@@ -274,6 +331,7 @@ fn Game.crouch(edit self) {
 fn Game.land(edit self) {
   hop = @hop else return
   @hop = none
-  @score.add_step()
-  @ensemble.land(hop.kitten, hop.key, @now + @piece.debt_time)
+  due_at = @now + @piece.debt_time
+  @ensemble.land(hop.kitten, hop.key, due_at)
+  @score.add_step(due_at)
 }

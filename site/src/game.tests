@@ -1,3 +1,4 @@
+import ./coach
 import ./pitch
 
 fn wait(edit game: Game, time: Int) {
@@ -123,7 +124,7 @@ test "a leap to a note that fits earns nothing, until a step from there settles 
   game.move(voice, to else panic("no leap fits"))
   wait(edit game, 500)
   expect game.ensemble.sounding().clashes().is_empty()
-  expect game.score.steps == [:pending] and game.score.purrs == 0
+  expect game.score.steps is [:pending(_)] and game.score.purrs == 0
 
   for _ in 0..2 { take_advice(edit game) }
   expect game.score.steps == [:intentional] and game.score.purrs > 0
@@ -183,10 +184,118 @@ fn stroll_until(edit game: Game, keys: [Note], time: Int) {
   }
 }
 
+fn verdicts(game: Game) -> List<Text> { game.score.steps.map(step => step.name()) }
+
+// The cello's deadlines, from the first landing.
+fn cello_debts(game: Game) -> List<Int> {
+  game.ensemble.part(:cello).deadlines().map(due_at => due_at - game.piece.crouch_time)
+}
+
 test "a step that lands on a voice that's late isn't spoiled with the step before" {
   var game = Game(:zoomies, 1)
-  stroll_until(edit game, [71, 62], 3200)
-  expect game.hops_made() == 2 and game.score.count(:sour) == 1
+  stroll_until(edit game, [71, 62], 3100)
+  expect verdicts(game) == ["pending", "pending"] and cello_debts(game) == [3200, 6000]
+  wait(edit game, 100)
+  expect verdicts(game) == ["sour", "pending"] and cello_debts(game) == [6000]
+  expect game.ensemble.sounding().voice(:cello) == 60
+  wait(edit game, 300)
+  game.move(:cello, 59)
+  expect verdicts(game) == ["sour", "intentional"]
+  expect game.score.purrs == 40 and game.score.streak == 1
+}
+
+test "one small step settles both of a voice's debts, and saves both paw steps" {
+  var game = Game(:zoomies, 1)
+  stroll_until(edit game, [71, 62], 3000)
+  game.move(:cello, 59)
+  expect cello_debts(game).is_empty() and game.ensemble.is_in_harmony()
+  expect verdicts(game) == ["intentional", "intentional"] and game.score.purrs == 80
+}
+
+test "a leap leaves the second debt to run out, and a tap saves the step that came after it" {
+  var game = Game(:zoomies, 1)
+  stroll_until(edit game, [71, 62, 79], 3500)
+  game.move(:cello, 55)
+  expect game.ensemble.fits(:cello, 55) and cello_debts(game) == [6000]
+  stroll_until(edit game, [71, 62, 79], 5900)
+  expect verdicts(game) == ["sour", "pending", "pending"] and game.score.purrs == 0
+  wait(edit game, 100)
+  expect game.ensemble.sounding().voice(:cello) is none
+  expect verdicts(game) == ["sour", "sour", "pending"]
+  wait(edit game, 500)
+  game.move(:cello, 55)
+  expect verdicts(game) == ["sour", "sour", "intentional"] and game.score.purrs == 20
+}
+
+test "a step waits for a silent voice that it didn't clash with" {
+  var game = Game(:zoomies, 1)
+  stroll_until(edit game, [71, 74], 3200)
+  expect game.ensemble.sounding().voice(:cello) is none and verdicts(game) == ["sour", "pending"]
+  wait(edit game, 300)
+  game.move(:clarinet, 77)
+  expect game.ensemble.debtors().is_empty() and verdicts(game) == ["sour", "pending"]
+  expect coach.says(game) == "The cello went sour, and is sulking. Move it to bring it back."
+  wait(edit game, 500)
+  game.move(:cello, 60)
+  expect verdicts(game) == ["sour", "intentional"] and game.score.purrs == 40
+}
+
+test "a last step that waits only on a silent voice gets its whole time before the review" {
+  // Every key fits, apart from the last but one.
+  var game = Game(:zoomies, 1)
+  stroll_until(edit game, List.filled(26, Note(79)) + [71, 76], 27 * 2800 + 3100)
+  expect game.ensemble.debtors().is_empty() and game.ensemble.sounding().voice(:cello) is none
+  expect verdicts(game)[25..] == ["intentional", "sour", "pending"]
+  game.advance(99)
+  expect verdicts(game).last() == "pending" and not game.is_over()
+  game.advance(1)
+  expect verdicts(game).last() == "sour" and game.is_over()
+}
+
+// The cello moves into a clash at 0.1 s before a landing that fits, and the next landing keeps it
+// playing. Its first debt runs out just before the first step has had its time.
+fn with_early_debt() -> Game {
+  var game = Game(:zoomies, 1)
+  stroll_until(edit game, [76], -100)
+  game.move(:cello, 61)
+  stroll_until(edit game, [76, 62], 3000)
+  game
+}
+
+test "a debt that runs out just before a step's time is up spares it, however slow the frame" {
+  var game = with_early_debt()
+  expect cello_debts(game) == [3100, 6000]
+  ticks: List<Tick> = each([100, 100, 50], [250])
+  for tick in ticks { game.advance(tick) }
+  expect cello_debts(game) == [6000] and verdicts(game) == ["pending", "pending"]
+  game.move(:cello, 59)
+  expect verdicts(game) == ["intentional", "intentional"]
+}
+
+test "a step that has outlasted its time is spoiled by the next debt that runs out" {
+  var game = with_early_debt()
+  stroll_until(edit game, [76, 62, 76], 5900)
+  expect verdicts(game) == ["pending", "pending", "pending"]
+  wait(edit game, 100)
+  expect verdicts(game) == ["sour", "sour", "pending"]
+}
+
+test "a debt that runs out ends the streak, even if its voice plays on" {
+  var game = Game(:zoomies, 1)
+  stroll_until(edit game, [79, 71, 62], 5900)
+  expect game.score.streak == 1
+  wait(edit game, 100)
+  expect game.score.streak == 0 and game.ensemble.sounding().voice(:cello) == 60
+}
+
+test "the coach goes by each voice's first debt" {
+  var game = Game(:zoomies, 1)
+  stroll_until(edit game, [71, 62], 2000)
+  game.move(:clarinet, 78)
+  stroll_until(edit game, [71, 62], 3100)
+  expect coach.says(game).starts_with("The cello clashes with Miso")
+  wait(edit game, 100)
+  expect coach.says(game).starts_with("The clarinet clashes")
 }
 
 // What a listener knows of a paw step: when it landed, and which voices have yet to answer its key.

@@ -22,11 +22,11 @@ pub view Help(on.close) {
     </ol>
     <h3>"Debts"</h3>
     <p>
-      "A voice that clashes is in debt. It's settled only by a step of one or two semitones, to a note that fits everyone who's playing. A leap won't do, and nor will waiting for the kitten to leave. If the timer runs out, the voice goes sour, and is silent until you move it or a kitten lands."
+      "A voice that clashes is in debt, and every landing that clashes with it adds another debt, with a timer of its own. The ring shows the one that's due first. They're all settled by one step of one or two semitones, to a note that fits everyone who's playing. A leap won't do, and nor will waiting for the kitten to leave. A timer that runs out ends your streak. If the voice has no other debt, it goes sour, and is silent until you move it or a kitten lands."
     </p>
     <h3>"Purrs"</h3>
     <p>
-      "Each paw step earns 10 purrs for every different note in the chord that resolves it, and a streak multiplies that by up to four. You can also move a voice early, while the kitten is still crouching."
+      "Each paw step earns 10 purrs for every different note in the chord that resolves it, and a streak multiplies that by up to four. It's paid once all three voices are playing and none owes. A step always gets a whole timer's time, and after that it goes sour as soon as a timer runs out or a voice is silent. You can also move a voice early, while the kitten is still crouching."
     </p>
     <h3>"Moving a voice"</h3>
     <p>

@@ -1,8 +1,8 @@
 // The three pieces on the program. Times are in milliseconds.
 //
 // A kitten hops every `hop_time`, after crouching for `crouch_time`, and a debt lasts `debt_time`.
-// Miso takes the first `solo_hops` alone. `mischief` is the most debts that a kitten cares to cause
-// at once.
+// Miso takes the first `solo_hops` alone. `mischief` is the most voices that a kitten cares to put
+// in debt at once.
 pub table Piece | title: Str | blurb: Str | hops: Size | solo_hops: Size | hop_time: Size
     | crouch_time: Size | debt_time: Size | mischief: Size {
   lullaby   | "Lullaby"   | "Sleepy paws. Start here." | 12 | 4 | 6400 | 2400 | 6000 | 1

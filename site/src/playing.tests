@@ -37,10 +37,12 @@ test "the coach names the clash, and then the voice that went sour" {
 }
 
 test "a sour voice comes back when it's moved, but its step stays sour" {
-  tab = start("Zoomies")
+  tab = start("Lullaby")
   tab.press("x")
   tab.press("x")
-  wait(3400ms)
+
+  // The first step's time is up at 8.4 seconds, and the next lands at 8.8.
+  wait(8600ms)
   expect notes_of(tab, ["cello"]).is_empty()
   tab.press("v")
   expect notes_of(tab, ["cello"]) == [60] and tab.count(css(".pin.by-cello .soured")) == 0

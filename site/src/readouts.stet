@@ -26,7 +26,7 @@ pub view Trail(score: Score, hops: Size) {
     aria-label="{score.count(:intentional)} intentional and {score.count(:sour)} sour, of {hops} steps"
   >
     for i in 0..hops {
-      <svg viewBox="-12 -12 24 24" data-verdict={score.steps.get(i)?.name else "ahead"}>
+      <svg viewBox="-12 -12 24 24" data-verdict={score.steps.get(i)?.name() else "ahead"}>
         <PawPrint/>
       </svg>
     }

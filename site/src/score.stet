@@ -1,7 +1,14 @@
 // How intentional the stroll has sounded so far.
 
-// A paw step is pending from when it lands until the voices are in harmony or a debt sours.
-pub type Verdict = pending | intentional | sour
+// A paw step is pending from when it lands until it's paid for or spoiled. It has had the piece's
+// whole time at `due_at`, and can't be spoiled before then.
+pub type Verdict = pending(due_at: Int) | intentional | sour
+
+pub table Verdict.name(self) -> Str {
+  :pending(_)  => "pending"
+  :intentional => "intentional"
+  :sour        => "sour"
+}
 
 const purrs_per_tone = 10
 const steps_per_level = 4
@@ -21,9 +28,14 @@ pub fn Score.new() -> Score {
   Score {}
 }
 
-// The steps once those that were waiting have been given `verdict`.
-pub spec fn judged(steps: [Verdict], verdict: Verdict) -> [Verdict] {
-  steps.map(step => if step == :pending { verdict } else { step })
+// The steps once those that were waiting have been paid for.
+pub spec fn paid(steps: [Verdict]) -> [Verdict] {
+  steps.map(step => if step is :pending(_) { :intentional } else { step })
+}
+
+// The steps once those that were waiting, and had had their whole time by `time`, have gone sour.
+pub spec fn spoiled(steps: [Verdict], time: Int) -> [Verdict] {
+  steps.map(step => if step is :pending(due_at) and due_at <= time { :sour } else { step })
 }
 
 // What `count` steps in a row earn, with a chord of `tones` different notes. The figures are
@@ -33,6 +45,8 @@ pub spec fn earnings(streak: Int, count: Int, tones: Int) -> Int {
 }
 
 pub fn Score.count(self, verdict: Verdict) -> Size { @steps.count(step => step == verdict) }
+
+pub fn Score.waiting(self) -> Size { @steps.count(step => step is :pending(_)) }
 
 pub fn Score.multiplier(self) -> Int { min(1 + @streak / steps_per_level, top_multiplier) }
 
@@ -62,38 +76,37 @@ pub fn Score.stars(self) -> Int {
   }
 }
 
-pub fn Score.add_step(edit self) {
-  claim @steps == old @steps + [:pending] and @purrs == old @purrs and @streak == old @streak
+pub fn Score.add_step(edit self, due_at: Int) {
+  claim @steps == old @steps + [:pending(due_at)]
+  claim @purrs == old @purrs and @streak == old @streak
 
-  @steps.push(:pending)
+  @steps.push(:pending(due_at))
 }
 
 // Pays for each pending step, by the number of different tones in the chord that resolved it.
 pub fn Score.resolve(edit self, tones: Size) {
-  spec waiting = (old @steps).count(step => step == :pending)
-  claim @steps == judged(old @steps, :intentional) and @streak == old @streak + waiting
+  spec waiting = (old @steps).count(step => step is :pending(_))
+  claim @steps == paid(old @steps) and @streak == old @streak + waiting
   claim @purrs == old @purrs + earnings(old @streak, waiting, tones)
 
   // A step is paid for just once, so making clashes in order to settle them earns nothing.
-  claim every step in @steps { step != :pending }
-  claim if not (old @steps).has(:pending) { @purrs == old @purrs }
+  claim every step in @steps { step is not :pending(_) }
+  claim if waiting == 0 { @purrs == old @purrs }
   claim @purrs >= old @purrs
 
-  for _ in 0..@count(:pending) {
+  for _ in 0..@waiting() {
     @purrs += tones * purrs_per_tone * @multiplier()
     @streak += 1
   }
 
-  @judge_pending(:intentional)
+  @steps = @steps.map(step => if step is :pending(_) { :intentional } else { step })
 }
 
-pub fn Score.sour(edit self) {
-  claim @steps == judged(old @steps, :sour) and @streak == 0 and @purrs == old @purrs
+// Ends the streak, and spoils the steps that had had their whole time by `time`.
+pub fn Score.sour(edit self, time: Int) {
+  claim @steps == spoiled(old @steps, time) and @streak == 0 and @purrs == old @purrs
 
   @streak = 0
-  @judge_pending(:sour)
-}
-
-fn Score.judge_pending(edit self, verdict: Verdict) {
-  @steps = @steps.map(step => if step == :pending { verdict } else { step })
+  @steps =
+    @steps.map(step => if step is :pending(due_at) and due_at <= time { :sour } else { step })
 }

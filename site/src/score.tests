@@ -3,9 +3,9 @@
 fn after(marks: Str) -> Score {
   var score = Score()
   for mark in marks.chars {
-    score.add_step()
+    score.add_step(0)
     if mark.to_digit(10) is some(tones) { score.resolve(tones) }
-    if mark == 'x' { score.sour() }
+    if mark == 'x' { score.sour(0) }
   }
 
   score
@@ -21,6 +21,13 @@ test "every fourth step of a streak raises the multiplier, up to four" {
 test "a sour note ends the streak and spoils the steps that were pending" {
   score = after("1111.x3")
   expect score.purrs == 70 and score.count(:sour) == 2 and score.percent_intentional() == 71
+}
+
+test "a sour note spares a step that hasn't had its time" {
+  var score = after("1")
+  for due_at in [3200, 3201] { score.add_step(due_at) }
+  score.sour(3200)
+  expect score.steps == [:intentional, :sour, :pending(3201)] and score.streak == 0
 }
 
 test "one chord can resolve several steps" {

@@ -31,13 +31,13 @@ pub view GameStage(layout: Layout, game: Game, grips: [Grip]) {
       />
     }
     view badge(voice) {
-      match @ensemble.part(voice).standing {
-        :owing(due_at) => <marks.Timer
-          time_left={due_at - game.now}
-          whole_time={game.piece.debt_time}
-        />
-        :resting => <marks.Soured/>
-        :clear => if game.is_threatened(voice) { <marks.Warning/> }
+      part = @ensemble.part(voice)
+      if part.next_deadline() is some(due_at) {
+        <marks.Timer time_left={due_at - game.now} whole_time={game.piece.debt_time}/>
+      } else if part.standing == :resting {
+        <marks.Soured/>
+      } else if game.is_threatened(voice) {
+        <marks.Warning/>
       }
     }
   </Stage>
