@@ -22,6 +22,10 @@ pub fn go_by(tab: BrowserTab, button: Str) {
   wait(333ms)
 }
 
+pub const screens: List<(Int, Int)> = [
+  (360, 720), (390, 800), (568, 320), (667, 375), (768, 1024), (960, 800), (1280, 600), (1280, 800),
+]
+
 pub fn note_at(tab: BrowserTab, selector: Str) -> Int {
   tab.attribute(css(selector), "data-note")?.to_int() else panic("{selector} has no note")
 }

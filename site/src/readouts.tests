@@ -1,5 +1,5 @@
 import test_tabs { BrowserTab, css, open_tab, wait }
-import ./helpers { start }
+import ./helpers { screens, start }
 
 with test_tabs
 
@@ -9,10 +9,6 @@ test "on a phone that's on its side, the chord's name is above the stage" {
   tab.press("s")
   expect not tab.bounding_box(css(".chord-name")).overlaps(tab.bounding_box(css(".stage")))
 }
-
-const screens: List<(Int, Int)> = [
-  (360, 720), (568, 320), (667, 375), (768, 1024), (960, 800), (1280, 600), (1280, 800),
-]
 
 fn expect_readable_on_every_screen(tab: BrowserTab) {
   for (width, height) in screens {

@@ -60,14 +60,3 @@ test "an address shows the same duet, or the menu, however it's reached" {
   shown = css("#chords li, .pieces button")
   expect tab.texts(shown) == open_tab(to).texts(shown) and tab.count(shown) > 0
 }
-
-test "the message that a link was copied leaves the review's buttons clear" {
-  set_time_limit(120s)
-  tab = start("Lullaby", frame_rate: 4)
-  tab.resize(1280, 800)
-  wait(81s)
-  tab.click("Copy link")
-  for button in ["Copy link", "Choose a piece", "Play Lullaby again"] {
-    expect not tab.bounding_box(css(".toast")).overlaps(tab.bounding_box(button))
-  }
-}

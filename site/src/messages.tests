@@ -1,0 +1,54 @@
+// The page's own messages are toasts, and Stet's are notices. None may cover a button.
+import test_tabs { BrowserTab, css, open_blank_tab, wait }
+import ./helpers { go_by, screens, start }
+
+with test_tabs
+
+const messages = ":is(.toast, #notices, .notices)"
+
+// A small screen scrolls, so this looks from both ends of the page.
+fn expect_buttons_clear(tab: BrowserTab) {
+  front = if tab.count(css("dialog")) > 0 { "dialog" } else { "main" }
+  for (width, height) in screens {
+    tab.resize(width, height)
+    for distance in [-2000.0, 2000.0] {
+      tab.scroll_by(css(front), 0.0, distance)
+      buttons = tab.bounding_boxes(css("{front} button:not({messages} *)"))
+      shown = tab.bounding_boxes(css(messages))
+      for i, message in shown {
+        expect message.x >= 0.0 and message.x + message.width <= F64(width)
+        expect not (buttons + shown[..i]).any(other => other.overlaps(message))
+      }
+    }
+  }
+}
+
+test "however many messages there are, they cover no button on any screen" {
+  set_time_limit(120s)
+  tab = open_blank_tab()
+  if each(false, true) { tab.add_touch_screen() }
+  for damaged in ["a", "b", "c", "d", "e", "f"] { tab.visit("/#duet={damaged}") }
+  tab.click("Mute")
+  expect_buttons_clear(tab)
+  for button in ["Play Zoomies", "Pause", "Carry on", "How it works"] {
+    go_by(tab, button)
+    expect_buttons_clear(tab)
+  }
+}
+
+test "after Copy link, every button of the review is clear, even if the save has failed too" {
+  set_time_limit(120s)
+  tab = start("Lullaby", frame_rate: 4)
+  tab.set_storage_full(true)
+  wait(81s)
+  for _ in 0..3 { tab.click("Copy link") }
+  expect tab.has_text(css("body"), "Copied") and tab.has_text(css("body"), "couldn't be saved")
+  expect_buttons_clear(tab)
+  go_by(tab, "How it works")
+  expect_buttons_clear(tab)
+  tab.click("Got it")
+  for button in ["Play Lullaby again", "Pause", "Leave this piece"] {
+    go_by(tab, button)
+    expect_buttons_clear(tab)
+  }
+}
