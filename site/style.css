@@ -40,6 +40,11 @@ main { display: grid; grid-template-columns: minmax(0, 1fr); gap: 10px; max-widt
 .above-stage { display: grid; grid-template-columns: minmax(170px, 1fr) auto 1fr; align-items: center; gap: 16px; height: 58px; container-type: inline-size }
 .coach { margin: 0; text-align: center; font-size: 1.05rem }
 
+/* Messages go just under the masthead, where no screen has a button. A pile of them would reach
+   further down, so only the newest shows. */
+.toasts { --toasts-inset: 3rem 1rem auto auto }
+.toast:not(:last-child) { display: none }
+
 dialog { border-color: var(--edge); background: var(--panel); color: var(--cream) }
 
 @media (max-width: 700px) and (orientation: portrait) {

@@ -1,4 +1,5 @@
 import icons { Icon }
+import notices { Notices }
 import widgets/shortcuts
 import widgets/toasts
 import ./concert { Concert }
@@ -98,6 +99,9 @@ view Page() {
     } else if session.phase == :paused {
       <Paused/>
     }
+    // Left to itself, Stet would float these over the buttons at the foot of the window.
+    <Notices class="notices alert danger"/>
+    <Notices status class="notices alert"/>
     <toasts.ToastList/>
   </main>
 }

@@ -19,3 +19,10 @@ li .clashing strong { color: var(--clash); font-size: 0.95rem }
   .controls p { flex-basis: 100%; order: -1; text-align: center }
   .controls button { flex: 1 1 40%; min-height: 44px }
 }
+
+/* On a phone that's on its side this would be squeezed into a tall column, and the chords could then
+   scroll up under a message. */
+@media (orientation: landscape) and (max-height: 480px) {
+  .controls p { display: none }
+  .transport { margin-right: auto }
+}

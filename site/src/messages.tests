@@ -4,11 +4,12 @@ import ./helpers { go_by, screens, start }
 
 with test_tabs
 
-const messages = ":is(.toast, #notices, .notices)"
-
 // A small screen scrolls, so this looks from both ends of the page.
 fn expect_buttons_clear(tab: BrowserTab) {
   front = if tab.count(css("dialog")) > 0 { "dialog" } else { "main" }
+
+  // The notices that the page draws itself are behind any dialog.
+  messages = ":is(.toast, #notices, {front} .notices)"
   for (width, height) in screens {
     tab.resize(width, height)
     for distance in [-2000.0, 2000.0] {
@@ -41,7 +42,13 @@ test "after Copy link, every button of the review is clear, even if the save has
   tab = start("Lullaby", frame_rate: 4)
   tab.set_storage_full(true)
   wait(81s)
-  for _ in 0..3 { tab.click("Copy link") }
+  for (width, height) in [(1280, 800), (390, 800), (667, 375)] {
+    tab.resize(width, height)
+    tab.click("Copy link")
+    expect tab.bounding_boxes(css("#chords, .controls button"))
+      .all(box => box.y >= 0.0 and (box.y + box.height).floor() <= F64(height))
+  }
+
   expect tab.has_text(css("body"), "Copied") and tab.has_text(css("body"), "couldn't be saved")
   expect_buttons_clear(tab)
   go_by(tab, "How it works")
