@@ -1,5 +1,5 @@
 // These measure the drawing on the screen.
-import test_tabs { BrowserTab, css, wait }
+import test_tabs { BrowserTab, css, open_tab, wait }
 import ../helpers { note_at, start, start_in_debt, voices, ways_out }
 
 with test_tabs
@@ -48,4 +48,12 @@ test "a clash's thread runs between the two notes" {
     expect is_near(threads[i].x, middle(tab, ".pin.by-{voice} .face"))
     expect is_near(threads[i].x + threads[i].width, middle(tab, ".pin.by-clarinet .face"))
   }
+}
+
+test "on a phone, the whole of C♯ is on its key's color" {
+  tab = open_tab("/#duet=___n_")
+  tab.resize(390, 800)
+  name = tab.bounding_box(css(".stage text", text: "C♯"))
+  expect tab.bounding_boxes(css(".stage .by-miso rect"))
+    .any(box => box.x <= name.x and name.x + name.width <= box.x + box.width)
 }
