@@ -1,6 +1,9 @@
 // These measure the drawing on the screen.
-import test_tabs { BrowserTab, css, open_tab, wait }
-import ../helpers { note_at, start, start_in_debt, voices, ways_out }
+import test_tabs { BoundingBox, BrowserTab, css, open_tab, wait }
+import ../helpers { note_at, screens, start, start_in_debt, voices, ways_out }
+import ../link
+import ../pitch { Note }
+import ../players { Sounding }
 
 with test_tabs
 
@@ -50,10 +53,52 @@ test "a clash's thread runs between the two notes" {
   }
 }
 
-test "on a phone, the whole of C♯ is on its key's color" {
-  tab = open_tab("/#duet=___n_")
-  tab.resize(390, 800)
-  name = tab.bounding_box(css(".stage text", text: "C♯"))
-  expect tab.bounding_boxes(css(".stage .by-miso rect"))
-    .any(box => box.x <= name.x and name.x + name.width <= box.x + box.width)
+fn holds(outer: BoundingBox, inner: BoundingBox) -> Bool {
+  outer.x <= inner.x
+    and inner.x + inner.width <= outer.x + outer.width
+    and outer.y <= inner.y
+    and inner.y + inner.height <= outer.y + outer.height
+}
+
+// A name is dark, so it has to lie wholly on a player's color, with nothing in front of either. The
+// boxes come in the order that they're drawn.
+fn expect_readable(tab: BrowserTab, notes: [Note]) {
+  drawn = tab.bounding_boxes(css(".stage :is(rect, text, .target g)"))
+  colored = tab.bounding_boxes(css(".stage [class*='by-']:not(.target) > rect"))
+  names = notes.flat_map(note => tab.bounding_boxes(css(".stage text", text: pitch.name(note))))
+  for name in names {
+    [.., behind, front] = drawn.filter(box => box.overlaps(name)) else panic("nothing is behind it")
+    expect front == name and colored.has(behind) and holds(behind, name)
+    expect name.height >= 10.0
+  }
+}
+
+test "every sounding key's name can be read, on any screen and beside any other" {
+  set_time_limit(120s)
+
+  // These have all twelve names, both ends of the piano, and keys a semitone and a tone apart.
+  chords = [
+    Sounding { voices: [64, 63, 61], paws: [48, 84] },
+    Sounding { voices: [70, 68, 66], paws: [67, none] },
+    Sounding { voices: [71, 69, 65], paws: [62, none] },
+  ]
+  for chord in chords {
+    tab = open_tab("/#duet={link.write([chord])}")
+    for (across, down) in screens {
+      tab.resize(across, down)
+      expect_readable(tab, chord.notes())
+    }
+  }
+}
+
+test "a sounding key's name can be read while a kitten crouches for it, and so can the paw print" {
+  set_time_limit(120s)
+  key = Note(each(60, 61))
+  before = Sounding { voices: [none, none, key] }
+  tab = open_tab("/#duet={link.write([before, Sounding { ..before, paws: [key, none] }])}")
+  expect note_at(tab, ".target") == key
+  for (across, down) in screens {
+    tab.resize(across, down)
+    expect_readable(tab, [key])
+  }
 }
