@@ -8,7 +8,7 @@ with test_tabs
 test "the voices begin on C, E and G" {
   tab = start("Lullaby")
   expect tab.count(css(".key")) == 37
-  expect tab.texts(css(".key.down")) == ["C", "G", "E"]
+  expect tab.texts(css(".key-name")) == ["C", "G", "E"]
 }
 
 test "a kitten crouches, and lands on the key that it showed" {

@@ -68,12 +68,14 @@ view Head() {
   </g>
 }
 
-// A paw print on the key that a crouching kitten has its eye on, and the way there.
-pub view Target(layout: Layout, hop: Hop, from: F64) {
+// A paw print on the key that a crouching kitten has its eye on, and the way there. If the key
+// `is_named`, the print goes further back to leave room.
+pub view Target(layout: Layout, hop: Hop, from: F64, is_named: Bool) {
   x = layout.x(hop.key)
   (left, right) = layout.key_edges(hop.key)
 
   (top, length) = if pitch.is_black(hop.key) { (3.0, 65.0) } else { (71.0, 38.0) }
+  (print_x, print_y) = if is_named { (x, 26.0) } else { ((left + right) / 2.0, top + length - 18.0) }
 
   <g class="target by-{hop.kitten.name}" data-note={hop.key}>
     <path
@@ -81,7 +83,7 @@ pub view Target(layout: Layout, hop: Hop, from: F64) {
       d="M {from} {keys_top - 30.0} Q {(from + x) / 2.0} {keys_top - 170.0} {x} {keys_top - 8.0}"
     />
     <rect x={left + 1.0} y={keys_top + top} width={right - left - 2.0} height={length} rx="4"/>
-    <g transform="translate({(left + right) / 2.0} {keys_top + top + length - 18.0}) scale({min(1.0, layout.column / 24.0)})">
+    <g transform="translate({print_x} {keys_top + print_y}) scale({min(1.0, layout.column / 24.0)})">
       <PawPrint/>
     </g>
   </g>

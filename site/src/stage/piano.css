@@ -8,5 +8,11 @@
 .key.black rect { fill: #1a1118 }
 .key.down rect { fill: var(--player); transition: none }
 .key.black.down rect { stroke: #1a1118; stroke-width: 2 }
-.key text { fill: var(--ink); font-size: 17px; font-weight: 700; text-anchor: middle }
-.key.black text { font-size: 14px; letter-spacing: -1px }
+.key-name rect { fill: var(--player) }
+.key-name.black rect { stroke: #1a1118; stroke-width: 1 }
+.key-name text { fill: var(--ink); font-size: 17px; font-weight: 700; text-anchor: middle }
+
+/* On a phone that's on its side, the stage is drawn at less than half size. */
+@media (orientation: landscape) and (max-height: 480px) {
+  .key-name { scale: 1.4 }
+}

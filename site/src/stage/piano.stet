@@ -43,9 +43,10 @@ fn player_of(sounding: Sounding, note: Note) -> HtmlName? {
   "by-{player.name()}"
 }
 
+fn length_of(note: Note) -> F64 { if pitch.is_black(note) { 68.0 } else { 110.0 } }
+
 view Key(layout: Layout, note: Note, player: HtmlName?) {
   (left, right) = layout.key_edges(note)
-  length = if pitch.is_black(note) { 68.0 } else { 110.0 }
 
   <g
     class="key {player else ""}"
@@ -53,9 +54,29 @@ view Key(layout: Layout, note: Note, player: HtmlName?) {
     class.down={player is not none}
     data-note={note}
   >
-    <rect x={left + 0.75} y={keys_top} width={right - left - 1.5} height={length} rx="4"/>
-    if player is not none {
-      <text x={(left + right) / 2.0} y={keys_top + length - 11.0}>{pitch.name(note)}</text>
-    }
+    <rect x={left + 0.75} y={keys_top} width={right - left - 1.5} height={length_of(note)} rx="4"/>
   </g>
+}
+
+// Each sounding key's name is on a tag of its own, since a phone's black keys are too narrow for it.
+pub view KeyNames(layout: Layout, sounding: Sounding) {
+  for note in pitch.keys {
+    player = player_of(sounding, note) else continue
+    (left, right) = layout.key_edges(note)
+    (width, inset) = if pitch.is_black(note) { (27.0, 12.0) } else { (20.0, 17.0) }
+
+    <g transform="translate({(left + right) / 2.0} {keys_top + length_of(note) - inset})">
+      <g class="key-name {player}" class.black={pitch.is_black(note)}>
+        <rect x={-width / 2.0} y="-12" width={width} height="24" rx="5"/>
+        // Some fonts have very wide sharps and flats.
+        <text
+          y="6"
+          textLength={if pitch.is_black(note) { some(21) } else { none }}
+          lengthAdjust="spacingAndGlyphs"
+        >
+          {pitch.name(note)}
+        </text>
+      </g>
+    </g>
+  }
 }

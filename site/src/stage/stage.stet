@@ -17,8 +17,10 @@ pub view Stage(layout: Layout, scene: Scene, children: view(), badge: view(Voice
     }
     if scene.hop is some(hop) {
       (from, _) = footing(layout, hop.kitten, scene.sounding.paw(hop.kitten))
-      <kittens.Target layout={layout} hop={hop} from={from}/>
+      is_named = scene.sounding.notes().has(hop.key)
+      <kittens.Target layout={layout} hop={hop} from={from} is_named={is_named}/>
     }
+    <piano.KeyNames layout={layout} sounding={scene.sounding}/>
     for i, clash in scene.sounding.clashes() key i { <marks.Snag layout={layout} clash={clash}/> }
     for kitten in Kitten.all {
       pose = scene.pose(layout, kitten)
