@@ -10,9 +10,11 @@ import ./encore
 import ./encore_screen { Encore }
 import ./game { Game }
 import ./help { Help }
+import ./last_duet
 import ./menu { Menu }
 import ./pads
 import ./playing { Paused, Playing }
+import ./records
 import ./session
 import ./sound/speaker
 import ./stage/layout { Layout }
@@ -36,6 +38,10 @@ claim never uses pads.take_step except [pads.Pad, press]
 claim never uses Concert.advance except [session.keep_time]
 claim never uses Concert.resume except [Paused]
 claim never uses Concert.start except [Menu, Encore]
+
+// Only the end of a piece keeps a duet or changes a record, so no link or playback can.
+claim never uses last_duet.keep except [session.keep_time]
+claim never uses records.enter except [session.keep_time]
 
 var layout = fitting_layout()
 var is_helping = false
@@ -85,7 +91,7 @@ view Page() {
     <Masthead/>
     match session.phase {
       :choosing => <Menu layout={@layout}/>
-      :encore | :visiting => if encore.duet is some(duet) {
+      :encore | :recalling | :visiting => if encore.duet is some(duet) {
         <Encore
           layout={@layout}
           duet={duet}

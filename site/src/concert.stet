@@ -4,8 +4,9 @@ import ./piece { Piece }
 import ./pitch { Note }
 import ./players { Voice }
 
-// `encore` plays back the game that has just ended, and `visiting` a duet from a link.
-pub type Phase = choosing | playing | paused | encore | visiting
+// `encore` plays back the game that has just ended, `recalling` the duet that was kept, and
+// `visiting` a duet from a link.
+pub type Phase = choosing | playing | paused | encore | recalling | visiting
 
 pub type Concert { pub readonly phase: Phase, pub readonly game: Game }
   // Nobody is reviewed on a piece that they haven't finished.
@@ -76,5 +77,7 @@ pub fn Concert.finish(edit self) {
 }
 
 pub fn Concert.leave(edit self) { @phase = :choosing }
+
+pub fn Concert.recall(edit self) { @phase = :recalling }
 
 pub fn Concert.visit(edit self) { @phase = :visiting }

@@ -17,15 +17,16 @@ import ./stage/stage { Stage }
 // In pixels, with the gap after it.
 const card_width = 128
 
-// `game` is none for a duet that came in a link.
+// `game` is none for a duet that was kept, or that came in a link.
 pub view Encore(layout: Layout, duet: Playback, game: Game?) {
   live sounding = duet.chords[encore.index]
+  live is_a_friends = session.phase == :visiting
 
   <div class="above-stage">
     if game is some(played) {
       <readouts.Review score={played.score}/>
     } else {
-      <readouts.Greeting/>
+      <readouts.Greeting title={if @is_a_friends { "A duet for you" } else { "Your last duet" }}/>
     }
     <readouts.ChordName sounding={@sounding}/>
     if game is some(played) { <readouts.Total score={played.score}/> }
@@ -47,18 +48,22 @@ pub view Encore(layout: Layout, duet: Playback, game: Game?) {
       }
     </button>
     <p>"Every chord that was played, set to a steady beat."</p>
-    if game is some(played) {
+    if @is_a_friends {
+      <button class="primary" on.click={sharing.end_visit()}>"Accompany a kitten yourself"</button>
+    } else {
       <button on.click={sharing.copy_link(duet.chords)}>
         <Icon name={icons.link}/>"Copy link"
       </button>
-      <Exits piece={played.piece}/>
-    } else {
-      <button class="primary" on.click={sharing.end_visit()}>"Accompany a kitten yourself"</button>
+      if game is some(played) {
+        <Exits piece={played.piece}/>
+      } else {
+        <button class="primary" on.click={session.leave()}>"Choose a piece"</button>
+      }
     }
   </div>
 }
 
-// These throw the duet away, and can appear under a finger that was going for an arrow button.
+// These end the review for good, and can appear under a finger that was going for an arrow button.
 view Exits(piece: Piece) {
   var has_just_ended = true
 

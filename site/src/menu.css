@@ -18,6 +18,7 @@
 .about { flex: 1 }
 .about strong { font: 700 1.5rem / 1.2 var(--font-heading) }
 .record { justify-items: end; gap: 2px; white-space: nowrap }
+.last-duet { justify-self: center }
 
 @media (max-width: 1000px) {
   .demo p { width: 11em; font-size: 0.85rem }
@@ -33,10 +34,12 @@
   .demo p { position: static; width: auto; margin-top: 6px; font-size: 0.95rem; text-align: center }
   .pieces { grid-template-columns: 1fr; gap: 8px; margin: 0 }
   .pieces button { min-height: 64px; padding-inline: 16px; gap: 14px }
+  .last-duet { justify-self: stretch; min-height: 44px }
 }
 
 @media (orientation: landscape) and (max-height: 480px) {
   .demo { width: calc((100dvh - 180px) * 1200 / 540); margin: 0 auto }
+  .demo:has(~ .last-duet) { width: calc((100dvh - 215px) * 1200 / 540) }
   .demo p { display: none }
   .lessons { grid-template-columns: 1fr; justify-items: center; min-height: 0 }
   .lessons li { grid-area: 1 / 1; opacity: 0 }

@@ -2,6 +2,7 @@
 import icons { Icon }
 import ./demo { Demo }
 import ./frames
+import ./last_duet
 import ./piece { Piece }
 import ./readouts { Stars }
 import ./records
@@ -38,6 +39,11 @@ pub view Menu(layout: Layout) {
   <div class="pieces">
     for piece in Piece.all { <PieceButton piece={piece}/> }
   </div>
+  if last_duet.recording is some(recording) {
+    <button class="last-duet" on.click={session.recall(recording)}>
+      <Icon name={icons.music}/>"Hear your last duet"
+    </button>
+  }
 }
 
 view PieceButton(piece: Piece) {

@@ -28,10 +28,19 @@ test "however many messages there are, they cover no button on any screen" {
   set_time_limit(120s)
   tab = open_blank_tab()
   if each(false, true) { tab.add_touch_screen() }
+  tab.visit("/")
+  tab.store(:local, "last_duet", `{"letters":"2tm__2tmi_"}`)
   for damaged in ["a", "b", "c", "d", "e", "f"] { tab.visit("/#duet={damaged}") }
   tab.click("Mute")
   expect_buttons_clear(tab)
-  for button in ["Play Zoomies", "Pause", "Carry on", "How it works"] {
+  for button in [
+    "Hear your last duet",
+    "Choose a piece",
+    "Play Zoomies",
+    "Pause",
+    "Carry on",
+    "How it works",
+  ] {
     go_by(tab, button)
     expect_buttons_clear(tab)
   }

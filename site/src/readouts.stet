@@ -56,9 +56,9 @@ pub view Review(score: Score) {
   </div>
 }
 
-pub view Greeting() {
+pub view Greeting(title: Str) {
   <div class="review">
-    <h2>"A duet for you"</h2>
+    <h2>{title}</h2>
     <p>"Press Listen. It was all on purpose."</p>
   </div>
 }

@@ -2,6 +2,7 @@
 import ./concert { Concert }
 import ./encore
 import ./frames
+import ./last_duet
 import ./piece { Piece }
 import ./pitch { Note }
 import ./players { Sounding, Voice }
@@ -35,6 +36,11 @@ pub fn leave() {
   @concert.leave()
 }
 
+pub fn recall(recording: [Sounding]) {
+  encore.open(recording)
+  @concert.recall()
+}
+
 pub fn visit(recording: [Sounding]) {
   encore.open(recording)
   @concert.visit()
@@ -50,6 +56,7 @@ task keep_time {
   }
 
   records.enter(@game.piece, @game.score)
+  last_duet.keep(@game)
   encore.open(@game.recording)
   encore.play()
   @concert.finish()
