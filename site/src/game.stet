@@ -2,6 +2,7 @@
 import random { Rng }
 import ./advice
 import ./ensemble { Ensemble, has_soured }
+import ./link
 import ./piece { Piece }
 import ./pitch { Note }
 import ./players { Kitten, Sounding, Voice }
@@ -31,6 +32,8 @@ pub type Game {
   claim every voice: Voice {
     every due_at in @ensemble.part(voice).deadlines() { due_at > @now }
   }
+  // No recording is ever taken for a damaged one.
+  claim not @recording.is_empty() and @recording.all(link.is_playable)
   // The kittens take no more steps than the piece has.
   claim @score.steps.size + (if @hop is none { 0 } else { 1 }) <= @piece.hops
   // While a voice is silent there's no streak, and no step waits beyond its time.

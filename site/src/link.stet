@@ -1,5 +1,6 @@
 // Writes a recording in letters, so that a whole duet fits in a link.
 import ./ensemble { Ensemble }
+import ./game { Game }
 import ./pitch { Note }
 import ./players { Sounding, Voice }
 
@@ -9,13 +10,29 @@ const silence = '_'
 const letters_per_chord = 5
 
 pub fn write(recording: [Sounding]) -> Text {
+  claim result.size == recording.size * letters_per_chord
+  claim every i, chord in recording { is_spelled_at(result.bytes, i * letters_per_chord, chord) }
+
   var text = ""
-  for chord in recording {
+  for at, chord in recording {
+    invariant text.size == at * letters_per_chord
+    invariant every i in 0..at {
+      is_spelled_at(text.bytes, i * letters_per_chord, recording[i])
+    }
+
     for note in chord.voices { text.push(letter_of(note)) }
     for note in chord.paws { text.push(letter_of(note)) }
   }
 
   text
+}
+
+spec fn is_spelled_at(text: [u8], at: Int, chord: Sounding) -> Bool {
+  text.get(at) == letter_of(chord.voices[0])
+    and text.get(at + 1) == letter_of(chord.voices[1])
+    and text.get(at + 2) == letter_of(chord.voices[2])
+    and text.get(at + 3) == letter_of(chord.paws[0])
+    and text.get(at + 4) == letter_of(chord.paws[1])
 }
 
 fn letter_of(note: Note?) -> u8 {
@@ -31,16 +48,21 @@ pub fn read(text: Str) -> List<Sounding>? {
 
   if text.is_empty() or text.size % letters_per_chord != 0 { return none }
   if not text.bytes.all(letter => letter == silence or letters.has(letter)) { return none }
-  recording = text.bytes.chunks(letters_per_chord).map(read_chord)
+  recording =
+    List.filled_by(text.size / letters_per_chord, i => chord_at(text, i * letters_per_chord))
   if recording.all(is_playable) { recording } else { none }
 }
 
-fn read_chord(text: [u8]) -> Sounding {
-  notes = text.map(letter => letters.find(letter).map(at => Note(pitch.lowest + at)))
-  Sounding { voices: [notes[0], notes[1], notes[2]], paws: [notes[3], notes[4]] }
+fn chord_at(text: [u8], at: Int) -> Sounding {
+  Sounding {
+    voices: [note_of(text[at]), note_of(text[at + 1]), note_of(text[at + 2])],
+    paws: [note_of(text[at + 3]), note_of(text[at + 4])],
+  }
 }
 
-fn is_playable(chord: Sounding) -> Bool {
+fn note_of(letter: u8) -> Note? { letters.find(letter).map(at => Note(pitch.lowest + at)) }
+
+pub fn is_playable(chord: Sounding) -> Bool {
   claim if result { chord.hides_no_clash() }
 
   proof players.only_kittens_hide_a_clash(chord)
@@ -51,4 +73,22 @@ fn is_playable(chord: Sounding) -> Bool {
 // So no chord that a game plays is ever taken for damage.
 pub proof fn every_ensemble_is_playable(ensemble: Ensemble) {
   claim is_playable(ensemble.sounding())
+}
+
+// A duet that's kept or sent comes back with just the chords that were played.
+pub proof fn every_game_reads_back(game: Game) {
+  claim read(write(game.recording)) == game.recording
+
+  text = write(game.recording)
+  prove every note: Note? { note_of(letter_of(note)) == note }
+  prove every note: Note? { letter_of(note) == silence or letters.has(letter_of(note)) }
+  prove every at, letter in text.bytes { letter == silence or letters.has(letter) } by {
+    prove is_spelled_at(
+      text.bytes,
+      at / letters_per_chord * letters_per_chord,
+      game.recording[at / letters_per_chord],
+    )
+  }
+
+  prove every i, chord in game.recording { chord_at(text.bytes, i * letters_per_chord) == chord }
 }

@@ -75,7 +75,11 @@ pub view Target(layout: Layout, hop: Hop, from: F64, is_named: Bool) {
   (left, right) = layout.key_edges(hop.key)
 
   (top, length) = if pitch.is_black(hop.key) { (3.0, 65.0) } else { (71.0, 38.0) }
-  (print_x, print_y) = if is_named { (x, 26.0) } else { ((left + right) / 2.0, top + length - 18.0) }
+  (print_x, print_y) = if is_named {
+    (x, 26.0)
+  } else {
+    ((left + right) / 2.0, top + length - 18.0)
+  }
 
   <g class="target by-{hop.kitten.name}" data-note={hop.key}>
     <path

@@ -43,7 +43,9 @@ fn player_of(sounding: Sounding, note: Note) -> HtmlName? {
   "by-{player.name()}"
 }
 
-fn length_of(note: Note) -> F64 { if pitch.is_black(note) { 68.0 } else { 110.0 } }
+fn length_of(note: Note) -> F64 {
+  if pitch.is_black(note) { 68.0 } else { 110.0 }
+}
 
 view Key(layout: Layout, note: Note, player: HtmlName?) {
   (left, right) = layout.key_edges(note)
@@ -58,7 +60,8 @@ view Key(layout: Layout, note: Note, player: HtmlName?) {
   </g>
 }
 
-// Each sounding key's name is on a tag of its own, since a phone's black keys are too narrow for it.
+// Each sounding key's name is on a tag of its own, since a phone's black keys are too narrow for
+// it.
 pub view KeyNames(layout: Layout, sounding: Sounding) {
   for note in pitch.keys {
     player = player_of(sounding, note) else continue
