@@ -273,6 +273,10 @@ pub fn Game.advance(edit self, tick: Tick) {
   claim if old @hop is none and @hop is some(hop) { hop.lands_at >= @now + 1000 }
 
   @pass_time(tick)
+
+  // This step only shortens the prover's search.
+  prove @score.steps == kept
+    and @score.streak == if missed is none { (old @score).streak } else { 0 }
   match @hop {
     some(hop) => if @now >= hop.lands_at { @land() }
     none => if @hops_made() < @piece.hops and @now >= @hops_made() * @piece.hop_time { @crouch() }
