@@ -12,7 +12,11 @@ pub fn ways_out(ensemble: Ensemble, voice: Voice) -> List<Note> {
         and ensemble.would_settle(voice, note))
   }
 
-  if not ensemble.part(voice).owes() { return [] }
+  if ensemble.part(voice).owes() { fitting_steps(ensemble, voice) } else { [] }
+}
+
+// The notes that fit, one or two semitones from a voice's own, from the lowest up.
+pub fn fitting_steps(ensemble: Ensemble, voice: Voice) -> List<Note> {
   from = ensemble.part(voice).note
   [from - 2, from - 1, from + 1, from + 2]
     .filter_map(note => Note.of(note))
