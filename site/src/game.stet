@@ -5,9 +5,11 @@ import ./ensemble { Ensemble, has_soured }
 import ./link
 import ./piece { Piece }
 import ./pitch { Note }
+import ./plain_chord { PlainChord }
 import ./players { Kitten, Sounding, Voice }
 import ./score { Score, Verdict, earnings, paid, spoiled }
 import ./stroll
+import ./wish { Wish }
 
 // The most time that can pass at once. It's far less than any crouch or debt lasts.
 pub const longest_tick = 250
@@ -17,6 +19,12 @@ pub type Tick = Int where 0 <= it <= longest_tick
 // A hop that a kitten is crouching for.
 pub data Hop { kitten: Kitten, key: Note, lands_at: Int }
 
+// A wish that came true, at the time `at`.
+pub data Grant { kitten: Kitten, chord: PlainChord, purrs: Int, at: Int }
+
+// Landings are counted from 1.
+const first_wishful_landing = 3
+
 pub type Game {
   pub readonly piece: Piece,
   pub readonly now: Int = 0,
@@ -25,6 +33,12 @@ pub type Game {
   pub readonly score: Score = Score(),
   // Everything that has been heard, in order, with an entry for each change.
   pub readonly recording: List<Sounding> = [Ensemble().sounding()],
+  // The wish that's open.
+  pub readonly wish: Wish? = none,
+  // The landings at which a kitten has wished.
+  pub readonly wishful_landings: List<Int> = [],
+  pub readonly grants: List<Grant> = [],
+  is_rehearsal: Bool,
   rng: Rng,
 }
   claim if @hop is some(hop) { @ensemble.has_room_for(hop.kitten, hop.key) }
@@ -99,12 +113,13 @@ pub type Game {
       and every i, step in (old @score).steps { step is :pending(_) or @score.steps.get(i) == step }
   }
 
-pub fn Game.new(piece: Piece, seed: Int) -> Game {
+// A rehearsal has no wishes.
+pub fn Game.new(piece: Piece, seed: Int, is_rehearsal: Bool = false) -> Game {
   claim result.piece == piece and result.now == 0 and result.hop is none
   claim result.ensemble == Ensemble() and result.score == Score()
   claim result.recording == [result.ensemble.sounding()]
 
-  Game { piece, rng: random.new(seed) }
+  Game { piece, is_rehearsal, rng: random.new(seed) }
 }
 
 pub fn Game.hops_made(self) -> Size { @score.steps.size }
@@ -303,7 +318,17 @@ fn Game.pass_time(edit self, tick: Tick) {
 fn Game.listen(edit self) {
   sounding = @ensemble.sounding()
   if @ensemble.is_in_harmony() { @score.resolve(sounding.tone_count()) }
+  @grant_wish()
   if @recording.last() != sounding { @recording.push(sounding) }
+  if @is_over() { @wish = none }
+}
+
+fn Game.grant_wish(edit self) {
+  open = copy @wish else return
+  chord = open.granted_by(@ensemble) else return
+  purrs = @score.pay_for_wish(is_last: @hops_made() == @piece.hops)
+  @grants.push(Grant { kitten: open.kitten, chord, purrs, at: @now })
+  @wish = none
 }
 
 // Whether the score is the one given, with its waiting steps paid for if, and only if, all three
@@ -341,4 +366,14 @@ fn Game.land(edit self) {
   due_at = @now + @piece.debt_time
   @ensemble.land(hop.kitten, hop.key, due_at)
   @score.add_step(due_at)
+  @wish = if @is_time_to_wish() { wish.of(hop.kitten, @ensemble) } else { none }
+  if @wish is not none { @wishful_landings.push(@hops_made()) }
+}
+
+// The landing after a wish has none, unless it's the last.
+fn Game.is_time_to_wish(self) -> Bool {
+  landing = @hops_made()
+  not @is_rehearsal
+    and landing >= first_wishful_landing
+    and (@wishful_landings.last() != landing - 1 or landing == @piece.hops)
 }

@@ -3,12 +3,14 @@
 import random
 import test_tabs { BrowserTab, css, wait }
 import ./helpers { is_clash, is_named_truly, note_at, notes_of, start, voices, ways_out }
+import ./wish_model { Position }
 
 with test_tabs
 
 // These are in milliseconds, and the piece is Zoomies.
 const frame_time = 200
 const debt_time = 3200
+const hops = 28
 
 const kittens: List<Text> = ["miso", "pepper"]
 const sizes: List<Int> = [-2, -1, 1, 2]
@@ -24,6 +26,9 @@ data Referee {
   steps: List<Step> = [],
   streak: Int = 0,
   purrs: Int = 0,
+  // The chords of the wish that's open, and whether the latest landing made one.
+  offers: List<Text> = [],
+  has_wished: Bool = false,
 }
 
 fn Referee.heard(self, without: Int? = none) -> List<Int> {
@@ -42,6 +47,20 @@ fn Referee.step(edit self, row: Int, to: Int) {
   if @fits(row, to) { debts.clear() } else if debts.is_empty() { debts.push(debt_time) }
   @seats[row] = Seat { note: to, debts }
   @pay()
+  if @position()?.made() is some(chord) and @offers.has(chord) {
+    @purrs += 50 * min(1 + @streak / 4, 4) * if @steps.size == hops { 2 } else { 1 }
+    @offers = []
+  }
+}
+
+// It's none while a voice is silent.
+fn Referee.position(self) -> Position? {
+  if @seats.any(seat => seat.is_silent) { return none }
+  Position {
+    notes: @seats.map(seat => seat.note),
+    owes: @seats.map(seat => not seat.debts.is_empty()),
+    keys: @paws.filter_map(paw => paw),
+  }
 }
 
 fn Referee.pass_frame(edit self, landing: (Int, Int)?) {
@@ -70,6 +89,10 @@ fn Referee.pass_frame(edit self, landing: (Int, Int)?) {
       owes = if is_silent { not @fits(row, note) } else { is_clash(note, key) }
       @seats[row] = Seat { note, debts: if owes { debts + [debt_time] } else { debts } }
     }
+
+    may_wish = @steps.size >= 3 and (not @has_wished or @steps.size == hops)
+    @offers = if may_wish { @position()?.offers() else [] } else { [] }
+    @has_wished = not @offers.is_empty()
   }
 
   @pay()

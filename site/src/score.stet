@@ -13,6 +13,7 @@ pub table Verdict.name(self) -> Str {
 const purrs_per_tone = 10
 const steps_per_level = 4
 const top_multiplier = 4
+const purrs_per_wish = 50
 
 pub type Score {
   pub readonly steps: List<Verdict> = [],
@@ -42,6 +43,10 @@ pub spec fn spoiled(steps: [Verdict], time: Int) -> [Verdict] {
 // README.md's, and are written out so that the constants above are checked too.
 pub spec fn earnings(streak: Int, count: Int, tones: Int) -> Int {
   range_list(streak, streak + count).sum(run => 10 * tones * min(1 + run / 4, 4))
+}
+
+pub spec fn wish_earnings(streak: Int, is_last: Bool) -> Int {
+  min(1 + streak / 4, 4) * if is_last { 100 } else { 50 }
 }
 
 pub fn Score.count(self, verdict: Verdict) -> Size { @steps.count(step => step == verdict) }
@@ -100,6 +105,16 @@ pub fn Score.resolve(edit self, tones: Size) {
   }
 
   @steps = @steps.map(step => if step is :pending(_) { :intentional } else { step })
+}
+
+// Pays for a wish, and gives the amount. The last landing's is worth double.
+pub fn Score.pay_for_wish(edit self, is_last: Bool) -> Int {
+  claim result == wish_earnings(@streak, is_last) and @purrs == old @purrs + result
+  claim @steps == old @steps and @streak == old @streak
+
+  purrs = purrs_per_wish * @multiplier() * if is_last { 2 } else { 1 }
+  @purrs += purrs
+  purrs
 }
 
 // Ends the streak, and spoils the steps that had had their whole time by `time`.

@@ -32,6 +32,12 @@ fn nearest(ensemble: Ensemble, mood: Mood) -> PlainChord? {
   none
 }
 
+// The chord that grants the wish, if one of its chords is made.
+pub fn Wish.granted_by(self, ensemble: Ensemble) -> PlainChord? {
+  made = try made_by(ensemble)
+  if @chords.has(made) { made } else { none }
+}
+
 // A sun or a moon, on a step that leads toward `chord`.
 pub data Sign { step: Move, chord: PlainChord }
 
