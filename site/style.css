@@ -13,6 +13,8 @@
   --ink: #24141f;
   --fits: #74eba5;
   --clash: #ff6673;
+  --sun: #ffc21f;
+  --moon: #dbe7ff;
 }
 
 html, body { background: var(--night); color: var(--cream) }

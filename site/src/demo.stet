@@ -9,7 +9,9 @@ const lets_go_after = 2500
 
 pub type Demo { pub readonly game: Game, seed: Int, pondered: Int = 0 }
 
-pub fn Demo.new(seed: Int) -> Demo { Demo { game: Game(:lullaby, seed, is_rehearsal: true), seed } }
+pub fn Demo.new(seed: Int) -> Demo {
+  Demo { game: Game(:lullaby, seed, is_rehearsal: true), seed }
+}
 
 pub fn Demo.advance(edit self, tick: Tick) {
   if @game.is_over() { self = Demo(@seed + 1) }

@@ -1,5 +1,6 @@
 // The duet that's being played back, and how far it has got.
 import ./frames
+import ./game { Entry }
 import ./playback { Playback, beat_time }
 import ./players { Sounding }
 import ./sound/speaker
@@ -10,9 +11,14 @@ pub var is_running = false
 
 pub live index = @duet?.index_at(@time) else 0
 pub live beat = @time / beat_time
-pub live heard = if @is_running and @duet is some(duet) { duet.chords[@index] } else { Sounding {} }
 
-pub fn open(recording: [Sounding]) {
+pub live heard = if @is_running and @duet is some(duet) {
+  duet.chords[@index].sounding
+} else {
+  Sounding {}
+}
+
+pub fn open(recording: [Entry]) {
   @duet = playback.of(recording)
   @time = 0
   @is_running = false

@@ -1,10 +1,11 @@
 ol { display: flex; margin: 0; padding: 0 0 4px; overflow-x: auto; list-style: none; scrollbar-width: thin; scrollbar-color: var(--edge) transparent }
 li { flex: none; margin: 0; padding-right: 6px }
-li button { display: grid; align-content: center; gap: 2px; width: 100%; height: 66px; padding: 0 4px; border: 2px solid transparent; border-radius: 12px; background: var(--panel); text-align: center; white-space: normal; outline-offset: -2px }
+li button { position: relative; display: grid; align-content: center; gap: 2px; width: 100%; height: 66px; padding: 0 4px; border: 2px solid transparent; border-radius: 12px; background: var(--panel); text-align: center; white-space: normal; outline-offset: -2px }
 li button:hover { border-color: var(--edge) }
 li button[aria-current="true"] { border-color: var(--cream); background: var(--edge) }
 li strong { font: 700 1.1rem / 1 var(--font-heading) }
 li .clashing strong { color: var(--clash); font-size: 0.95rem }
+.mark { position: absolute; top: 3px; left: 3px; display: flex; font-size: 24px }
 .notes span { color: var(--player); font-size: 0.85rem; font-weight: 700 }
 
 .controls { display: flex; flex-wrap: wrap; align-items: center; gap: 8px }

@@ -2,14 +2,15 @@
 import icons { Icon }
 import ./chord
 import ./encore
-import ./game { Game }
+import ./game { Entry, Game }
 import ./piece { Piece }
 import ./pitch
 import ./playback { Playback }
-import ./players { Sounding }
+import ./players
 import ./readouts
 import ./session
 import ./sharing
+import ./stage/emblems { Emblem }
 import ./stage/layout { Layout }
 import ./stage/scene
 import ./stage/stage { Stage }
@@ -19,7 +20,7 @@ const card_width = 128
 
 // `game` is none for a duet that was kept, or that came in a link.
 pub view Encore(layout: Layout, duet: Playback, game: Game?) {
-  live sounding = duet.chords[encore.index]
+  live sounding = duet.chords[encore.index].sounding
   live is_a_friends = session.phase == :visiting
 
   <div class="above-stage">
@@ -78,7 +79,7 @@ view Exits(piece: Piece) {
   </button>
 }
 
-view Chords(chords: [Sounding]) {
+view Chords(chords: [Entry]) {
   task follow {
     restart on encore.index
 
@@ -86,17 +87,19 @@ view Chords(chords: [Sounding]) {
   }
 
   <ol id="chords" aria-label="Chords">
-    for i, sounding in chords key i {
+    for i, entry in chords key i {
       <li style.width="{card_width}px">
-        <Card sounding={sounding} is_current={i == encore.index} on.choose={encore.play_from(i)}/>
+        <Card entry={entry} is_current={i == encore.index} on.choose={encore.play_from(i)}/>
       </li>
     }
   </ol>
 }
 
 // A chord's name, over its notes from the lowest up.
-view Card(sounding: Sounding, is_current: Bool, on.choose) {
-  live symbol = chord.of(sounding.notes())?.symbol() else "Silence"
+view Card(entry: Entry, is_current: Bool, on.choose) {
+  live symbol = chord.of(entry.sounding.notes())?.symbol() else "Silence"
+
+  sounding = entry.sounding
 
   <button
     class="plain"
@@ -104,6 +107,11 @@ view Card(sounding: Sounding, is_current: Bool, on.choose) {
     aria-current={is_current}
     on.click={on.choose()}
   >
+    if entry.mark is some(mood) {
+      <span class="mark" role="img" aria-label="Granted a {mood.name} wish">
+        <Emblem mood={mood}/>
+      </span>
+    }
     <strong>{@symbol}</strong>
     <span class="notes">
       for player in players.everyone.sorted_by(it => sounding.of(it) else pitch.lowest) key player {

@@ -5,7 +5,7 @@ import ./ensemble { Ensemble, has_soured }
 import ./link
 import ./piece { Piece }
 import ./pitch { Note }
-import ./plain_chord { PlainChord }
+import ./plain_chord { Mood, PlainChord }
 import ./players { Kitten, Sounding, Voice }
 import ./score { Score, Verdict, earnings, paid, spoiled }
 import ./stroll
@@ -22,6 +22,9 @@ pub data Hop { kitten: Kitten, key: Note, lands_at: Int }
 // A wish that came true, at the time `at`.
 pub data Grant { kitten: Kitten, chord: PlainChord, purrs: Int, at: Int }
 
+// A chord in a recording. One that granted a wish has a sun or a moon for its `mark`.
+pub data Entry { sounding: Sounding, mark: Mood? = none }
+
 // Landings are counted from 1.
 const first_wishful_landing = 3
 
@@ -32,7 +35,7 @@ pub type Game {
   pub readonly hop: Hop? = none,
   pub readonly score: Score = Score(),
   // Everything that has been heard, in order, with an entry for each change.
-  pub readonly recording: List<Sounding> = [Ensemble().sounding()],
+  pub readonly recording: List<Entry> = [Entry { sounding: Ensemble().sounding() }],
   // The wish that's open.
   pub readonly wish: Wish? = none,
   // The landings at which a kitten has wished.
@@ -117,7 +120,7 @@ pub type Game {
 pub fn Game.new(piece: Piece, seed: Int, is_rehearsal: Bool = false) -> Game {
   claim result.piece == piece and result.now == 0 and result.hop is none
   claim result.ensemble == Ensemble() and result.score == Score()
-  claim result.recording == [result.ensemble.sounding()]
+  claim result.recording == [Entry { sounding: result.ensemble.sounding() }]
 
   Game { piece, is_rehearsal, rng: random.new(seed) }
 }
@@ -189,7 +192,10 @@ pub fn Game.move(edit self, voice: Voice, to: Note) {
 
   claim if not voice.can_reach(to) { identical(self, old self) }
   claim @hop == old @hop and @now == old @now
-  claim if voice.can_reach(to) { @has_recorded(old @recording) }
+  claim if voice.can_reach(to) {
+    @has_recorded(old @recording, (old @wish)?.granted_by(@ensemble)?.mood)
+  }
+
   claim if voice.can_reach(to) {
     @has_scored((old @score).steps, (old @score).streak, (old @score).purrs)
   }
@@ -210,7 +216,7 @@ pub fn Game.advance(edit self, tick: Tick) {
 
   spec lands = old @hop is some(hop) and hop.lands_at <= old @now + tick
   claim @now == old @now + tick
-  claim @has_recorded(old @recording)
+  claim @has_recorded(old @recording, none)
 
   // No voice moves by itself.
   claim every voice: Voice {
@@ -318,17 +324,19 @@ fn Game.pass_time(edit self, tick: Tick) {
 fn Game.listen(edit self) {
   sounding = @ensemble.sounding()
   if @ensemble.is_in_harmony() { @score.resolve(sounding.tone_count()) }
-  @grant_wish()
-  if @recording.last() != sounding { @recording.push(sounding) }
+  mark = @grant_wish()?.mood
+  if @recording.last()?.sounding != sounding { @recording.push(Entry { sounding, mark }) }
   if @is_over() { @wish = none }
 }
 
-fn Game.grant_wish(edit self) {
-  open = copy @wish else return
-  chord = open.granted_by(@ensemble) else return
+// Pays for the open wish if one of its chords is made, and gives that chord.
+fn Game.grant_wish(edit self) -> PlainChord? {
+  open = copy @wish else return none
+  chord = try open.granted_by(@ensemble)
   purrs = @score.pay_for_wish(is_last: @hops_made() == @piece.hops)
   @grants.push(Grant { kitten: open.kitten, chord, purrs, at: @now })
   @wish = none
+  chord
 }
 
 // Whether the score is the one given, with its waiting steps paid for if, and only if, all three
@@ -345,9 +353,13 @@ spec fn Game.has_scored(self, steps: [Verdict], streak: Int, purrs: Int) -> Bool
 }
 
 // Whether the recording has kept what it had, and has gained what's sounding if that's a change.
-spec fn Game.has_recorded(self, before: [Sounding]) -> Bool {
-  heard = @ensemble.sounding()
-  if before.last() == heard { @recording == before } else { @recording == before + [heard] }
+spec fn Game.has_recorded(self, before: [Entry], mark: Mood?) -> Bool {
+  sounding = @ensemble.sounding()
+  if before.last()?.sounding == sounding {
+    @recording == before and mark is none
+  } else {
+    @recording == before + [Entry { sounding, mark }]
+  }
 }
 
 fn Game.crouch(edit self) {

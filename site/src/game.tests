@@ -93,7 +93,7 @@ test "however it's played, the recording is what was heard and every step gets a
     if heard.last() != game.ensemble.sounding() { heard.push(game.ensemble.sounding()) }
   }
 
-  expect game.recording == heard
+  expect game.recording.map(entry => entry.sounding) == heard
   while not game.is_over() { game.advance(250) }
   expect game.score.count(:intentional) + game.score.count(:sour) == piece.hops
 }
@@ -485,4 +485,10 @@ test "a player who follows either sign grants every wish in three steps, and sta
   }
 
   expect game.grants.size == game.wishful_landings.size
+}
+
+test "the recording marks the chord that granted a wish, and not the same chord later" {
+  var game = lullaby_of([72, 79, 69])
+  for to in [69, 67, 69] { game.move(:horn, Note(to)) }
+  expect link.write(game.recording) == "2tm__2tmy_2tm5_2tmv_M2vmv_2tmv_2vmv_"
 }

@@ -56,6 +56,14 @@ pub fn ways_out(tab: BrowserTab, voice: Str) -> List<Int> {
   )
 }
 
+// The mark on each of a playback's chords, which is "sun", "moon" or "".
+pub fn marks_in(tab: BrowserTab) -> List<Text> {
+  List.filled_by(tab.count(css("#chords li")), i => {
+    card = "#chords li:nth-child({i + 1})"
+    ["sun", "moon"].filter(emblem => tab.count(css("{card} .{emblem}")) > 0).join("")
+  })
+}
+
 // Starts the lullaby, and waits for its first landing. That puts one voice in debt.
 pub fn start_in_debt() -> (BrowserTab, Text) {
   tab = start("Lullaby")

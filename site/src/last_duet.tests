@@ -83,10 +83,11 @@ test "with no duet that can be read, the records show and none is offered" {
   tab.store(:local, "last_duet", short_duet)
   expect tab.is_visible(offer)
 
-  // The last three are cut short, have the clarinet off its rail, and have kittens that clash.
+  // The last four are cut short, have the clarinet off its rail, have kittens that clash, and have
+  // a moon on a major chord.
   damaged: List<Text?> = [
     none, "", "\{\"let", "[1]", `{}`, `{"letters":7}`, `{"letters":"2t♯"}`, `{"letters":"2tm__2t"}`,
-    `{"letters":"atm__"}`, `{"letters":"___ab"}`,
+    `{"letters":"atm__"}`, `{"letters":"___ab"}`, `{"letters":"M2tmy_"}`,
   ]
   for saved in damaged {
     tab.store(:local, "last_duet", saved)

@@ -30,7 +30,8 @@ pub fn PlainChord.is_heard_in(self, sounding: Sounding) -> Bool {
 // The chord that's made, which takes three voices that owe nothing.
 pub fn made_by(ensemble: Ensemble) -> PlainChord? {
   if not ensemble.is_in_harmony() { return none }
-  Mood.all.filter_map(mood => heard_in(ensemble.sounding(), mood)).first()
+  sounding = ensemble.sounding()
+  heard_in(sounding, :sunny) else heard_in(sounding, :moonlit)
 }
 
 pub fn heard_in(sounding: Sounding, mood: Mood) -> PlainChord? {

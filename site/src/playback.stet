@@ -1,17 +1,13 @@
 // A recording, set to a steady beat. Times are in milliseconds.
-import ./game { Hop }
+import ./game { Entry, Hop }
 import ./pitch { Note }
-import ./players { Kitten, Sounding, Voice }
+import ./players { Kitten, Voice }
 
 pub const beat_time = 450
 
 const final_beats = 6
 
-pub type Playback {
-  pub readonly chords: List<Sounding>,
-  starts: List<Int>,
-  pub readonly length: Int,
-}
+pub type Playback { pub readonly chords: List<Entry>, starts: List<Int>, pub readonly length: Int }
   claim @chords.size > 0 and @starts.size == @chords.size
   // The chords come in order, on the beat, and each lasts for at least one.
   claim @starts[0] == 0 and every i, start in @starts {
@@ -22,15 +18,16 @@ pub type Playback {
 
 // A clash is a passing note of one beat, and a sweet chord is held for two. A chord is held for one
 // more where that lets a kitten land on a strong beat.
-pub fn of(recording: [Sounding]) -> Playback? {
+pub fn of(recording: [Entry]) -> Playback? {
   claim (result is none) == recording.is_empty()
   claim if result is some(playback) { playback.chords == recording }
 
   if recording.is_empty() { return none }
   var starts: List<Int> = [0], beats = 0
   for i in 1..recording.size {
-    beats += if recording[i - 1].clashes().is_empty() { 2 } else { 1 }
-    if recording[i].paws != recording[i - 1].paws { beats += beats % 2 }
+    before = recording[i - 1].sounding
+    beats += if before.clashes().is_empty() { 2 } else { 1 }
+    if recording[i].sounding.paws != before.paws { beats += beats % 2 }
     starts.push(beats * beat_time)
   }
 
@@ -55,13 +52,13 @@ pub proof fn every_chord_is_played(playback: Playback, index: Size, time: Int) {
 
 // The hop that leads from this chord to the next, if one does.
 pub fn Playback.hop_after(self, index: Size) -> Hop? {
-  next = try @chords.get(index + 1)
-  kitten = try Kitten.all.first_where(it => next.paw(it) != @chords[index].paw(it))
+  next = try @chords.get(index + 1)?.sounding
+  kitten = try Kitten.all.first_where(it => next.paw(it) != @chords[index].sounding.paw(it))
   Hop { kitten, key: try next.paw(kitten), lands_at: @starts[index + 1] }
 }
 
 // A voice that's silent stands where it was last heard.
 pub fn Playback.pin(self, index: Size, voice: Voice) -> Note {
-  @chords[..index + 1].last_where(chord => chord.voice(voice) is not none)?.voice(voice)
-    else voice.lowest
+  heard = @chords[..index + 1].last_where(chord => chord.sounding.voice(voice) is not none)
+  heard?.sounding.voice(voice) else voice.lowest
 }

@@ -1,5 +1,5 @@
-fn chord(horn: Note?, miso: Note?) -> Sounding {
-  Sounding { voices: [76, horn, 60], paws: [miso, none] }
+fn chord(horn: Note?, miso: Note?) -> Entry {
+  Entry { sounding: players.Sounding { voices: [76, horn, 60], paws: [miso, none] } }
 }
 
 // Miso lands on a clash, which is settled, and then on another, which sours.
@@ -20,7 +20,7 @@ test "a kitten hops just before the chord that it lands in" {
 
 test "a soured voice stays where it was" { expect sample().pin(4, :horn) == 68 }
 
-test "every chord of any recording gets at least a beat, in order" (recording: List<Sounding>) {
+test "every chord of any recording gets at least a beat, in order" (recording: List<Entry>) {
   playback = of(recording) else return
   for i in 0..recording.size {
     start = playback.start_of(i)

@@ -2,6 +2,7 @@
 import ./concert { Concert }
 import ./encore
 import ./frames
+import ./game { Entry }
 import ./last_duet
 import ./piece { Piece }
 import ./pitch { Note }
@@ -36,12 +37,12 @@ pub fn leave() {
   @concert.leave()
 }
 
-pub fn recall(recording: [Sounding]) {
+pub fn recall(recording: [Entry]) {
   encore.open(recording)
   @concert.recall()
 }
 
-pub fn visit(recording: [Sounding]) {
+pub fn visit(recording: [Entry]) {
   encore.open(recording)
   @concert.visit()
 }

@@ -2,13 +2,13 @@
 import browser
 import router
 import widgets/toasts
+import ./game { Entry }
 import ./link
-import ./players { Sounding }
 import ./session
 
 const prefix = "duet="
 
-pub action copy_link(take recording: List<Sounding>) {
+pub action copy_link(take recording: List<Entry>) {
   skip if running
 
   (page, _) = window.location.href.cut('#')

@@ -1,5 +1,5 @@
-import test_tabs { css, open_tab, wait }
-import ./helpers { all_but, notes_of, start }
+import test_tabs { css, open_tab, role, wait }
+import ./helpers { all_but, marks_in, notes_of, start }
 
 with test_tabs
 
@@ -59,4 +59,13 @@ test "an address shows the same duet, or the menu, however it's reached" {
   tab.visit(to)
   shown = css("#chords li, .pieces button")
   expect tab.texts(shown) == open_tab(to).texts(shown) and tab.count(shown) > 0
+}
+
+test "a link from before there were wishes has no marks, and a newer one has its own" {
+  expect marks_in(open_tab("/#duet=2tm__2tmi_2umi_")) == ["", "", ""]
+  tab = open_tab("/#duet=2tm__S3rmv_3vmv_M2vmv_")
+  expect marks_in(tab) == ["", "sun", "", "moon"]
+  expect tab.is_visible(role(:img, "Granted a moonlit wish"))
+  tab.visit("/#duet=2tm__M3rmv_")
+  expect tab.has_text(css(".toast"), "chewed") and tab.is_visible("Play Lullaby")
 }

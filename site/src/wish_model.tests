@@ -53,8 +53,7 @@ pub fn Position.offers(self) -> List<Text> {
   ["major", "minor"].filter_map(kind => {
     ways
       .filter(way => chords_of(kind).has(way.chord))
-      .min_by(way => (way.length, chords_of(kind).find(way.chord) else 0))
-      ?.chord
+      .min_by(way => (way.length, chords_of(kind).find(way.chord) else 0))?.chord
   })
 }
 

@@ -1,11 +1,16 @@
 // These measure the drawing on the screen.
 import test_tabs { BoundingBox, BrowserTab, css, open_tab, wait }
+import ../game { Entry }
 import ../helpers { note_at, screens, start, start_in_debt, voices, ways_out }
 import ../link
 import ../pitch { Note }
 import ../players { Sounding }
 
 with test_tabs
+
+fn open_duet(chords: [Sounding]) -> BrowserTab {
+  open_tab("/#duet={link.write(chords.map(sounding => Entry { sounding }))}")
+}
 
 fn middle(tab: BrowserTab, selector: Str) -> F64 {
   box = tab.bounding_box(css(selector))
@@ -83,7 +88,7 @@ test "every sounding key's name can be read, on any screen and beside any other"
     Sounding { voices: [71, 69, 65], paws: [62, none] },
   ]
   for chord in chords {
-    tab = open_tab("/#duet={link.write([chord])}")
+    tab = open_duet([chord])
     for (across, down) in screens {
       tab.resize(across, down)
       expect_readable(tab, chord.notes())
@@ -95,7 +100,7 @@ test "a sounding key's name can be read while a kitten crouches for it, and so c
   set_time_limit(120s)
   key = Note(each(60, 61))
   before = Sounding { voices: [none, none, key] }
-  tab = open_tab("/#duet={link.write([before, Sounding { ..before, paws: [key, none] }])}")
+  tab = open_duet([before, Sounding { ..before, paws: [key, none] }])
   expect note_at(tab, ".target") == key
   for (across, down) in screens {
     tab.resize(across, down)
