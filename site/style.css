@@ -35,12 +35,17 @@ main { display: grid; grid-template-columns: minmax(0, 1fr); gap: 10px; max-widt
 .masthead { display: flex; align-items: center; gap: 4px }
 .masthead h1 { margin: 0 auto 0 0; font-size: 1.35rem; font-style: italic; font-weight: 400 }
 
-.playable { touch-action: none }
+.playable { position: relative; container-type: inline-size; touch-action: none }
 .playable .pin, .playable .track, .playable .stop, .playable .way-out { cursor: grab }
 .playable:active, .playable:active * { cursor: grabbing }
 
 .above-stage { display: grid; grid-template-columns: minmax(170px, 1fr) auto 1fr; align-items: center; gap: 16px; height: 58px; container-type: inline-size }
 .coach { margin: 0; text-align: center; font-size: 1.05rem }
+
+/* Here some of the coach's sentences take two lines, and that mustn't move the buttons. */
+@media (max-width: 700px) {
+  .coach { min-height: 2.6em; font-size: 0.95rem; line-height: 1.3 }
+}
 
 /* Messages go just under the masthead, where no screen has a button. A pile of them would reach
    further down, so only the newest shows. */
@@ -52,7 +57,6 @@ dialog { border-color: var(--edge); background: var(--panel); color: var(--cream
 @media (max-width: 700px) and (orientation: portrait) {
   main { gap: 8px; max-width: 480px; padding: 6px 8px 12px }
   .above-stage { grid-template-columns: 1fr auto; gap: 2px 8px; height: auto }
-  .coach { min-height: 2.6em; font-size: 0.95rem; line-height: 1.3 }
 }
 
 /* A phone on its side has room for little but the stage. */

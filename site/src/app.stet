@@ -11,6 +11,7 @@ import ./encore_screen { Encore }
 import ./game { Game }
 import ./help { Help }
 import ./last_duet
+import ./luck { Chance, Luck }
 import ./menu { Menu }
 import ./pads
 import ./playing { Paused, Playing }
@@ -18,6 +19,8 @@ import ./records
 import ./session
 import ./sound/speaker
 import ./stage/layout { Layout }
+
+with Luck = Chance {}
 
 // These carry Concert's rules to every handler and task on the page, even one that's added later.
 // A game changes only through a Concert, apart from the menu's rehearsal, which has its own.

@@ -4,6 +4,7 @@ import ./session
 import ./stage/game_stage { GameStage }
 import ./stage/grip { Grip }
 import ./stage/layout { Layout }
+import ./wish_card { WishCard }
 
 var grips: List<Grip> = []
 
@@ -52,5 +53,6 @@ pub view PlayableStage(layout: Layout) {
     on.lostpointercapture={drop(event.id)}
   >
     <GameStage layout={layout} game={session.game} grips={@grips}/>
+    if session.game.wish is some(wish) { <WishCard wish={wish}/> }
   </div>
 }

@@ -1,8 +1,15 @@
 // Reads the page as a player would, for the page tests.
 import test_tabs { BrowserTab, becomes_true, css, open_tab, wait }
 import ./chord
+import ./luck { Luck }
 import ./name_reader { range, read_symbol, read_words }
 import ./pitch { Note }
+
+pub data Seeded { by: Int }
+
+pub Seeded is Luck {
+  fn seed(self) -> Int { @by }
+}
 
 pub fn start(piece: Str, frame_rate: Int = 10) -> BrowserTab {
   tab = open_tab("/")

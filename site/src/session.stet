@@ -4,6 +4,7 @@ import ./encore
 import ./frames
 import ./game { Entry }
 import ./last_duet
+import ./luck { Luck }
 import ./piece { Piece }
 import ./pitch { Note }
 import ./players { Sounding, Voice }
@@ -20,7 +21,7 @@ tested claim if @phase == :encore { encore.duet?.chords == @game.recording }
 pub fn start(piece: Piece) {
   speaker.wake()
   encore.close()
-  @concert.start(piece, Random.below(1_000_000_000))
+  @concert.start(piece, Luck.seed())
 }
 
 pub fn move(voice: Voice, to: Note) { @concert.move(voice, to) }
