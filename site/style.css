@@ -36,7 +36,7 @@ main { display: grid; grid-template-columns: minmax(0, 1fr); gap: 10px; max-widt
 .masthead h1 { margin: 0 auto 0 0; font-size: 1.35rem; font-style: italic; font-weight: 400 }
 
 .playable { position: relative; container-type: inline-size; touch-action: none }
-.playable .pin, .playable .track, .playable .stop, .playable .way-out { cursor: grab }
+.playable .pin, .playable .track, .playable .stop, .playable .way-out, .playable .sign { cursor: grab }
 .playable:active, .playable:active * { cursor: grabbing }
 
 .above-stage { display: grid; grid-template-columns: minmax(170px, 1fr) auto 1fr; align-items: center; gap: 16px; height: 58px; container-type: inline-size }

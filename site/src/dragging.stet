@@ -20,8 +20,9 @@ task drop_on_pause {
 fn press(layout: Layout, event: PointerEvent) {
   if event.button != 0 or session.phase != :playing { return }
   scale = layout.width() / event.width
-  caught =
-    grip.at(layout, session.game.ensemble, event.id, event.x * scale, event.y * scale) else return
+  (x, y) = (event.x * scale, event.y * scale)
+  on_sign = grip.on_sign(layout, session.signs, event.id, x, y)
+  caught = (on_sign else grip.at(layout, session.game.ensemble, event.id, x, y)) else return
   if @grips.any(held => held.voice == caught.voice or held.pointer == event.id) { return }
   @grips.push(caught)
 }
@@ -52,7 +53,7 @@ pub view PlayableStage(layout: Layout) {
     on.pointercancel={drop(event.id)}
     on.lostpointercapture={drop(event.id)}
   >
-    <GameStage layout={layout} game={session.game} grips={@grips}/>
-    if session.game.wish is some(wish) { <WishCard wish={wish}/> }
+    <GameStage layout={layout} game={session.game} grips={@grips} signs={session.signs}/>
+    if session.wish is some(wish) { <WishCard wish={wish}/> }
   </div>
 }

@@ -63,6 +63,27 @@ pub fn ways_out(tab: BrowserTab, voice: Str) -> List<Int> {
   )
 }
 
+// The suns and moons on the rails, which the arrows have to show too. Each is written as
+// "horn 69 moon", and they're sorted.
+pub fn signs_in(tab: BrowserTab) -> List<Text> {
+  var signs = List<Text>()
+  for voice in voices {
+    if tab.count(css(".by-{voice} :is(.sun, .moon)")) == 0 { continue }
+    from = note_at(tab, ".pin.by-{voice}")
+    for column, to in [from - 2, from - 1, from + 1, from + 2] {
+      for emblem in ["sun", "moon"] {
+        shown = tab.count(css(".sign.by-{voice}[data-note='{to}'] .{emblem}"))
+        expect tab.count(css(".pads .by-{voice} button:nth-of-type({column + 1}) .{emblem}"))
+          == shown
+        if shown > 0 { signs.push("{voice} {to} {emblem}") }
+      }
+    }
+  }
+
+  expect tab.count(css(".sign")) == signs.size
+  signs.sorted()
+}
+
 // The mark on each of a playback's chords, which is "sun", "moon" or "".
 pub fn marks_in(tab: BrowserTab) -> List<Text> {
   List.filled_by(tab.count(css("#chords li")), i => {

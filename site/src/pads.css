@@ -11,6 +11,11 @@ button.settles { background: var(--fits); color: var(--ink) }
 b { font-size: 1.6rem; line-height: 1; translate: 0 -2px }
 button :global(kbd) { border: 0; background: none; box-shadow: none; color: inherit; font-size: 0.8rem }
 
+/* Each has a corner of its own, so there's room for both on the narrowest button. */
+.toward { position: absolute; right: -3px; display: flex; font-size: 19px }
+.toward.is-sunny { top: -5px }
+.toward.is-moonlit { bottom: -5px }
+
 /* An arrow that the keyboard is on gives the same forecast as a pin that's held. */
 .outlook { display: none; position: absolute; bottom: calc(100% + 4px); padding: 1px 8px; border-radius: 1em; background: var(--cream); color: var(--ink); font-size: 0.8rem; font-weight: 700; white-space: nowrap; pointer-events: none }
 button:focus-visible .outlook { display: block }

@@ -6,6 +6,7 @@ import ./ensemble { Ensemble }
 import ./pitch { Note }
 import ./players { Voice }
 import ./session
+import ./stage/emblems { Emblem }
 import ./stage/pins { Instrument }
 
 pub data Step { voice: Voice, semitones: Int }
@@ -65,6 +66,8 @@ view Pad(ensemble: Ensemble, command: Command<Step>) {
   to = destination(ensemble, command.id)
   arrow = if semitones < 0 { "‹" } else { "›" }
   settles = to is some(note) and advice.ways_out(ensemble, voice).has(note)
+  toward =
+    session.signs.filter(it => it.step.voice == voice and it.step.to == to).map(it => it.chord)
 
   <button
     class="plain"
@@ -76,6 +79,9 @@ view Pad(ensemble: Ensemble, command: Command<Step>) {
   >
     <b>{arrow.repeat(semitones.abs())}</b>
     <KeyCaps keys={command.keys}/>
+    for chord in toward key chord.mood {
+      <span class="toward is-{chord.mood.name}"><Emblem mood={chord.mood}/></span>
+    }
     if to is some(note) {
       <span class="outlook">
         "{pitch.name(note)} · {advice.outlook(ensemble, voice, note).words}"

@@ -2,7 +2,7 @@
 // uses none of the page's code, and takes from the page only where each kitten said it would land.
 import random
 import test_tabs { BrowserTab, css, wait }
-import ./helpers { is_clash, is_named_truly, note_at, notes_of, start, voices, ways_out }
+import ./helpers { is_clash, is_named_truly, note_at, notes_of, signs_in, start, voices, ways_out }
 import ./wish_model { Position }
 
 with test_tabs
@@ -130,6 +130,8 @@ fn Referee.check(self, tab: BrowserTab) {
       == @steps.count(step => step.verdict == verdict)
   }
 
+  expect tab.texts(css(".wish strong")) == @offers
+  expect signs_in(tab) == (@position()?.signs(@offers) else [])
   expect is_named_truly(tab)
 }
 

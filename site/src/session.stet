@@ -16,6 +16,11 @@ var concert = Concert()
 pub live phase = @concert.phase
 pub live game = @concert.game
 
+// These change far less often than the game does, which is at every frame.
+live ensemble = @game.ensemble
+pub live wish = @game.wish
+pub live signs = @wish?.signs(@ensemble) else []
+
 tested claim if @phase == :encore { encore.duet?.chords == @game.recording }
 
 pub fn start(piece: Piece) {

@@ -1,5 +1,5 @@
 import test_tabs { BoundingBox, BrowserTab, css, wait }
-import ./helpers { Seeded, debtors, go_by, note_at, screens, start }
+import ./helpers { Seeded, debtors, go_by, note_at, notes_of, screens, signs_in, start, ways_out }
 import ./luck { Luck }
 
 // With this seed, Miso lands on 72, 79 and 69 in a lullaby, if nobody has moved.
@@ -73,7 +73,62 @@ test "a wish outlasts a pause, but not its piece" {
   tab.press("escape")
   wait(1m)
   go_by(tab, "Carry on")
-  expect tab.texts(css(".wish")) == [wish]
+  expect tab.texts(css(".wish")) == [wish] and signs_in(tab) == ["clarinet 77 sun", "horn 69 moon"]
   for button in ["Pause", "Leave this piece", "Play Lullaby"] { go_by(tab, button) }
-  expect tab.count(css(".wish")) == 0
+  expect tab.count(css(".wish, .sun, .moon")) == 0
+}
+
+test "the suns and moons show on the rails and the arrows, and follow the voices" {
+  tab = wishing()
+  expect signs_in(tab) == ["clarinet 77 sun", "horn 69 moon"] and ways_out(tab, "horn").has(69)
+  tab.press("e")
+  expect signs_in(tab) == ["clarinet 76 moon", "horn 65 sun", "horn 69 sun"]
+  tab.press("a")
+  expect signs_in(tab).is_empty() and tab.is_visible("140 purrs")
+}
+
+// With the clarinet on F sharp, the horn's A is green and has both signs, and the clarinet has a
+// sun and a moon a semitone apart.
+fn crowded() -> BrowserTab {
+  tab = wishing()
+  tab.press("r")
+  expect signs_in(tab) == ["clarinet 76 moon", "clarinet 77 sun", "horn 69 moon", "horn 69 sun"]
+  expect ways_out(tab, "horn").has(69)
+  tab
+}
+
+fn middle_of(box: BoundingBox) -> BoundingBox {
+  BoundingBox {
+    x: box.x + box.width / 4.0,
+    y: box.y + box.height / 4.0,
+    width: box.width / 2.0,
+    height: box.height / 2.0,
+  }
+}
+
+test "a sun, a moon and a green spot on one step can all be seen, on any screen" {
+  set_time_limit(120s)
+  tab = crowded()
+  for (width, height) in screens {
+    tab.resize(width, height)
+    signs = tab.bounding_boxes(css(".disc"))
+    others = tab.bounding_boxes(css(".way-out, .pin .face, .timer text"))
+    for i, sign in signs {
+      expect sign.width >= 9.5
+      expect not (signs[..i] + others).any(other => other.overlaps(middle_of(sign)))
+    }
+  }
+}
+
+test "a tap on a sun or a moon takes its step, even where it has made room for another" {
+  set_time_limit(120s)
+  tab = crowded()
+  tab.resize(390, 800)
+  (voice, emblem, notes) = each(
+    ("horn", "sun", [78, 69, 60]),
+    ("horn", "moon", [78, 69, 60]),
+    ("clarinet", "moon", [76, 67, 60]),
+  )
+  tab.tap(css(".sign.by-{voice} .{emblem}"))
+  expect notes_of(tab, helpers.voices) == notes
 }

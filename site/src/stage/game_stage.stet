@@ -2,18 +2,22 @@
 import ../advice
 import ../game { Game }
 import ../players { Voice }
+import ../wish { Sign }
 import ./grip { Grip }
 import ./layout { Layout }
 import ./marks
 import ./scene
 import ./stage { Stage }
 
-pub view GameStage(layout: Layout, game: Game, grips: [Grip]) {
+pub view GameStage(layout: Layout, game: Game, grips: [Grip], signs: [Sign] = []) {
   // These change far less often than the game does, which is at every frame.
   live ensemble = game.ensemble
   live detour = advice.detour(@ensemble)
 
   <Stage layout={layout} scene={scene.of_game(game, grips)}>
+    for i, sign in signs key i {
+      <marks.Signpost layout={layout} sign={sign} signs={signs}/>
+    }
     for voice in Voice.all {
       for note in advice.ways_out(@ensemble, voice) {
         <marks.WayOut layout={layout} voice={voice} note={note}/>

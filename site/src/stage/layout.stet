@@ -3,6 +3,7 @@
 // pitch.
 import ../pitch { Note }
 import ../players { Voice }
+import ../wish { Sign }
 
 pub const height = 540.0
 pub const keys_top = 420.0
@@ -11,13 +12,16 @@ pub const keys_top = 420.0
 pub const pin_lift = 37.0
 pub const pin_radius = 24.0
 
+// A sun or a moon hangs below its rail, so that it hides neither the pin nor a green spot.
+const sign_drop = 22.0
+
 const first_rail = 84.0
 const rail_gap = 90.0
 
 // A phone gets narrower columns, which leaves the pins and the kittens large enough to see.
-pub table Layout | column: F64 | margin: F64 {
-  wide           | 27.0        | 114.0
-  narrow         | 14.0        | 48.0
+pub table Layout | column: F64 | margin: F64 | sign_radius: F64 {
+  wide           | 27.0        | 114.0       | 13.0
+  narrow         | 14.0        | 48.0        | 11.0
 }
 
 pub fn Layout.width(self) -> F64 { 2.0 * @margin + @column * F64(pitch.highest - pitch.lowest) }
@@ -37,6 +41,22 @@ pub fn Layout.key_edges(self, note: Note) -> (F64, F64) {
 }
 
 pub fn rail_y(voice: Voice) -> F64 { first_rail + rail_gap * F64(Int(voice)) }
+
+// The middle of one of the `signs`. A sun and a moon that would overlap make room for each other.
+// Two of a kind never do, since a chord's notes are at least three semitones apart.
+pub fn Layout.sign_at(self, sign: Sign, signs: [Sign]) -> (F64, F64) {
+  var x = @x(sign.step.to)
+  for other in signs {
+    if other.step.voice != sign.step.voice or other.chord == sign.chord { continue }
+    overlap = 2.0 * @sign_radius - (@x(other.step.to) - @x(sign.step.to)).abs()
+    is_left = (sign.step.to, Int(sign.chord.mood)) < (other.step.to, Int(other.chord.mood))
+    if overlap > 0.0 {
+      x += overlap * if is_left { -0.5 } else { 0.5 }
+    }
+  }
+
+  (x, rail_y(sign.step.voice) + sign_drop)
+}
 
 // The note of a voice's that's nearest to `x`.
 pub fn Layout.note_near(self, voice: Voice, x: F64) -> Note {

@@ -17,6 +17,7 @@ text { font-weight: 700 }
 
 .way-out circle { fill: var(--fits); stroke: var(--ink); stroke-width: 1.5; animation: throb 0.6s ease-in-out infinite alternate }
 .way-out path { fill: none; stroke: var(--ink); stroke-width: 3; stroke-linecap: round; stroke-linejoin: round }
+.sign line { stroke: var(--cream); stroke-width: 3; stroke-linecap: round }
 .detour { fill: none; stroke: var(--cream); stroke-width: 3; stroke-dasharray: 5 3.6 }
 
 @keyframes buzz { from { translate: -0.7px 0 } to { translate: 0.7px 0 } }

@@ -2,6 +2,8 @@
 import ../advice { Outlook }
 import ../pitch { Note }
 import ../players { Clash, Voice }
+import ../wish { Sign }
+import ./emblems
 import ./layout { Layout, keys_top, pin_radius, rail_y }
 
 // A crimped red thread between two notes that clash, labeled with their distance in semitones.
@@ -68,6 +70,18 @@ pub view WayOut(layout: Layout, voice: Voice, note: Note) {
     <g transform="scale({min(1.0, layout.column / 20.0)})">
       <circle r="12"/>
       <path d="M -5.5 0 l 4 4 l 7 -8"/>
+    </g>
+  </g>
+}
+
+// A sun or a moon, on a thread from its note.
+pub view Signpost(layout: Layout, sign: Sign, signs: [Sign]) {
+  (x, y) = layout.sign_at(sign, signs)
+
+  <g class="sign by-{sign.step.voice.name}" data-note={sign.step.to}>
+    <line x1={layout.x(sign.step.to)} y1={rail_y(sign.step.voice)} x2={x} y2={y}/>
+    <g transform="translate({x} {y}) scale({layout.sign_radius / 12.0})">
+      <emblems.Disc mood={sign.chord.mood}/>
     </g>
   </g>
 }
