@@ -60,7 +60,7 @@ test "a long drag to a note that fits settles nothing, even by way of a green sp
 test "a drag past the end of a rail stops at the end, and one into a clash starts a debt" {
   tab = start("Lullaby")
   carry(tab, "cello", 80)
-  expect tab.texts(css(".forecast")) == ["A♭ · Clashes"]
+  expect tab.texts(css(".forecast")) == ["A♭ · Clashes · Sounds E(no5)/G"]
   tab.pointer_up()
   expect notes_of(tab, ["cello"]) == [68] and debtors(tab) == ["cello"]
   expect tab.texts(css(".snag")) == ["1"]
@@ -154,9 +154,9 @@ test "a pin that's caught by its very edge stays on its note, and the forecast n
   tab = start("Lullaby")
   tab.point_at(css(".stage"), x_of(60) + 30.0, rail_of("cello") - 37.0)
   tab.pointer_down()
-  expect tab.texts(css(".forecast")) == ["C · Fits"]
+  expect tab.texts(css(".forecast")) == ["C · Fits · Sounds C"]
   tab.point_at(css(".stage"), x_of(57) + 30.0, rail_of("cello") - 37.0)
-  expect tab.texts(css(".forecast")) == ["A · Fits"]
+  expect tab.texts(css(".forecast")) == ["A · Fits · Sounds A7(no3)"]
 }
 
 // A browser's own menu can take the mouse in the middle of a drag, and then no release is sent.

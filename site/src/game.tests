@@ -1,6 +1,8 @@
 import ./coach
 import ./demo { Demo }
+import ./forecast
 import ./pitch
+import ./chord
 
 fn wait(edit game: Game, time: Int) {
   for _ in 0..time / 100 { game.advance(100) }
@@ -491,4 +493,20 @@ test "the recording marks the chord that granted a wish, and not the same chord 
   var game = lullaby_of([72, 79, 69])
   for to in [69, 67, 69] { game.move(:horn, Note(to)) }
   expect link.write(game.recording) == "2tm__2tmy_2tm5_2tmv_M2vmv_2tmv_2vmv_"
+}
+
+test "every move's forecast names the chord that it sounds, and knows if it grants the wish" (
+  acts: List<Act>,
+) {
+  var game = lullaby_of([72, 79, 69])
+  for act in acts.flat_map(expand) { perform(edit game, act) }
+  for voice in Voice.all {
+    for to in voice.notes() {
+      said = forecast.of(game.ensemble, game.wish, voice, to)
+      var after = copy game
+      after.move(voice, to)
+      expect said.chord == chord.of(after.ensemble.sounding().notes())
+      expect said.words().contains("Grants the wish") == (after.grants.size > game.grants.size)
+    }
+  }
 }

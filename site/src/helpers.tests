@@ -102,7 +102,11 @@ pub fn start_in_debt() -> (BrowserTab, Text) {
 
 // The page's own namer is checked in chord.tests. This gives it the notes that the stage shows.
 pub fn name_on_stage(tab: BrowserTab) -> Text {
-  chord.of(notes_of(tab, all_but("")).map(note => Note(note)))?.symbol() else "Silence"
+  symbol_of(notes_of(tab, all_but("")))
+}
+
+pub fn symbol_of(notes: [Int]) -> Text {
+  chord.of(notes.map(note => Note(note)))?.symbol() else "Silence"
 }
 
 // Whether the symbol and the words that show both read back as the notes on the stage.

@@ -1,13 +1,14 @@
 .pads { display: grid; grid-template-columns: repeat(3, 1fr); gap: 12px }
 
-.voice { display: grid; grid-template-columns: 40px repeat(4, 1fr); align-items: center; gap: 6px; padding: 7px 10px; border: 2px solid transparent; border-radius: 16px; background: var(--panel) }
+.voice { position: relative; display: grid; grid-template-columns: 40px repeat(4, 1fr); align-items: center; gap: 6px; padding: 7px 10px; border: 2px solid transparent; border-radius: 16px; background: var(--panel) }
 .voice.owing { border-color: var(--clash) }
 .voice circle { fill: var(--player) }
 
-button { position: relative; display: flex; align-items: center; justify-content: center; gap: 7px; min-width: 0; height: 44px; border-radius: 10px; background: color-mix(in srgb, var(--player) 14%, transparent); color: var(--player); touch-action: manipulation }
+button { position: static; display: grid; place-items: stretch; grid-template: 100% / 100%; min-width: 0; padding: 0; height: 44px; border-radius: 10px; background: color-mix(in srgb, var(--player) 14%, transparent); color: var(--player); touch-action: manipulation }
 button:hover { background: color-mix(in srgb, var(--player) 28%, transparent) }
 button:disabled { opacity: 0.3 }
 button.settles { background: var(--fits); color: var(--ink) }
+.face { position: relative; display: flex; align-items: center; justify-content: center; gap: 7px }
 b { font-size: 1.6rem; line-height: 1; translate: 0 -2px }
 button :global(kbd) { border: 0; background: none; box-shadow: none; color: inherit; font-size: 0.8rem }
 
@@ -16,8 +17,9 @@ button :global(kbd) { border: 0; background: none; box-shadow: none; color: inhe
 .toward.is-sunny { top: -5px }
 .toward.is-moonlit { bottom: -5px }
 
-/* An arrow that the keyboard is on gives the same forecast as a pin that's held. */
-.outlook { display: none; position: absolute; bottom: calc(100% + 4px); padding: 1px 8px; border-radius: 1em; background: var(--cream); color: var(--ink); font-size: 0.8rem; font-weight: 700; white-space: nowrap; pointer-events: none }
+/* An arrow that the keyboard is on gives the same forecast as a pin that's held. It's placed by its
+   voice's box, since it could run off the screen from a button at the edge. */
+.outlook { display: none; position: absolute; inset: auto 0 100%; width: fit-content; margin: 0 auto 4px; padding: 1px 8px; border-radius: 1em; background: var(--cream); color: var(--ink); font-size: 0.8rem; font-weight: 700; white-space: normal; pointer-events: none }
 button:focus-visible .outlook { display: block }
 
 /* On a phone they're stacked as the rails are, with the highest voice on top. */

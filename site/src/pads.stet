@@ -3,6 +3,7 @@ import widgets/shortcuts { Command, KeyCaps, Keys }
 import ./advice
 import ./dragging
 import ./ensemble { Ensemble }
+import ./forecast
 import ./pitch { Note }
 import ./players { Voice }
 import ./session
@@ -66,26 +67,28 @@ view Pad(ensemble: Ensemble, command: Command<Step>) {
   to = destination(ensemble, command.id)
   arrow = if semitones < 0 { "‹" } else { "›" }
   settles = to is some(note) and advice.ways_out(ensemble, voice).has(note)
+  words = to.map(note => forecast.of(ensemble, session.wish, voice, note).words())
   toward =
     session.signs.filter(it => it.step.voice == voice and it.step.to == to).map(it => it.chord)
+
+  // A screen reader can't see the suns and moons.
+  directions = toward.map(chord => " · Toward {chord.words()}").join("")
 
   <button
     class="plain"
     class.settles={settles}
     aria-label={command.label}
-    aria-description={to.map(note => advice.outlook(ensemble, voice, note).words)}
+    aria-description={words.map(said => said + directions)}
     disabled={to is none}
     on.click={take_step(command.id)}
   >
-    <b>{arrow.repeat(semitones.abs())}</b>
-    <KeyCaps keys={command.keys}/>
-    for chord in toward key chord.mood {
-      <span class="toward is-{chord.mood.name}"><Emblem mood={chord.mood}/></span>
-    }
-    if to is some(note) {
-      <span class="outlook">
-        "{pitch.name(note)} · {advice.outlook(ensemble, voice, note).words}"
-      </span>
-    }
+    <span class="face">
+      <b>{arrow.repeat(semitones.abs())}</b>
+      <KeyCaps keys={command.keys}/>
+      for chord in toward key chord.mood {
+        <span class="toward is-{chord.mood.name}"><Emblem mood={chord.mood}/></span>
+      }
+    </span>
+    if words is some(said) { <span class="outlook">{said}</span> }
   </button>
 }

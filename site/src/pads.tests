@@ -1,6 +1,6 @@
 import test_tabs { css }
 import ./helpers {
-  all_but, debtors, is_clash, note_at, notes_of, start, start_in_debt, voices, ways_out,
+  all_but, debtors, is_clash, note_at, notes_of, start, start_in_debt, symbol_of, voices, ways_out,
 }
 
 with test_tabs
@@ -75,7 +75,10 @@ test "each button tells a screen reader what its step would do" {
   said = [
     "Cello down 1", "Cello up 1", "Horn up 1", "Horn down 1", "Clarinet up 1", "Clarinet down 2",
   ].map(label => tab.attribute(label, "aria-description") else "")
-  expect said == ["Settles it", "Settles it", "Fits", "Fits", "Fits", "Clashes"]
+  expect said == [
+    "C · Settles it · Sounds C", "D · Settles it · Sounds Em7(no5)/D", "A♭ · Fits · Sounds C♯m",
+    "F♯ · Fits · Sounds F♯7(no3)/C♯", "F · Fits · Sounds C♯(no5) + G", "D · Clashes · Sounds G5/C♯",
+  ]
 }
 
 test "at any width, the help shows the keys of each voice in the order of its arrows" {
@@ -102,7 +105,9 @@ test "each arrow that Tab reaches shows where it leads and whether that clashes,
       to = note_at(tab, ".pin.by-{voice}") + size
       clashes = notes_of(tab, all_but(voice)).any(other => is_clash(to, other))
       words = if clashes { "Clashes" } else if voice == debtor { "Settles it" } else { "Fits" }
-      expect tab.texts(css(".pads .outlook")) == ["{pitch.name(Note(to))} · {words}"]
+      symbol = symbol_of(notes_of(tab, all_but(voice)) + [to])
+      expect tab.texts(css(".pads .outlook"))
+        == ["{pitch.name(Note(to))} · {words} · Sounds {symbol}"]
     }
   }
 }

@@ -132,3 +132,57 @@ test "a tap on a sun or a moon takes its step, even where it has made room for a
   tab.tap(css(".sign.by-{voice} .{emblem}"))
   expect notes_of(tab, helpers.voices) == notes
 }
+
+test "a forecast names the chord, and says so if its move grants the wish" {
+  tab = wishing()
+  said =
+    ["Horn up 2", "Clarinet up 1"].map(label => tab.attribute(label, "aria-description") else "")
+  expect said == [
+    "A · Settles it · Sounds Am/C · Grants the wish · Toward A minor",
+    "F · Fits · Sounds Fadd9/C · Toward F major",
+  ]
+
+  // The horn's C would sound A minor too, but the horn would still owe.
+  for (note, words) in [
+    (69, "A · Settles it · Sounds Am/C · Grants the wish"),
+    (72, "C · Too far to settle it · Sounds Am/C"),
+  ] {
+    hold(tab, note)
+    expect tab.texts(css(".forecast")) == [words]
+    tab.fire_event(css(".playable"), "pointercancel")
+    tab.pointer_up()
+  }
+}
+
+// Presses the horn's rail.
+fn hold(tab: BrowserTab, note: Int) {
+  tab.point_at(css(".stage"), F64(114 + 27 * (note - 48)), 174.0)
+  tab.pointer_down()
+}
+
+test "a horn that leaps and sours has no signs, and a tap on it grants the wish" {
+  tab = wishing()
+  hold(tab, 72)
+  tab.pointer_up()
+  expect tab.is_visible("60 purrs") and signs_in(tab).is_empty()
+  wait(6s)
+  expect tab.texts(css(".pin.by-horn")) == ["sour"] and signs_in(tab).is_empty()
+  hold(tab, 72)
+  expect tab.texts(css(".forecast")) == ["C · Fits · Sounds Am/C · Grants the wish"]
+  tab.pointer_up()
+  expect tab.texts(css(".purrs > *")) == ["Streak 0 · ×1", "110 purrs"]
+}
+
+test "an arrow's forecast stays on the screen" {
+  set_time_limit(120s)
+  tab = crowded()
+  tab.focus("Mute")
+  for _ in 0..12 {
+    tab.press("tab")
+    for (width, height) in [(360, 720), (568, 320), (1280, 800)] {
+      tab.resize(width, height)
+      box = tab.bounding_box(css(".outlook"))
+      expect box.x >= 0.0 and box.x + box.width <= F64(width)
+    }
+  }
+}

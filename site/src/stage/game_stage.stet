@@ -1,5 +1,6 @@
 // The stage during a game, with its debts and hints.
 import ../advice
+import ../forecast
 import ../game { Game }
 import ../players { Voice }
 import ../wish { Sign }
@@ -27,11 +28,10 @@ pub view GameStage(layout: Layout, game: Game, grips: [Grip], signs: [Sign] = []
       <marks.Detour layout={layout} voice={move.voice} note={move.to}/>
     }
     for grip in grips key grip.pointer {
-      <marks.Forecast
+      <marks.ForecastTag
         layout={layout}
-        voice={grip.voice}
-        note={grip.aim}
-        outlook={advice.outlook(@ensemble, grip.voice, grip.aim)}
+        under={grip.voice}
+        forecast={forecast.of(@ensemble, game.wish, grip.voice, grip.aim)}
       />
     }
     view badge(voice) {

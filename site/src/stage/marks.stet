@@ -1,5 +1,5 @@
 // The marks that show a clash, its debt and the ways to settle it.
-import ../advice { Outlook }
+import ../forecast { Forecast }
 import ../pitch { Note }
 import ../players { Clash, Voice }
 import ../wish { Sign }
@@ -96,13 +96,14 @@ pub view Detour(layout: Layout, voice: Voice, note: Note) {
   />
 }
 
-// Says what would come of letting go of a pin here.
-pub view Forecast(layout: Layout, voice: Voice, note: Note, outlook: Outlook) {
-  words = "{pitch.name(note)} · {outlook.words}"
-  half = F64(words.char_count()) * 4.2 + 14.0
-  x = layout.x(note).clamp(half, layout.width() - half)
+// Says what would come of letting go of a pin here. It clears the suns and moons of the rail that
+// it's `under`.
+pub view ForecastTag(layout: Layout, under: Voice, forecast: Forecast) {
+  words = forecast.words()
+  half = F64(words.char_count()) * 4.0 + 16.0
+  x = layout.x(forecast.note).clamp(half, layout.width() - half)
 
-  <g class="forecast is-{outlook.name}" transform="translate({x} {rail_y(voice) + 31.0})">
+  <g class="forecast is-{forecast.outlook.name}" transform="translate({x} {rail_y(under) + 50.0})">
     <rect x={-half} y="-14" width={2.0 * half} height="28" rx="14"/>
     <text y="5.5">{words}</text>
   </g>
