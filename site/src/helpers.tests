@@ -1,5 +1,5 @@
 // Reads the page as a player would, for the page tests.
-import test_tabs { BrowserTab, becomes_true, css, open_tab, wait }
+import test_tabs { BoundingBox, BrowserTab, becomes_true, css, open_tab, wait }
 import ./chord
 import ./luck { Luck }
 import ./name_reader { range, read_symbol, read_words }
@@ -32,6 +32,13 @@ pub fn go_by(tab: BrowserTab, button: Str) {
 pub const screens: List<(Int, Int)> = [
   (360, 720), (390, 800), (568, 320), (667, 375), (768, 1024), (960, 800), (1280, 600), (1280, 800),
 ]
+
+pub fn holds(outer: BoundingBox, inner: BoundingBox) -> Bool {
+  outer.x <= inner.x
+    and inner.x + inner.width <= outer.x + outer.width
+    and outer.y <= inner.y
+    and inner.y + inner.height <= outer.y + outer.height
+}
 
 pub fn note_at(tab: BrowserTab, selector: Str) -> Int {
   tab.attribute(css(selector), "data-note")?.to_int() else panic("{selector} has no note")

@@ -1,5 +1,5 @@
 import test_tabs { BoundingBox, BrowserTab, css, wait }
-import ./helpers { Seeded, debtors, go_by, note_at, notes_of, screens, signs_in, start, ways_out }
+import ./helpers { Seeded, debtors, go_by, holds, note_at, notes_of, screens, signs_in, start, ways_out }
 import ./luck { Luck }
 
 // With this seed, Miso lands on 72, 79 and 69 in a lullaby, if nobody has moved.
@@ -30,13 +30,6 @@ test "a wish says whose it is and names its chords, until it's granted" {
   tab.press("f")
   expect tab.count(css(".wish")) == 0
   expect tab.texts(css(".purrs > *")) == ["Streak 3 · ×1", "140 purrs"]
-}
-
-fn holds(outer: BoundingBox, inner: BoundingBox) -> Bool {
-  outer.x <= inner.x
-    and inner.x + inner.width <= outer.x + outer.width
-    and outer.y <= inner.y
-    and inner.y + inner.height <= outer.y + outer.height
 }
 
 fn buttons_on_every_screen(tab: BrowserTab) -> List<BoundingBox> {

@@ -1,5 +1,6 @@
 // The stage during a game, with its debts and hints.
 import ../advice
+import ../ensemble { Ensemble }
 import ../forecast
 import ../game { Game }
 import ../players { Voice }
@@ -15,7 +16,9 @@ pub view GameStage(layout: Layout, game: Game, grips: [Grip], signs: [Sign] = []
   live ensemble = game.ensemble
   live detour = advice.detour(@ensemble)
 
-  <Stage layout={layout} scene={scene.of_game(game, grips)}>
+  shown = scene.of_game(game, grips)
+
+  <Stage layout={layout} scene={shown}>
     for i, sign in signs key i {
       <marks.Signpost layout={layout} sign={sign} signs={signs}/>
     }
@@ -30,19 +33,26 @@ pub view GameStage(layout: Layout, game: Game, grips: [Grip], signs: [Sign] = []
     for grip in grips key grip.pointer {
       <marks.ForecastTag
         layout={layout}
-        under={grip.voice}
+        under={row_for_forecast(@ensemble, grip.voice)}
         forecast={forecast.of(@ensemble, game.wish, grip.voice, grip.aim)}
       />
     }
     view badge(voice) {
       part = @ensemble.part(voice)
+      side = marks.label_side(layout, shown.pin(voice))
       if part.next_deadline() is some(due_at) {
-        <marks.Timer time_left={due_at - game.now} whole_time={game.piece.debt_time}/>
+        <marks.Timer time_left={due_at - game.now} whole_time={game.piece.debt_time} side={side}/>
       } else if part.standing == :resting {
-        <marks.Soured/>
+        <marks.Soured side={side}/>
       } else if game.is_threatened(voice) {
         <marks.Warning/>
       }
     }
   </Stage>
+}
+
+// A forecast lies across the next rail's pin. If that has a timer or is sour, it goes further down.
+fn row_for_forecast(ensemble: Ensemble, voice: Voice) -> Voice {
+  below = Voice.all.get(Int(voice) + 1) else return voice
+  if ensemble.part(below).standing == :clear { voice } else { row_for_forecast(ensemble, below) }
 }

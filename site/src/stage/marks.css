@@ -7,13 +7,14 @@ text { font-weight: 700 }
 .timer circle { fill: none; stroke-width: 7 }
 .timer .spent { stroke: #57212e }
 .timer .left { stroke: var(--clash) }
-.timer text { fill: var(--clash); font-size: 22px }
+.timer text { fill: var(--clash); font-size: 22px; text-anchor: middle }
 .timer.urgent { animation: throb 0.3s ease-in-out infinite alternate }
 
 .threat circle { fill: var(--cream); stroke: var(--ink); stroke-width: 2 }
 .threat text { fill: var(--ink); font-size: 17px; text-anchor: middle }
 
-.soured { fill: #dcea5a; font: italic 22px var(--font-heading) }
+.soured text { fill: #dcea5a; font: italic 22px var(--font-heading); text-anchor: middle }
+.plate { fill: var(--night) }
 
 .way-out circle { fill: var(--fits); stroke: var(--ink); stroke-width: 1.5; animation: throb 0.6s ease-in-out infinite alternate }
 .way-out path { fill: none; stroke: var(--ink); stroke-width: 3; stroke-linecap: round; stroke-linejoin: round }

@@ -33,7 +33,7 @@ fn zigzag(dx: F64, dy: F64) -> Text {
 }
 
 // A ring round a pin's head, which runs down with its debt. Times are in milliseconds.
-pub view Timer(time_left: Int, whole_time: Int) {
+pub view Timer(time_left: Int, whole_time: Int, side: F64) {
   percent = 100.0 * F64(time_left) / F64(whole_time)
 
   <g class="timer" class.urgent={time_left < 1500}>
@@ -45,8 +45,24 @@ pub view Timer(time_left: Int, whole_time: Int) {
       stroke-dasharray="{percent.to_fixed(1)} 100"
       transform="rotate(-90)"
     />
-    <text x={pin_radius + 14.0} y="0">"{time_left.ceil_div(1000)}"</text>
+    <Label words="{time_left.ceil_div(1000)}" width={22.0} side={side}/>
   </g>
+}
+
+const label_gap = pin_radius + 11.0
+const widest_label = 52.0
+
+// It's 1 for a pin's right, or -1 for its left, where a label on the right could be cut off.
+pub fn label_side(layout: Layout, note: Note) -> F64 {
+  if layout.x(note) + label_gap + widest_label <= layout.width() { 1.0 } else { -1.0 }
+}
+
+// Words beside a pin's head, on a plate that hides any clash line behind them.
+view Label(words: Str, width: F64, side: F64) {
+  x = side * (label_gap + width / 2.0)
+
+  <rect class="plate" x={x - width / 2.0} y="-15" width={width} height="28" rx="8"/>
+  <text x={x} y="7">{words}</text>
 }
 
 // The kitten is about to land on a key that clashes with this pin.
@@ -57,8 +73,8 @@ pub view Warning() {
   </g>
 }
 
-pub view Soured() {
-  <text class="soured" x={pin_radius + 8.0} y="2">"sour"</text>
+pub view Soured(side: F64) {
+  <g class="soured"><Label words="sour" width={widest_label} side={side}/></g>
 }
 
 pub view WayOut(layout: Layout, voice: Voice, note: Note) {

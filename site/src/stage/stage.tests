@@ -1,7 +1,7 @@
 // These measure the drawing on the screen.
-import test_tabs { BoundingBox, BrowserTab, css, open_tab, wait }
+import test_tabs { BrowserTab, css, open_tab, wait }
 import ../game { Entry }
-import ../helpers { note_at, screens, start, start_in_debt, voices, ways_out }
+import ../helpers { holds, note_at, screens, start, start_in_debt, voices, ways_out }
 import ../link
 import ../pitch { Note }
 import ../players { Sounding }
@@ -58,13 +58,6 @@ test "a clash's thread runs between the two notes" {
   }
 }
 
-fn holds(outer: BoundingBox, inner: BoundingBox) -> Bool {
-  outer.x <= inner.x
-    and inner.x + inner.width <= outer.x + outer.width
-    and outer.y <= inner.y
-    and inner.y + inner.height <= outer.y + outer.height
-}
-
 // A name is dark, so it has to lie wholly on a player's color, with nothing in front of either. The
 // boxes come in the order that they're drawn.
 fn expect_readable(tab: BrowserTab, notes: [Note]) {
@@ -106,4 +99,41 @@ test "a sounding key's name can be read while a kitten crouches for it, and so c
     tab.resize(across, down)
     expect_readable(tab, [key])
   }
+}
+
+// Each label has to be on the stage, and on a plate of its own that no later mark covers. The boxes
+// come in the order that they're drawn.
+fn expect_labels_readable(tab: BrowserTab) {
+  for (across, down) in screens {
+    tab.resize(across, down)
+    drawn = tab.bounding_boxes(css(".snag polyline, .plate, .timer text, .soured text, .forecast"))
+    plates = tab.bounding_boxes(css(".plate"))
+    for i, label in tab.bounding_boxes(css(".timer text, .soured text")) {
+      [.., behind, front] = drawn.filter(box => box.overlaps(label)) else panic("it has no plate")
+      expect front == label and behind == plates[i] and holds(behind, label)
+      expect holds(tab.bounding_box(css(".stage")), label)
+    }
+  }
+}
+
+test "a timer's digit and the word sour can be read, by a clash line, a forecast or the edge" {
+  set_time_limit(120s)
+  tab = start("Lullaby")
+
+  // The clarinet goes to the top of its rail, and all three voices owe.
+  for key in "crrrrs".chars { tab.press("{key}") }
+  expect tab.count(css(".timer")) == 3
+  line = tab.bounding_boxes(css(".snag polyline"))
+  expect line.any(box => box.overlaps(tab.bounding_box(css(".by-horn .timer text"))))
+  expect_labels_readable(tab)
+
+  tab.point_at(css(".stage"), 114.0 + 27.0 * 18.0, 84.0)
+  tab.pointer_down()
+  expect tab.count(css(".forecast")) == 1
+  expect_labels_readable(tab)
+  tab.fire_event(css(".playable"), "pointercancel")
+
+  wait(8500ms)
+  expect tab.texts(css(".pin.by-clarinet")) == ["sour"]
+  expect_labels_readable(tab)
 }
