@@ -1,7 +1,9 @@
 import test_tabs { css, open_tab, wait }
 import ./helpers {
-  all_but, debtors, go_by, is_clash, note_at, notes_of, start, start_in_debt, voices, ways_out,
+  Seeded, all_but, debtors, go_by, is_clash, note_at, notes_of, start, start_in_debt, voices,
+  ways_out,
 }
+import ./luck { Luck }
 
 with test_tabs
 
@@ -57,6 +59,18 @@ test "the voices that are warned are the ones that clash, and each clash shows i
   wait(1s)
   expect not clashing.is_empty() and debtors(tab) == clashing
   expect tab.texts(css(".snag")) == notes_of(tab, clashing).map(note => "{(note - key).abs()}")
+}
+
+// With this seed, Miso lands on 71 and then on 62.
+test "a voice that owes is warned of a hop that would give it another debt"
+    with Luck = Seeded { by: 8773 } {
+  tab = start("Zoomies")
+  wait(2s)
+  expect note_at(tab, ".key.by-miso") == 71 and tab.count(css(".threat")) == 0
+  wait(1s)
+  expect note_at(tab, ".target") == 62 and debtors(tab) == ["cello"]
+  expect tab.texts(css(".pin.by-cello :is(.timer, .threat)")) == ["2", "!"]
+  expect tab.count(css(".threat")) == 1
 }
 
 test "the green spots are the small steps that fit everyone" {

@@ -153,12 +153,14 @@ pub fn Game.is_threatened(self, voice: Voice) -> Bool {
   @hop is some(hop) and pitch.clashes(hop.key, @ensemble.part(voice).note)
 }
 
-// The voices that are warned are just the ones that the landing would put in debt.
+// Of the voices that are playing, those that are warned are just the ones that the landing would
+// give a debt, whether or not they have one already.
 pub proof fn warnings_come_true(game: Game, voice: Voice) {
-  claim if game.ensemble.part(voice).standing == :clear {
+  claim if game.ensemble.part(voice).standing != :resting {
     game.is_threatened(voice)
       == (game.hop is some(hop)
-        and advice.imagine_landing(game.ensemble, hop.kitten, hop.key).part(voice).owes())
+        and advice.imagine_landing(game.ensemble, hop.kitten, hop.key).part(voice).deadlines().size
+          > game.ensemble.part(voice).deadlines().size)
   }
 }
 

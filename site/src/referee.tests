@@ -114,6 +114,8 @@ fn Referee.check(self, tab: BrowserTab) {
     expect notes_of(tab, [voice]).first() == if seat.is_silent { none } else { seat.note }
     expect tab.texts(css(".pin.by-{voice} .timer")).first()
       == seat.debts.min().map(left => "{left.ceil_div(1000)}")
+    is_warned = not seat.is_silent and target_of(tab) is some(key) and is_clash(seat.note, key)
+    expect (tab.count(css(".pin.by-{voice} .threat")) == 1) == is_warned
     if seat.debts.min() is some(left) {
       expect tab.attribute(css(".pin.by-{voice} .timer .left"), "stroke-dasharray")
         == "{(100.0 * F64(left) / F64(debt_time)).to_fixed(1)} 100"
@@ -135,8 +137,12 @@ fn Referee.check(self, tab: BrowserTab) {
   expect is_named_truly(tab)
 }
 
+fn target_of(tab: BrowserTab) -> Int? {
+  if tab.count(css(".target")) == 1 { note_at(tab, ".target") } else { none }
+}
+
 fn pass_frame(tab: BrowserTab, edit referee: Referee) {
-  target = if tab.count(css(".target")) == 1 { some(note_at(tab, ".target")) } else { none }
+  target = target_of(tab)
   hopper =
     kittens.find_where(it => tab.count(css(".cat.by-{it}:is(.is-crouching, .is-leaping)")) > 0)
   wait(Duration.from_ms(frame_time))

@@ -44,9 +44,8 @@ pub view GameStage(layout: Layout, game: Game, grips: [Grip], signs: [Sign] = []
         <marks.Timer time_left={due_at - game.now} whole_time={game.piece.debt_time} side={side}/>
       } else if part.standing == :resting {
         <marks.Soured side={side}/>
-      } else if game.is_threatened(voice) {
-        <marks.Warning/>
       }
+      if part.standing != :resting and game.is_threatened(voice) { <marks.Warning/> }
     }
   </Stage>
 }
