@@ -2,7 +2,9 @@
 import ./advice
 import ./game { Game }
 import ./pitch
+import ./plain_chord { Mood }
 import ./players { Voice }
+import ./wish { Wish }
 
 pub fn says(game: Game) -> Text {
   ensemble = game.ensemble
@@ -23,6 +25,7 @@ pub fn says(game: Game) -> Text {
     return "{hop.kitten.title} is about to land on {pitch.name(hop.key)}. {about_threat(game)}"
   }
 
+  if game.wish is some(wish) { return about_wish(game, wish) }
   if game.hops_made() == 0 { return "The voices are tuning up." }
   if game.hops_made() == game.piece.hops { return "Hold that last chord…" }
   if game.score.steps.last() == :sour { return "Never mind. Call that one jazz." }
@@ -52,4 +55,12 @@ fn about_threat(game: Game) -> Text {
     3 => "That will clash with everyone!"
     else => "That will clash with {names.join(" and ")}."
   }
+}
+
+fn about_wish(game: Game, wish: Wish) -> Text {
+  asked = "{wish.kitten.title} wishes for {wish.chords.map(chord => chord.words()).join(" or ")}"
+  signs = wish.signs(game.ensemble)
+  shown = Mood.all.filter(mood => signs.any(sign => sign.chord.mood == mood))
+  if shown.is_empty() { return "{asked}, but that's too far from here." }
+  "{asked}. Step to {shown.map(mood => "a {mood.emblem}").join(" or ")}!"
 }

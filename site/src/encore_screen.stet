@@ -30,7 +30,7 @@ pub view Encore(layout: Layout, duet: Playback, game: Game?) {
       <readouts.Greeting title={if @is_a_friends { "A duet for you" } else { "Your last duet" }}/>
     }
     <readouts.ChordName sounding={@sounding}/>
-    if game is some(played) { <readouts.Total score={played.score}/> }
+    if game is some(played) { <readouts.Total game={played}/> }
   </div>
   <Stage layout={layout} scene={scene.of_playback(duet, encore.time)}>
     view badge(_) {}

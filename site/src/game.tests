@@ -457,6 +457,22 @@ test "the last landing has a wish even straight after another" {
   expect lullaby_of(keys + [84]).wishful_landings == [11, 12]
 }
 
+test "the coach explains a wish once nobody owes, by the signs that are showing" {
+  var game = lullaby_of([72, 79, 69])
+  expect coach.says(game).starts_with("The horn clashes with Miso")
+  game.move(:clarinet, 74)
+  game.move(:horn, 69)
+  expect coach.says(game) == "Miso wishes for F major or A minor. Step to a moon!"
+
+  game = lullaby_of([72, 79, 72, 79, 57, 72])
+  expect coach.says(game) == "Miso wishes for F major or A minor. Step to a sun or a moon!"
+
+  // No voice is near E or F now.
+  game.move(:clarinet, 81)
+  game.move(:horn, 60)
+  expect coach.says(game) == "Miso wishes for F major or A minor, but that's too far from here."
+}
+
 test "the rehearsal has no wishes" (seed: u8) {
   var demo = Demo(seed)
   for _ in 0..300 { demo.advance(250) }

@@ -28,6 +28,10 @@ pub view Help(on.close) {
     <p>
       "Each paw step earns 10 purrs for every different note in the chord that resolves it, and a streak multiplies that by up to four. It's paid once all three voices are playing and none owes. A step always gets a whole timer's time, and after that it goes sour as soon as a timer runs out or a voice is silent. You can also move a voice early, while the kitten is still crouching."
     </p>
+    <h3>"Wishes"</h3>
+    <p>
+      "From the third landing on, a kitten may wish for a chord: a sunny major one or a moonlit minor one. Choose your mood, and follow its suns or moons, which mark the next step of the shortest way there. The wish is granted when everyone is playing just that chord's three notes, in any octaves, and nobody owes. That earns 50 purrs times your multiplier, and double after the last landing. A wish lasts until a kitten lands or the piece ends, and missing it costs nothing."
+    </p>
     <h3>"Moving a voice"</h3>
     <p>
       "Drag its pin, tap a spot on its rail, or use the arrow buttons. These keys press the arrows, from left to right, and Escape pauses."

@@ -18,7 +18,8 @@
 .review h2, .total strong { margin: 0; font: 700 1.5rem / 1.2 var(--font-heading) }
 .review p, .total p { margin: 0; color: var(--dim); font-size: 0.9rem }
 .review p { display: flex; align-items: center; gap: 8px }
-.total { text-align: end }
+.total { min-width: max-content; text-align: end; line-height: 1.1 }
+.total strong { display: block; line-height: 1 }
 
 .stars { display: inline-flex; color: var(--star, #ffd466) }
 .stars .earned { fill: currentColor }

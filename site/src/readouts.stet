@@ -1,6 +1,7 @@
 // The figures above the stage.
 import icons { Icon }
 import ./chord
+import ./game { Game }
 import ./players { Sounding }
 import ./score { Score }
 import ./stage/kittens { PawPrint }
@@ -69,9 +70,12 @@ pub view Stars(count: Int) {
   </span>
 }
 
-pub view Total(score: Score) {
+pub view Total(game: Game) {
+  score = game.score
+
   <div class="total">
     <strong>"{score.purrs.with_commas()} purrs"</strong>
     <p>"{score.count(:intentional)} of {score.steps.size} steps saved"</p>
+    <p>"{game.grants.size} of {game.wishful_landings.size.with_noun("wish", "wishes")} granted"</p>
   </div>
 }

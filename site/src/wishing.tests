@@ -1,5 +1,8 @@
-import test_tabs { BoundingBox, BrowserTab, css, wait }
-import ./helpers { Seeded, debtors, go_by, holds, note_at, notes_of, screens, signs_in, start, ways_out }
+import test_tabs { BoundingBox, BrowserTab, css, open_tab, wait }
+import ./helpers {
+  Seeded, debtors, go_by, holds, marks_in, name_on_stage, note_at, notes_of, screens, signs_in,
+  start, ways_out,
+}
 import ./luck { Luck }
 
 // With this seed, Miso lands on 72, 79 and 69 in a lullaby, if nobody has moved.
@@ -62,6 +65,7 @@ test "on any screen, a wish can be read in full, covers nothing and moves no but
 }
 
 test "a wish outlasts a pause, but not its piece" {
+  set_time_limit(120s)
   tab = wishing()
   tab.press("escape")
   wait(1m)
@@ -69,6 +73,12 @@ test "a wish outlasts a pause, but not its piece" {
   expect tab.texts(css(".wish")) == [wish] and signs_in(tab) == ["clarinet 77 sun", "horn 69 moon"]
   for button in ["Pause", "Leave this piece", "Play Lullaby"] { go_by(tab, button) }
   expect tab.count(css(".wish, .sun, .moon")) == 0
+
+  // It's the same stroll again, so the count should be that of a tab that has played only this.
+  fresh = start("Lullaby", frame_rate: 5)
+  wait(81s)
+  expect tab.texts(css(".total p")) == fresh.texts(css(".total p"))
+  expect tab.has_text(css(".total"), "wishes granted")
 }
 
 test "the suns and moons show on the rails and the arrows, and follow the voices" {
@@ -178,4 +188,56 @@ test "an arrow's forecast stays on the screen" {
       expect box.x >= 0.0 and box.x + box.width <= F64(width)
     }
   }
+}
+
+test "the help explains wishes" {
+  tab = wishing()
+  tab.click("How it works")
+  expect tab.is_visible("Wishes") and tab.has_text(css("dialog"), "follow its suns or moons")
+}
+
+// Grants the first two wishes that it can by the `emblems` in turn, and otherwise moves nothing. It
+// gives the number of wishes that it saw, and the name of each chord that granted one.
+fn play_for(tab: BrowserTab, emblems: [Text]) -> (Int, List<Text>) {
+  var wishful_landings = Set<Int>(), granted = List<Text>()
+  while tab.count(css("#chords")) == 0 {
+    if tab.count(css(".wish")) > 0 {
+      wishful_landings.add(tab.count(css("[data-verdict]:not([data-verdict=ahead])")))
+    }
+
+    if emblems.get(granted.size) is some(emblem) and tab.count(css(".wish .{emblem}")) > 0 {
+      while tab.count(css(".wish")) > 0 {
+        voice = helpers.voices.first_where(it => tab.count(css(".pads .by-{it} .{emblem}")) > 0)
+        button = "button:has(.{emblem})"
+        tab.click(css(".by-{voice else panic("there's no way")} {button}:not({button} ~ *)"))
+      }
+
+      granted.push(name_on_stage(tab))
+    }
+
+    wait(1s)
+  }
+
+  (wishful_landings.size, granted)
+}
+
+test "the review counts the wishes, and the playback, its link and the last duet mark just those" {
+  set_time_limit(120s)
+  tab = start("Lullaby", frame_rate: 4)
+  (made, granted) = play_for(tab, ["sun", "moon"])
+  expect made > 2 and tab.is_visible("2 of {made} wishes granted")
+  marks = marks_in(tab)
+  expect marks.filter(mark => mark != "") == ["sun", "moon"]
+  expect tab.texts(css("#chords li:has(.mark) strong")) == granted
+  (purrs, _) = tab.texts(css(".total strong"))[0].cut(' ')
+
+  tab.click("Copy link")
+  (_, duet) = (tab.copied() else "").cut('#')
+  expect marks_in(open_tab("/#{duet else ""}", browser: "friend")) == marks
+
+  tab.reload()
+  expect tab.is_visible("Best: {purrs}")
+  tab.click("Mute")
+  tab.click("Hear your last duet")
+  expect marks_in(tab) == marks
 }
