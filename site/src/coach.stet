@@ -26,6 +26,10 @@ pub fn says(game: Game) -> Text {
   }
 
   if game.wish is some(wish) { return about_wish(game, wish) }
+  if game.delight() is some(grant) {
+    return "{grant.chord.words()}! {grant.kitten.title} is delighted, and gives you {grant.purrs} purrs."
+  }
+
   if game.hops_made() == 0 { return "The voices are tuning up." }
   if game.hops_made() == game.piece.hops { return "Hold that last chord…" }
   if game.score.steps.last() == :sour { return "Never mind. Call that one jazz." }

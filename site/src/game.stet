@@ -28,6 +28,8 @@ pub data Entry { sounding: Sounding, mark: Mood? = none }
 // Landings are counted from 1.
 const first_wishful_landing = 3
 
+const delight_time = 2000
+
 pub type Game {
   pub readonly piece: Piece,
   pub readonly now: Int = 0,
@@ -146,6 +148,12 @@ pub fn Game.is_over(self) -> Bool {
     and @now >= @piece.hops * @piece.hop_time + @piece.crouch_time
     and @ensemble.debtors().is_empty()
     and @score.waiting() == 0
+}
+
+// The wish that has just been granted, for as long as its kitten is delighted.
+pub fn Game.delight(self) -> Grant? {
+  latest = try @grants.last()
+  if @now < latest.at + delight_time { latest } else { none }
 }
 
 // Whether a kitten is crouching for a key that would clash with this voice.

@@ -108,9 +108,7 @@ pub fn start_in_debt() -> (BrowserTab, Text) {
 }
 
 // The page's own namer is checked in chord.tests. This gives it the notes that the stage shows.
-pub fn name_on_stage(tab: BrowserTab) -> Text {
-  symbol_of(notes_of(tab, all_but("")))
-}
+pub fn name_on_stage(tab: BrowserTab) -> Text { symbol_of(notes_of(tab, all_but(""))) }
 
 pub fn symbol_of(notes: [Int]) -> Text {
   chord.of(notes.map(note => Note(note)))?.symbol() else "Silence"

@@ -24,8 +24,8 @@ pub fn name(note: Note) -> Text { tone_name(tone_of(note)) }
 
 pub fn is_black(note: Note) -> Bool { tone_of(note) is 1 | 3 | 6 | 8 | 10 }
 
-// In hertz, with the A above middle C at 440.
-pub fn frequency(note: Note) -> F64 { 440.0 * F64(2).pow(F64(note - 69) / 12.0) }
+// In hertz, with the A above middle C at 440. The note may be beyond the piano's keys.
+pub fn frequency(note: Int) -> F64 { 440.0 * F64(2).pow(F64(note - 69) / 12.0) }
 
 pub fn distance(a: Note, b: Note) -> Int {
   claim result >= 0 and (a + result == b or b + result == a)

@@ -29,7 +29,11 @@ pub fn start(piece: Piece) {
   @concert.start(piece, Luck.seed())
 }
 
-pub fn move(voice: Voice, to: Note) { @concert.move(voice, to) }
+pub fn move(voice: Voice, to: Note) {
+  granted = @game.grants.size
+  @concert.move(voice, to)
+  if @game.grants.get(granted) is some(grant) { speaker.ring(grant.chord) }
+}
 
 pub fn pause() { @concert.pause() }
 

@@ -241,3 +241,21 @@ test "the review counts the wishes, and the playback, its link and the last duet
   tab.click("Hear your last duet")
   expect marks_in(tab) == marks
 }
+
+test "the kitten is delighted for a moment, and shows the mood and what it paid" {
+  tab = wishing()
+  expect tab.count(css(".is-delighted, .thanks")) == 0
+  tab.press("f")
+  expect tab.count(css(".cat.by-miso.is-delighted")) == 1 and tab.texts(css(".thanks")) == ["+50"]
+  expect tab.count(css(".thanks .moon")) > 0 and tab.count(css(".sun")) == 0
+  expect tab.texts(css(".coach")) == ["A minor! Miso is delighted, and gives you 50 purrs."]
+  wait(2200ms)
+  expect tab.count(css(".is-delighted, .thanks")) == 0
+}
+
+test "a kitten that's already crouching again keeps its warning, and is still thankful" {
+  tab = wishing()
+  wait(4500ms)
+  tab.press("f")
+  expect tab.count(css(".cat.by-miso.is-crouching")) == 1 and tab.texts(css(".thanks")) == ["+50"]
+}

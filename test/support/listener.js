@@ -18,7 +18,7 @@ crypto.getRandomValues = numbers => {
 window.requestAnimationFrame = callback => frameCallbacks.push(callback)
 window.AudioContext = class extends OfflineAudioContext {
   constructor() {
-    super(1, sampleRate * 130, sampleRate)
+    super(1, sampleRate * 160, sampleRate)
     context = this
   }
   get currentTime() { return now }
@@ -45,6 +45,12 @@ async function expectNotes(what, notes = shownNotes()) {
   checks.push({ what, notes, at: now })
   await wait(0.4)
   if (notes.length && shownNotes().join() !== before) throw Error(`The notes changed in ${what}.`)
+}
+
+// The bells are in the octave from note 88, and should have just the tones of `notes`.
+async function expectBells(what, notes) {
+  checks.push({ what, notes, at: now, isOfBells: true })
+  await wait(1.2)
 }
 
 async function play() {
@@ -84,6 +90,30 @@ async function play() {
     await wait(0.45)
     await expectNotes(`sweet chord ${index} of the playback`)
   }
+
+  // That button is off for a second of real time.
+  while (button("Play Zoomies again").disabled) await new Promise(resolve => setTimeout(resolve, 50))
+  button("Play Zoomies again").click()
+  await wait(0.1)
+  await grantWish()
+  await expectBells("a granted wish", shownNotes())
+  button("Mute").click()
+  await grantWish()
+  await expectBells("a wish that's granted while muted", [])
+}
+
+// Waits for a wish, and follows the signs to its first chord.
+async function grantWish() {
+  while (!document.querySelector(".wish")) {
+    if (document.querySelector("#chords")) throw Error("The piece ended with no wish.")
+    await wait(0.05)
+  }
+  await wait(0.3)
+  const emblem = document.querySelector(".wish .sun") ? ".sun" : ".moon"
+  while (document.querySelector(".wish")) {
+    document.querySelector(`.pads button:has(${emblem})`).click()
+    await wait(0.05)
+  }
 }
 
 // The amplitude at a note's frequency, in a Hann window.
@@ -116,12 +146,25 @@ function faults({ what, notes, at }, samples) {
   return found
 }
 
+// The players' overtones are in that octave too, so a bell is a pitch that then dies away.
+function faultsOfBells({ what, notes, at }, samples) {
+  const from = start => samples.subarray(start * sampleRate, (start + 0.4) * sampleRate)
+  const found = []
+  for (let bell = 88; bell < 100; bell++) {
+    const level = amplitude(from(at - 0.1), bell) - amplitude(from(at + 0.8), bell)
+    if (level > audible !== notes.some(note => note % 12 === bell % 12)) {
+      found.push(`In ${what}, bell ${bell} is at ${level.toFixed(4)}.`)
+    }
+  }
+  return found
+}
+
 async function run() {
   while (!button("Play Zoomies")) await wait(0.05)
   await play()
   const samples = (await context.startRendering()).getChannelData(0)
   const peak = samples.reduce((most, sample) => Math.max(most, Math.abs(sample)))
-  const found = checks.flatMap(check => faults(check, samples))
+  const found = checks.flatMap(check => (check.isOfBells ? faultsOfBells : faults)(check, samples))
   if (!(0.2 < peak && peak < 1)) found.push(`The loudest sample is ${peak}.`)
   return found.length ? `FAILED\n${found.join("\n")}` : `ok: ${checks.length} chords, peak ${peak}`
 }

@@ -1,13 +1,15 @@
 // Keeps one note going for each player who is sounding, in a small room.
 import browser
 import random
+import ../plain_chord { PlainChord }
 import ../players { Player, Sounding }
+import ./chime { Chime }
 import ./held_note { HeldNote }
 import ./timbre
 
 const echo_seconds = 1.6
 
-pub type Band { room: GainNode, held: Map<Player, HeldNote> = Map() }
+pub type Band { room: GainNode, held: Map<Player, HeldNote> = Map(), chime: Chime? = none }
 
 pub fn Band.new(context: AudioContext) -> Band {
   room = GainNode(context)
@@ -40,6 +42,7 @@ fn echo(context: AudioContext) -> AudioBuffer {
 
 // Changes just the notes that differ. One that stops while others play on has gone sour.
 pub fn Band.play(edit self, sounding: Sounding) {
+  if sounding.notes().is_empty() and @chime.take() is some(ringing) { ringing.damp() }
   for player in players.everyone {
     note = sounding.of(player)
     if @held.get(player)?.note == note { continue }
@@ -56,6 +59,8 @@ pub fn Band.play(edit self, sounding: Sounding) {
     }
   }
 }
+
+pub fn Band.ring(edit self, chord: PlainChord) { @chime = Chime.ring(@room, chord) }
 
 // The players take turns to lean on their notes, which gives the music a pulse without adding any.
 const turns: List<Player> = [

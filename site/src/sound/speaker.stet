@@ -1,5 +1,6 @@
 // The page's sound, and whether it's turned on.
 import browser
+import ../plain_chord { PlainChord }
 import ../players { Sounding }
 import ./band { Band }
 
@@ -35,6 +36,10 @@ pub fn play(sounding: Sounding) {
   if edit @band is some(band) {
     band.play(if @is_muted { Sounding {} } else { sounding })
   }
+}
+
+pub fn ring(chord: PlainChord) {
+  if not @is_muted and edit @band is some(band) { band.ring(chord) }
 }
 
 pub fn mark_beat(beat: Int) {

@@ -22,10 +22,14 @@
 .ear { transform-origin: 16px -16px }
 .face { translate: calc(var(--heading) * 6px) 0 }
 
-.is-content .eye, .is-asleep .eye { display: none }
-.is-content .lid, .is-asleep .lid { display: inline }
+.is-content .eye, .is-delighted .eye, .is-asleep .eye { display: none }
+.is-content .lid, .is-delighted .lid, .is-asleep .lid { display: inline }
 .is-content .head { animation: nod 1.6s ease-in-out infinite alternate }
 .is-content .whole, .is-worried .whole { animation: land 0.3s ease-out }
+
+.is-delighted .whole { animation: bounce 0.22s ease-out infinite alternate }
+.is-delighted .mouth { d: path("M -7 14 q 7 14 14 0 Z"); fill: #f28c9b }
+.is-delighted .tail { animation-duration: 0.3s }
 
 .is-worried .ear { rotate: 32deg }
 .is-worried .pupil { scale: 0.45 0.9 }
@@ -53,5 +57,6 @@
 @keyframes nod { from { rotate: -5deg } to { rotate: 5deg } }
 @keyframes wiggle { from { rotate: -5deg } to { rotate: 5deg } }
 @keyframes land { from { scale: 1.18 0.78 } }
+@keyframes bounce { to { translate: 0 -10px } }
 @keyframes drift { to { translate: 6px -16px; opacity: 0 } }
 @keyframes beckon { to { opacity: 0.5 } }

@@ -34,3 +34,9 @@ text { font-weight: 700 }
 .delight path:nth-child(3) { animation-delay: 0.3s }
 
 @keyframes float { from { opacity: 1; scale: 0.5 } 60% { opacity: 1 } to { transform: translateY(-44px); scale: 1.1 } }
+
+.thanks { animation: burst 0.4s ease-out }
+.thanks text { fill: var(--sun); stroke: var(--night); stroke-width: 6; stroke-linejoin: round; paint-order: stroke; font-size: 30px; text-anchor: middle }
+.thanks.is-moonlit text { fill: var(--moon) }
+
+@keyframes burst { from { scale: 0.3; opacity: 0 } 70% { scale: 1.15 } }

@@ -1,5 +1,6 @@
 // The marks that show a clash, its debt and the ways to settle it.
 import ../forecast { Forecast }
+import ../game { Grant }
 import ../pitch { Note }
 import ../players { Clash, Voice }
 import ../wish { Sign }
@@ -134,5 +135,18 @@ pub view Delight(x: F64) {
         d="M 0 8 C -16 -3 -6 -14 0 -5 C 6 -14 16 -3 0 8 Z"
       />
     }
+  </g>
+}
+
+// Suns or moons round a kitten whose wish has been granted, and what that paid. They show even if
+// it's already crouching for its next hop.
+pub view Thanks(x: F64, grant: Grant) {
+  <g transform="translate({x} {keys_top - 60.0})">
+    <g class="thanks is-{grant.chord.mood.name}">
+      for i, (across, down) in [(-54, 6), (-48, -34), (48, -34), (54, 6)] key i {
+        <g transform="translate({across} {down})"><emblems.Disc mood={grant.chord.mood}/></g>
+      }
+      <text y="-50">"+{grant.purrs}"</text>
+    </g>
   </g>
 }

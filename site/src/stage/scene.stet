@@ -1,6 +1,6 @@
 // What the stage shows at one instant.
 import math { pi }
-import ../game { Game, Hop }
+import ../game { Game, Grant, Hop }
 import ../pitch { Note }
 import ../playback { Playback }
 import ../players { Kitten, Sounding, Voice }
@@ -12,7 +12,14 @@ import ./layout { Layout, keys_top }
 pub const leap_time = 420
 
 // `pins` are where the voices stand, even the ones that are silent.
-pub data Scene { sounding: Sounding, pins: [Note; 3], hop: Hop?, now: Int, is_tense: Bool }
+pub data Scene {
+  sounding: Sounding,
+  pins: [Note; 3],
+  hop: Hop?,
+  now: Int,
+  is_tense: Bool,
+  delight: Grant? = none,
+}
 
 // A pin that's held follows the hand, while its old note goes on sounding.
 pub fn of_game(game: Game, grips: [Grip]) -> Scene {
@@ -29,6 +36,7 @@ pub fn of_game(game: Game, grips: [Grip]) -> Scene {
     hop: game.hop,
     now: game.now,
     is_tense: not ensemble.is_in_harmony(),
+    delight: game.delight(),
   }
 }
 
@@ -46,7 +54,7 @@ pub fn of_playback(duet: Playback, time: Int) -> Scene {
 
 pub fn Scene.pin(self, voice: Voice) -> Note { @pins[Int(voice)] }
 
-pub type Stance = asleep | content | worried | crouching | leaping
+pub type Stance = asleep | content | delighted | worried | crouching | leaping
 
 // `heading` is 1 for a kitten that's about to go right, -1 for left, and otherwise 0.
 pub data Pose { stance: Stance, x: F64, y: F64, tilt: F64 = 0.0, heading: F64 = 0.0 }
@@ -58,7 +66,8 @@ pub fn Scene.pose(self, layout: Layout, kitten: Kitten) -> Pose {
     return hopping((x, y), footing(layout, kitten, hop.key), hop.lands_at - @now)
   }
 
-  stance: Stance = if key is none { :asleep } else if @is_tense { :worried } else { :content }
+  at_ease: Stance = if @delight?.kitten == kitten { :delighted } else { :content }
+  stance: Stance = if key is none { :asleep } else if @is_tense { :worried } else { at_ease }
   Pose { stance, x, y }
 }
 
