@@ -183,3 +183,16 @@ test "however a drag is cut short, its pin goes back, and the next click moves o
   tab.pointer_up()
   expect notes_of(tab, voices) == [76, 69, 60]
 }
+
+test "three fingers on voices that owe get three forecasts, and none hides another" {
+  tab = start("Lullaby")
+  for key in "crrrrs".chars { tab.press("{key}") }
+  expect debtors(tab) == voices
+  for i, voice in voices {
+    tab.finger_down(css(".stage"), x_of(66), rail_of(voice), finger: i + 1)
+  }
+
+  tags = tab.bounding_boxes(css(".forecast"))
+  expect tags.size == 3
+  for i, tag in tags { expect not tags[..i].any(other => other.overlaps(tag)) }
+}

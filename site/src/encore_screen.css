@@ -5,7 +5,7 @@ li button:hover { border-color: var(--edge) }
 li button[aria-current="true"] { border-color: var(--cream); background: var(--edge) }
 li strong { font: 700 1.1rem / 1 var(--font-heading) }
 li .clashing strong { color: var(--clash); font-size: 0.95rem }
-.mark { position: absolute; top: 3px; left: 3px; display: flex; font-size: 24px }
+.mark { position: absolute; top: 1px; left: 1px; display: flex; font-size: 22px }
 .notes span { color: var(--player); font-size: 0.85rem; font-weight: 700 }
 
 .controls { display: flex; flex-wrap: wrap; align-items: center; gap: 8px }

@@ -31,9 +31,12 @@ pub view GameStage(layout: Layout, game: Game, grips: [Grip], signs: [Sign] = []
       <marks.Detour layout={layout} voice={move.voice} note={move.to}/>
     }
     for grip in grips key grip.pointer {
+      row = row_for_forecast(@ensemble, grip.voice)
+      above = grips.filter(other => Int(other.voice) < Int(grip.voice))
       <marks.ForecastTag
         layout={layout}
-        under={row_for_forecast(@ensemble, grip.voice)}
+        under={row}
+        others={above.count(other => row_for_forecast(@ensemble, other.voice) == row)}
         forecast={forecast.of(@ensemble, game.wish, grip.voice, grip.aim)}
       />
     }

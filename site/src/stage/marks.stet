@@ -114,13 +114,14 @@ pub view Detour(layout: Layout, voice: Voice, note: Note) {
 }
 
 // Says what would come of letting go of a pin here. It clears the suns and moons of the rail that
-// it's `under`.
-pub view ForecastTag(layout: Layout, under: Voice, forecast: Forecast) {
+// it's `under`, and the `others` that are there before it.
+pub view ForecastTag(layout: Layout, under: Voice, others: Size, forecast: Forecast) {
   words = forecast.words()
   half = F64(words.char_count()) * 4.0 + 16.0
   x = layout.x(forecast.note).clamp(half, layout.width() - half)
+  y = rail_y(under) + 50.0 + 30.0 * F64(others)
 
-  <g class="forecast is-{forecast.outlook.name}" transform="translate({x} {rail_y(under) + 50.0})">
+  <g class="forecast is-{forecast.outlook.name}" transform="translate({x} {y})">
     <rect x={-half} y="-14" width={2.0 * half} height="28" rx="14"/>
     <text y="5.5">{words}</text>
   </g>
