@@ -17,6 +17,10 @@ pub fn ways_out(ensemble: Ensemble, voice: Voice) -> List<Note> {
 
 // The notes that fit, one or two semitones from a voice's own, from the lowest up.
 pub fn fitting_steps(ensemble: Ensemble, voice: Voice) -> List<Note> {
+  claim every note: Note {
+    result.has(note) == (voice.can_reach(note) and ensemble.would_settle(voice, note))
+  }
+
   from = ensemble.part(voice).note
   [from - 2, from - 1, from + 1, from + 2]
     .filter_map(note => Note.of(note))

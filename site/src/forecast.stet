@@ -10,6 +10,10 @@ pub data Forecast { note: Note, outlook: Outlook, chord: Chord, grants_wish: Boo
 
 pub fn of(ensemble: Ensemble, wish: Wish?, voice: Voice, to: Note) -> Forecast {
   require voice.can_reach(to)
+  spec moved = advice.imagine(ensemble, voice, to)
+  claim result.chord == chord.of(moved.sounding().notes())
+  claim result.grants_wish
+    == (wish is some(open) and any offered in open.chords { offered.is_made_by(moved) })
 
   after = advice.imagine(copy ensemble, voice, to)
   Forecast {

@@ -7,7 +7,7 @@ import ./piece { Piece }
 import ./pitch { Note }
 import ./plain_chord { Mood, PlainChord }
 import ./players { Kitten, Sounding, Voice }
-import ./score { Score, Verdict, earnings, paid, spoiled }
+import ./score { Score, Verdict, earnings, paid, spoiled, wish_earnings }
 import ./stroll
 import ./wish { Wish }
 
@@ -53,6 +53,16 @@ pub type Game {
   }
   // No recording is ever taken for a damaged one.
   claim not @recording.is_empty() and @recording.all(link.is_playable)
+  // No wish stays open with one of its chords made, or once its piece is over.
+  claim if @wish is some(open) { open.granted_by(@ensemble) is none }
+  claim every pub method {
+    if @is_over() and not identical(self, old self) { @wish is none }
+  }
+  // No wish pays twice, and a rehearsal has none.
+  claim @grants.size + (if @wish is none { 0 } else { 1 }) <= @wishful_landings.size
+  claim if @is_rehearsal { @wishful_landings.is_empty() }
+  // The recording has a mark for each wish that was granted, in its mood, and no other.
+  claim @recording.filter_map(entry => entry.mark) == @grants.map(grant => grant.chord.mood)
   // The kittens take no more steps than the piece has.
   claim @score.steps.size + (if @hop is none { 0 } else { 1 }) <= @piece.hops
   // While a voice is silent there's no streak, and no step waits beyond its time.
@@ -122,6 +132,7 @@ pub type Game {
 pub fn Game.new(piece: Piece, seed: Int, is_rehearsal: Bool = false) -> Game {
   claim result.piece == piece and result.now == 0 and result.hop is none
   claim result.ensemble == Ensemble() and result.score == Score()
+  claim result.wish is none and result.wishful_landings.is_empty() and result.grants.is_empty()
   claim result.recording == [Entry { sounding: result.ensemble.sounding() }]
 
   Game { piece, is_rehearsal, rng: random.new(seed) }
@@ -207,12 +218,43 @@ pub fn Game.move(edit self, voice: Voice, to: Note) {
   }
 
   claim if voice.can_reach(to) {
-    @has_scored((old @score).steps, (old @score).streak, (old @score).purrs)
+    @has_scored(
+      (old @score).steps,
+      (old @score).streak,
+      (old @score).purrs + @grants[(old @grants).size..].sum(grant => grant.purrs),
+    )
   }
+
+  // A move grants the open wish if, and only if, one of its chords is then made. That closes it,
+  // and pays by the streak as it stands once the waiting steps are paid for.
+  claim if old @wish is some(open) and open.granted_by(@ensemble) is some(chord) {
+    @wish is none
+      and @grants.size == (old @grants).size + 1
+      and (old @grants).is_prefix_of(@grants)
+      and @grants.last() is some(grant)
+      and grant.kitten == open.kitten
+      and grant.chord == chord
+      and @ensemble.sounding() != (old @ensemble).sounding()
+      and grant.purrs == wish_earnings(@score.streak, @hops_made() == @piece.hops)
+  } else {
+    @grants == old @grants and (@is_over() or @wish == old @wish)
+  }
+
+  claim @wishful_landings == old @wishful_landings
 
   if not voice.can_reach(to) { return }
   @ensemble.move(voice, to, @now + @piece.debt_time)
-  @listen()
+  if copy @wish is some(open) and open.granted_by(@ensemble) is some(chord) {
+    // The waiting steps are paid for first, since they may raise the multiplier.
+    sounding = @ensemble.sounding()
+    @score.resolve(sounding.tone_count())
+    purrs = @score.pay_for_wish(is_last: @score.steps.size == @piece.hops)
+    @wish = none
+    @grants.push(Grant { kitten: open.kitten, chord, purrs, at: @now })
+    @recording.push(Entry { sounding, mark: chord.mood })
+  } else {
+    @listen()
+  }
 }
 
 pub fn Game.advance(edit self, tick: Tick) {
@@ -295,6 +337,22 @@ pub fn Game.advance(edit self, tick: Tick) {
     }
   }
 
+  // Time grants nothing. A wish lasts until a kitten lands or the piece ends, and a kitten that
+  // lands wishes from the third landing on, but not straight after a wish unless it's the last.
+  claim @grants == old @grants
+  claim if lands and old @hop is some(hop) {
+    landing = @hops_made()
+    may_wish = not @is_rehearsal
+      and landing >= 3
+      and ((old @wishful_landings).last() != landing - 1 or landing == @piece.hops)
+    made = if may_wish { wish.of(hop.kitten, @ensemble) } else { none }
+    (@is_over() or @wish == made)
+      and @wishful_landings
+        == if made is none { old @wishful_landings } else { old @wishful_landings + [landing] }
+  } else {
+    (@is_over() or @wish == old @wish) and @wishful_landings == old @wishful_landings
+  }
+
   // No kitten moves without that warning, which lasts at least a second.
   claim every kitten: Kitten {
     @ensemble.paw(kitten) == (old @ensemble).paw(kitten)
@@ -334,19 +392,8 @@ fn Game.pass_time(edit self, tick: Tick) {
 fn Game.listen(edit self) {
   sounding = @ensemble.sounding()
   if @ensemble.is_in_harmony() { @score.resolve(sounding.tone_count()) }
-  mark = @grant_wish()?.mood
-  if @recording.last()?.sounding != sounding { @recording.push(Entry { sounding, mark }) }
+  if @recording.last()?.sounding != sounding { @recording.push(Entry { sounding }) }
   if @is_over() { @wish = none }
-}
-
-// Pays for the open wish if one of its chords is made, and gives that chord.
-fn Game.grant_wish(edit self) -> PlainChord? {
-  open = copy @wish else return none
-  chord = try open.granted_by(@ensemble)
-  purrs = @score.pay_for_wish(is_last: @hops_made() == @piece.hops)
-  @grants.push(Grant { kitten: open.kitten, chord, purrs, at: @now })
-  @wish = none
-  chord
 }
 
 // Whether the score is the one given, with its waiting steps paid for if, and only if, all three
@@ -363,10 +410,11 @@ spec fn Game.has_scored(self, steps: [Verdict], streak: Int, purrs: Int) -> Bool
 }
 
 // Whether the recording has kept what it had, and has gained what's sounding if that's a change.
+// A chord with a `mark` always is one (see `move`).
 spec fn Game.has_recorded(self, before: [Entry], mark: Mood?) -> Bool {
   sounding = @ensemble.sounding()
-  if before.last()?.sounding == sounding {
-    @recording == before and mark is none
+  if before.last()?.sounding == sounding and mark is none {
+    @recording == before
   } else {
     @recording == before + [Entry { sounding, mark }]
   }
@@ -385,11 +433,14 @@ fn Game.crouch(edit self) {
 fn Game.land(edit self) {
   hop = @hop else return
   @hop = none
+  @wish = none
   due_at = @now + @piece.debt_time
   @ensemble.land(hop.kitten, hop.key, due_at)
   @score.add_step(due_at)
-  @wish = if @is_time_to_wish() { wish.of(hop.kitten, @ensemble) } else { none }
-  if @wish is not none { @wishful_landings.push(@hops_made()) }
+  if @is_time_to_wish() and wish.of(hop.kitten, @ensemble) is some(made) {
+    @wishful_landings.push(@hops_made())
+    @wish = made
+  }
 }
 
 // The landing after a wish has none, unless it's the last.

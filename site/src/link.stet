@@ -1,8 +1,8 @@
 // Writes a recording in letters, so that a whole duet fits in a link.
 import ./ensemble { Ensemble }
 import ./game { Entry, Game }
-import ./pitch { Note }
-import ./plain_chord { Mood }
+import ./pitch { Note, Tone }
+import ./plain_chord { Mood, PlainChord }
 import ./players { Sounding, Voice }
 
 // There's one for each key, from the lowest up.
@@ -17,8 +17,12 @@ table letter_for(mark: Mood) -> u8 {
 }
 
 pub fn write(recording: [Entry]) -> Text {
+  claim spells(result.bytes, recording)
+
   var text = ""
-  for entry in recording {
+  for at, entry in recording {
+    invariant spells(text.bytes, recording[..at])
+
     if entry.mark is some(mark) { text.push(letter_for(mark)) }
     for note in entry.sounding.voices { text.push(letter_of(note)) }
     for note in entry.sounding.paws { text.push(letter_of(note)) }
@@ -27,19 +31,57 @@ pub fn write(recording: [Entry]) -> Text {
   text
 }
 
+// Whether the text has the letters of each entry in turn, and no more.
+spec fn spells(text: [u8], recording: [Entry]) -> Bool {
+  text.size == recording.sum(size_of)
+    and every i, entry in recording { is_spelled_at(text, recording[..i].sum(size_of), entry) }
+}
+
+spec fn is_spelled_at(text: [u8], at: Int, entry: Entry) -> Bool {
+  start = if entry.mark is none { at } else { at + 1 }
+  (if entry.mark is some(mark) { text.get(at) == letter_for(mark) })
+    and text.get(start) == letter_of(entry.sounding.voices[0])
+    and text.get(start + 1) == letter_of(entry.sounding.voices[1])
+    and text.get(start + 2) == letter_of(entry.sounding.voices[2])
+    and text.get(start + 3) == letter_of(entry.sounding.paws[0])
+    and text.get(start + 4) == letter_of(entry.sounding.paws[1])
+}
+
 fn letter_of(note: Note?) -> u8 {
   if note is some(key) { letters[key - pitch.lowest] } else { silence }
 }
 
 // It's none for text that's been cut short within a chord, or that the page couldn't have written.
 pub fn read(text: Str) -> List<Entry>? {
+  claim never panics
+
   // A chord that's shown as sweet has no clash in it.
   claim if result is some(recording) {
     every entry in recording { entry.sounding.hides_no_clash() }
   }
 
+  // A sun or a moon is only ever on a plain chord of its kind, with all three voices.
+  claim if result is some(recording) {
+    every entry in recording {
+      if entry.mark is some(mood) {
+        any root: Tone { PlainChord { root, mood }.is_heard_in(entry.sounding) }
+      }
+    }
+  }
+
+  claim every written: List<Entry> {
+    if spells(text.bytes, written) and not written.is_empty() and written.all(is_playable) {
+      result == written
+    }
+  }
+
   var recording = List<Entry>(), at = 0
   while at < text.size {
+    invariant at == recording.sum(size_of)
+    invariant every written: List<Entry> {
+      if spells(text.bytes, written) { recording.is_prefix_of(written) }
+    }
+
     entry = try entry_at(text, at)
     recording.push(entry)
     at += size_of(entry)
@@ -53,6 +95,15 @@ fn size_of(entry: Entry) -> Size {
 }
 
 fn entry_at(text: [u8], at: Size) -> Entry? {
+  proved require at < text.size
+  claim every entry: Entry {
+    if is_spelled_at(text, at, entry) { result == entry }
+  }
+
+  // Each letter reads back as its note, and the reader accepts every one.
+  prove every note: Note? { note_of(letter_of(note)) == note }
+  prove every note: Note? { letter_of(note) == silence or letters.has(letter_of(note)) }
+  prove every note: Note? { letter_of(note) != 'S' and letter_of(note) != 'M' }
   mark = Mood.all.first_where(it => letter_for(it) == text[at])
   start = if mark is none { at } else { at + 1 }
   if start + letters_per_chord > text.size { return none }
