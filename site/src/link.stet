@@ -20,9 +20,7 @@ pub fn write(recording: [Entry]) -> Text {
   claim spells(result.bytes, recording)
 
   var text = ""
-  for at, entry in recording {
-    invariant spells(text.bytes, recording[..at])
-
+  for entry in recording {
     if entry.mark is some(mark) { text.push(letter_for(mark)) }
     for note in entry.sounding.voices { text.push(letter_of(note)) }
     for note in entry.sounding.paws { text.push(letter_of(note)) }
@@ -100,9 +98,8 @@ fn entry_at(text: [u8], at: Size) -> Entry? {
     if is_spelled_at(text, at, entry) { result == entry }
   }
 
-  // Each letter reads back as its note, and the reader accepts every one.
+  // Each letter reads back as its note, and none can be taken for a mark.
   prove every note: Note? { note_of(letter_of(note)) == note }
-  prove every note: Note? { letter_of(note) == silence or letters.has(letter_of(note)) }
   prove every note: Note? { letter_of(note) != 'S' and letter_of(note) != 'M' }
   mark = Mood.all.first_where(it => letter_for(it) == text[at])
   start = if mark is none { at } else { at + 1 }

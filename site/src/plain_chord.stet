@@ -55,6 +55,14 @@ pub fn made_by(ensemble: Ensemble) -> PlainChord? {
   claim every chord: PlainChord { (result == chord) == chord.is_made_by(ensemble) }
 
   if not ensemble.is_in_harmony() { return none }
+
+  // No two plain chords have the same notes.
+  prove every a: PlainChord {
+    every b: PlainChord {
+      a == b or any tone in a.tones() { not b.has(tone) }
+    }
+  }
+
   sounding = ensemble.sounding()
   heard_in(sounding, :sunny) else heard_in(sounding, :moonlit)
 }
