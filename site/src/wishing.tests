@@ -42,6 +42,18 @@ fn buttons_on_every_screen(tab: BrowserTab) -> List<BoundingBox> {
   })
 }
 
+fn expect_wish_readable(tab: BrowserTab) {
+  for (width, height) in screens {
+    tab.resize(width, height)
+    card = tab.bounding_box(css(".wish"))
+    expect holds(BoundingBox { x: 0.0, y: 0.0, width: F64(width), height: F64(height) }, card)
+    expect tab.bounding_boxes(css(".wish :is(em, strong, svg)"))
+      .all(words => holds(card, words) and words.height >= 11.0)
+    expect not tab.bounding_boxes(css(".pin, .stop, .rail text, .key, button"))
+      .any(box => box.overlaps(card))
+  }
+}
+
 test "on any screen, a wish can be read in full, covers nothing and moves no button" {
   set_time_limit(120s)
   tab = just_before_the_wish()
@@ -53,15 +65,16 @@ test "on any screen, a wish can be read in full, covers nothing and moves no but
   for key in "zzzxaaaaaaqqqqqq".chars { tab.press("{key}") }
   expect note_at(tab, ".pin.by-clarinet") == 64 and note_at(tab, ".pin.by-horn") == 55
   expect debtors(tab)[..2] == ["clarinet", "horn"]
-  for (width, height) in screens {
-    tab.resize(width, height)
-    card = tab.bounding_box(css(".wish"))
-    expect holds(BoundingBox { x: 0.0, y: 0.0, width: F64(width), height: F64(height) }, card)
-    expect tab.bounding_boxes(css(".wish :is(em, strong, svg)"))
-      .all(words => holds(card, words) and words.height >= 11.0)
-    expect not tab.bounding_boxes(css(".pin, .stop, .rail text, .key, button"))
-      .any(box => box.overlaps(card))
-  }
+  expect_wish_readable(tab)
+}
+
+// With this seed, Pepper has as long a wish as there is.
+test "a longer wish fits as well" with Luck = Seeded { by: 11 } {
+  set_time_limit(120s)
+  tab = start("Zoomies", frame_rate: 5)
+  wait(21400ms)
+  expect tab.texts(css(".wish")) == ["Pepper wishes for A♭ major or A♭ minor"]
+  expect_wish_readable(tab)
 }
 
 test "a wish outlasts a pause, but not its piece" {
