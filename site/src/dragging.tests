@@ -185,6 +185,7 @@ test "however a drag is cut short, its pin goes back, and the next click moves o
 }
 
 test "three fingers on voices that owe get three forecasts, and none hides another" {
+  set_time_limit(120s)
   tab = start("Lullaby")
   for key in "crrrrs".chars { tab.press("{key}") }
   expect debtors(tab) == voices

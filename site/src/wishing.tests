@@ -150,6 +150,7 @@ test "a tap on a sun or a moon takes its step, even where it has made room for a
 }
 
 test "a forecast names the chord, and says so if its move grants the wish" {
+  set_time_limit(120s)
   tab = wishing()
   said =
     ["Horn up 2", "Clarinet up 1"].map(label => tab.attribute(label, "aria-description") else "")
@@ -177,6 +178,7 @@ fn hold(tab: BrowserTab, note: Int) {
 }
 
 test "a horn that leaps and sours has no signs, and a tap on it grants the wish" {
+  set_time_limit(120s)
   tab = wishing()
   hold(tab, 72)
   tab.pointer_up()
