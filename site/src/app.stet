@@ -24,7 +24,7 @@ with Luck = Chance {}
 
 // These carry Concert's rules to every handler and task on the page, even one that's added later.
 // A game changes only through a Concert, apart from the menu's rehearsal, which has its own.
-claim never uses Game.move except [Concert.move, Demo.advance]
+claim never uses Game.move except [Concert.move, Game.take_back, Demo.advance]
 claim never uses Game.advance except [Concert.advance, Demo.advance]
 
 // The page has just one Concert, so its rules can't be skipped by swapping it for another.

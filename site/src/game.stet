@@ -1,6 +1,6 @@
 // One performance of a piece, as time passes. Times are in milliseconds from its start.
 import random { Rng }
-import ./advice
+import ./advice { Move }
 import ./ensemble { Ensemble, has_soured }
 import ./link
 import ./piece { Piece }
@@ -43,6 +43,8 @@ pub type Game {
   // The landings at which a kitten has wished.
   pub readonly wishful_landings: List<Int> = [],
   pub readonly grants: List<Grant> = [],
+  // The move that would take back the last one. It's none while Oops is off.
+  pub readonly way_back: Move? = none,
   is_rehearsal: Bool,
   rng: Rng,
 }
@@ -243,6 +245,8 @@ pub fn Game.move(edit self, voice: Voice, to: Note) {
   claim @wishful_landings == old @wishful_landings
 
   if not voice.can_reach(to) { return }
+  from = @ensemble.part(voice).note
+  if to != from { @way_back = Move { voice, to: from } }
   @ensemble.move(voice, to, @now + @piece.debt_time)
   if copy @wish is some(open) and open.granted_by(@ensemble) is some(chord) {
     // The waiting steps are paid for first, since they may raise the multiplier.
@@ -255,6 +259,13 @@ pub fn Game.move(edit self, voice: Voice, to: Note) {
   } else {
     @listen()
   }
+}
+
+// The way back is a move like any other, so it's no way round a debt. But it can't be taken back.
+pub fn Game.take_back(edit self) {
+  back = copy @way_back else return
+  @move(back.voice, back.to)
+  @way_back = none
 }
 
 pub fn Game.advance(edit self, tick: Tick) {
@@ -434,6 +445,7 @@ fn Game.land(edit self) {
   hop = @hop else return
   @hop = none
   @wish = none
+  @way_back = none
   due_at = @now + @piece.debt_time
   @ensemble.land(hop.kitten, hop.key, due_at)
   @score.add_step(due_at)
