@@ -25,6 +25,7 @@ with Luck = Chance {}
 // These carry Concert's rules to every handler and task on the page, even one that's added later.
 // A game changes only through a Concert, apart from the menu's rehearsal, which has its own.
 claim never uses Game.move except [Concert.move, Game.take_back, Demo.advance]
+claim never uses Game.take_back except [Concert.take_back]
 claim never uses Game.advance except [Concert.advance, Demo.advance]
 
 // The page has just one Concert, so its rules can't be skipped by swapping it for another.
@@ -35,6 +36,11 @@ claim never uses Concert.move except [session.move]
 claim never uses session.move except [dragging.release, pads.take_step]
 claim never uses dragging.release except [dragging.PlayableStage]
 claim never uses pads.take_step except [pads.Pad, press]
+
+// Only Oops or its key takes a move back.
+claim never uses Concert.take_back except [session.take_back]
+claim never uses session.take_back except [pads.take_back]
+claim never uses pads.take_back except [pads.Oops, press]
 
 // Time passes by one clock, a pause is resumed only from its dialog, and a piece is started only
 // from the menu or a playback.
@@ -72,6 +78,7 @@ fn press(event: KeyEvent) {
   // A key that's held down would run its voice off along the rail.
   if session.phase != :playing or event.repeat { return }
   if @listener.press(event, pads.commands) is some(step) { pads.take_step(step) }
+  if @listener.press(event, [pads.oops]) is not none { pads.take_back() }
   if event.key == "Escape" {
     // Otherwise the same press would close the dialog that it opens.
     event.prevent_default()

@@ -22,8 +22,9 @@ pub type Concert { pub readonly phase: Phase, pub readonly game: Game }
   claim every method except [resume] {
     if old @phase == :paused { @phase != :playing }
   }
-  // In a piece, nothing but a move changes a voice's note, and nothing but a tick changes the time.
-  claim every method except [start, move] {
+  // In a piece, nothing but a move or Oops changes a voice's note, and nothing but a tick changes
+  // the time.
+  claim every method except [start, move, take_back] {
     every voice: Voice {
       @game.ensemble.part(voice).note == (old @game).ensemble.part(voice).note
     }
@@ -50,6 +51,10 @@ pub fn Concert.move(edit self, voice: Voice, to: Note) {
   claim @phase == old @phase
 
   if @phase == :playing { @game.move(voice, to) }
+}
+
+pub fn Concert.take_back(edit self) {
+  if @phase == :playing { @game.take_back() }
 }
 
 pub fn Concert.advance(edit self, tick: Tick) {

@@ -1,30 +1,10 @@
-import test_tabs { BrowserTab, css, wait }
+import test_tabs { css, wait }
 import ./helpers {
-  all_but, debtors, is_clash, note_at, notes_of, start, start_in_debt, voices, ways_out,
+  all_but, carry, debtors, is_clash, note_at, notes_of, rail_of, start, start_in_debt, voices,
+  ways_out, x_of,
 }
 
 with test_tabs
-
-fn x_of(note: Int) -> F64 { F64(114 + 27 * (note - 48)) }
-
-fn rail_of(voice: Str) -> F64 {
-  match voice {
-    "clarinet" => 84.0
-    "horn" => 174.0
-    else => 264.0
-  }
-}
-
-// Takes hold of a pin off its middle, and carries it a semitone at a time to `to`.
-fn carry(tab: BrowserTab, voice: Str, to: Int) {
-  var note = note_at(tab, ".pin.by-{voice}")
-  tab.point_at(css(".stage"), x_of(note) + 20.0, rail_of(voice) - 37.0)
-  tab.pointer_down()
-  while note != to {
-    note += if to > note { 1 } else { -1 }
-    tab.point_at(css(".stage"), x_of(note) + 20.0, rail_of(voice) - 37.0)
-  }
-}
 
 test "dragging a pin to a green spot settles its debt, once it's let go" {
   (tab, voice) = start_in_debt()

@@ -70,6 +70,27 @@ pub fn ways_out(tab: BrowserTab, voice: Str) -> List<Int> {
   )
 }
 
+pub fn x_of(note: Int) -> F64 { F64(114 + 27 * (note - 48)) }
+
+pub fn rail_of(voice: Str) -> F64 {
+  match voice {
+    "clarinet" => 84.0
+    "horn" => 174.0
+    else => 264.0
+  }
+}
+
+// Takes hold of a pin off its middle, and carries it a semitone at a time to `to`.
+pub fn carry(tab: BrowserTab, voice: Str, to: Int) {
+  var note = note_at(tab, ".pin.by-{voice}")
+  tab.point_at(css(".stage"), x_of(note) + 20.0, rail_of(voice) - 37.0)
+  tab.pointer_down()
+  while note != to {
+    note += if to > note { 1 } else { -1 }
+    tab.point_at(css(".stage"), x_of(note) + 20.0, rail_of(voice) - 37.0)
+  }
+}
+
 // The suns and moons on the rails, which the arrows have to show too. Each is written as
 // "horn 69 moon", and they're sorted.
 pub fn signs_in(tab: BrowserTab) -> List<Text> {

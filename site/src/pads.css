@@ -1,4 +1,4 @@
-.pads { display: grid; grid-template-columns: repeat(3, 1fr); gap: 12px }
+.pads { display: grid; grid-template-columns: repeat(3, 1fr) 60px; gap: 12px }
 
 .voice { position: relative; display: grid; grid-template-columns: 40px repeat(4, 1fr); align-items: center; gap: 6px; padding: 7px 10px; border: 2px solid transparent; border-radius: 16px; background: var(--panel) }
 .voice.owing { border-color: var(--clash) }
@@ -12,6 +12,8 @@ button.settles { background: var(--fits); color: var(--ink) }
 b { font-size: 1.6rem; line-height: 1; translate: 0 -2px }
 button :global(kbd) { border: 0; background: none; box-shadow: none; color: inherit; font-size: 0.8rem }
 
+.oops { --player: var(--cream); display: flex; flex-direction: column; align-items: center; justify-content: center; gap: 2px; height: auto; border-radius: 16px; font-size: 0.9rem; font-weight: 700; line-height: 1.2 }
+
 /* Each has a corner of its own, so there's room for both on the narrowest button. */
 .toward { position: absolute; right: -3px; display: flex; font-size: 19px }
 .toward.is-sunny { top: -5px }
@@ -24,8 +26,18 @@ button:focus-visible .outlook { display: block }
 
 /* On a phone they're stacked as the rails are, with the highest voice on top. */
 @media (max-width: 700px) and (orientation: portrait) {
-  .pads { display: flex; flex-direction: column-reverse; gap: 6px }
+  .pads { grid-template-columns: 1fr 60px; gap: 6px }
   .voice { padding: 3px 8px }
+  .by-clarinet { grid-row: 1 }
+  .by-horn { grid-row: 2 }
+  .by-cello { grid-row: 3 }
+  .oops { grid-area: 1 / 2 / 4 }
+}
+
+/* In a narrow row, the arrows need the room more than the spaces between them do. */
+@media (max-width: 1000px), (max-height: 700px) {
+  .pads { gap: 6px }
+  .voice { grid-template-columns: 32px repeat(4, 1fr); gap: 4px; padding-inline: 5px }
 }
 
 @media (max-width: 900px) {

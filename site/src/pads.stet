@@ -1,4 +1,5 @@
-// Buttons and keys for the small steps, for anyone who'd rather not drag.
+// Buttons and keys for the small steps, for anyone who'd rather not drag, and for Oops.
+import icons { Icon }
 import widgets/shortcuts { Command, KeyCaps, Keys }
 import ./advice
 import ./dragging
@@ -18,6 +19,7 @@ const sizes: List<Int> = [-2, -1, 1, 2]
 const rows: List<List<Keys>> = [["q", "w", "e", "r"], ["a", "s", "d", "f"], ["z", "x", "c", "v"]]
 
 pub const commands: List<Command<Step>> = Voice.all.flat_map(commands_of)
+pub const oops = Command { id: (), label: "Oops", keys: "backspace" }
 
 pub fn commands_of(voice: Voice) -> List<Command<Step>> {
   List.filled_by(sizes.size, i => {
@@ -42,6 +44,12 @@ pub fn take_step(step: Step) {
   session.move(step.voice, to)
 }
 
+pub fn take_back() {
+  back = copy session.game.way_back else return
+  dragging.let_go_of(back.voice)
+  session.take_back()
+}
+
 pub view Pads(ensemble: Ensemble) {
   <div class="pads">
     for voice in Voice.all.reversed() {
@@ -59,7 +67,19 @@ pub view Pads(ensemble: Ensemble) {
         }
       </div>
     }
+    <Oops/>
   </div>
+}
+
+view Oops() {
+  <button
+    class="plain oops"
+    aria-keyshortcuts="Backspace"
+    disabled={session.game.way_back is none}
+    on.click={take_back()}
+  >
+    <Icon name={icons.undo_2}/>{oops.label}
+  </button>
 }
 
 view Pad(ensemble: Ensemble, command: Command<Step>) {

@@ -32,7 +32,17 @@ pub fn start(piece: Piece) {
 pub fn move(voice: Voice, to: Note) {
   granted = @game.grants.size
   @concert.move(voice, to)
-  if @game.grants.get(granted) is some(grant) { speaker.ring(grant.chord) }
+  ring_for_new_grant(granted)
+}
+
+pub fn take_back() {
+  granted = @game.grants.size
+  @concert.take_back()
+  ring_for_new_grant(granted)
+}
+
+fn ring_for_new_grant(granted_before: Size) {
+  if @game.grants.get(granted_before) is some(grant) { speaker.ring(grant.chord) }
 }
 
 pub fn pause() { @concert.pause() }
