@@ -71,15 +71,22 @@ pub view Pads(ensemble: Ensemble) {
   </div>
 }
 
+// A browser sends no click for a tap while another finger holds a pin, so this hears the finger
+// lift. If a click does follow, Oops is off by then.
 view Oops() {
   <button
     class="plain oops"
     aria-keyshortcuts="Backspace"
     disabled={session.game.way_back is none}
     on.click={take_back()}
+    on.pointerup={if event.touch and is_inside(event) { take_back() }}
   >
     <Icon name={icons.undo_2}/>{oops.label}
   </button>
+}
+
+fn is_inside(event: PointerEvent) -> Bool {
+  0.0 <= event.x <= event.width and 0.0 <= event.y <= event.height
 }
 
 view Pad(ensemble: Ensemble, command: Command<Step>) {
