@@ -65,6 +65,18 @@ dialog { border-color: var(--edge); background: var(--panel); color: var(--cream
   .playable, main > .stage { width: min(100%, (100dvh - 115px) * 1200 / 540); margin: 0 auto }
 }
 
+/* In a piece, the readouts take the title's place there, to make room for the coach and the arrows.
+   The stage gets what they leave. */
+@media (orientation: landscape) and (max-height: 480px) and (min-width: 640px) {
+  main.in-piece { grid-template-columns: minmax(0, 1fr) auto; gap: 3px 8px; padding: 2px 8px 4px }
+  .in-piece > * { grid-column: 1 / -1 }
+  .in-piece .masthead { grid-area: 1 / 2; align-self: start }
+  .in-piece h1 { position: absolute; width: 1px; height: 1px; overflow: hidden; clip-path: inset(50%) }
+  .in-piece .above-stage { grid-area: 1 / 1; grid-template-columns: 144px minmax(0, 1fr) minmax(96px, auto); gap: 6px; height: 50px }
+  .playable { width: min(100%, (100dvh - 132px) * 1200 / 540) }
+  .coach { min-height: 0; font-size: 0.85rem; line-height: 18px }
+}
+
 @media (prefers-reduced-motion: reduce) {
   *, ::before, ::after { animation: none !important; transition: none !important }
 }

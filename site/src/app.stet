@@ -94,6 +94,7 @@ fn show_help() {
 view Page() {
   <main
     class="dark"
+    class.in-piece={session.phase is :playing | :paused}
     class.untouchable={double_click.would_stray}
     on.keydown={press(event)}
     on.pointerup={double_click.note_click()}

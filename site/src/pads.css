@@ -38,6 +38,13 @@ button:focus-visible .outlook { display: block }
 @media (max-width: 1000px), (max-height: 700px) {
   .pads { gap: 6px }
   .voice { grid-template-columns: 32px repeat(4, 1fr); gap: 4px; padding-inline: 5px }
+  .face { gap: 1px }
+}
+
+@media (orientation: landscape) and (max-height: 480px) and (min-width: 640px) {
+  .pads { grid-template-columns: repeat(3, 1fr) 52px; gap: 4px }
+  .voice { grid-template-columns: 26px repeat(4, 1fr); gap: 3px; padding: 0 2px; border-radius: 12px }
+  .oops { border-radius: 12px }
 }
 
 @media (max-width: 900px) {
