@@ -48,7 +48,7 @@ pub view Help(on.close) {
     </ul>
     <h3>"Taking a move back"</h3>
     <p>
-      "If your finger slips, press Oops, or Backspace, and the voice that you last moved returns to the note that it came from. It goes back one move only, and not once a kitten has landed. The way back counts as a move, so if it's a leap, a voice that owes still needs its small step."
+      "If your finger slips, press Oops, or Backspace, and the voice that you last moved returns to the note that it came from. It goes back one move only, and can't take back a move from before the latest landing. The way back counts as a move, so if it's a leap, a voice that owes still needs its small step."
     </p>
     <button class="primary" on.click={on.close()}>"Got it"</button>
   </dialog.Dialog>
