@@ -29,6 +29,8 @@ data Referee {
   // The chords of the wish that's open, and whether the latest landing made one.
   offers: List<Text> = [],
   has_wished: Bool = false,
+  // The row that was last moved and the note that it came from, while Oops is on.
+  last_move: (Int, Int)? = none,
 }
 
 fn Referee.heard(self, without: Int? = none) -> List<Int> {
@@ -45,12 +47,20 @@ fn Referee.step(edit self, row: Int, to: Int) {
   if not (ranges[row].0 <= to <= ranges[row].1) { return }
   var debts = copy @seats[row].debts
   if @fits(row, to) { debts.clear() } else if debts.is_empty() { debts.push(debt_time) }
+  @last_move = (row, @seats[row].note)
   @seats[row] = Seat { note: to, debts }
   @pay()
   if @position()?.made() is some(chord) and @offers.has(chord) {
     @purrs += 50 * min(1 + @streak / 4, 4) * if @steps.size == hops { 2 } else { 1 }
     @offers = []
   }
+}
+
+// These games are played with keys, so the way back is always a small step.
+fn Referee.oops(edit self) {
+  (row, from) = copy @last_move else return
+  @step(row, from)
+  @last_move = none
 }
 
 // It's none while a voice is silent.
@@ -83,6 +93,7 @@ fn Referee.pass_frame(edit self, landing: (Int, Int)?) {
 
   if landing is some((kitten, key)) {
     @paws[kitten] = key
+    @last_move = none
     @steps.push(Step {})
     for row in 0..3 {
       Seat { note, debts, is_silent } = copy @seats[row]
@@ -134,6 +145,7 @@ fn Referee.check(self, tab: BrowserTab) {
 
   expect tab.texts(css(".wish strong")) == @offers
   expect signs_in(tab) == (@position()?.signs(@offers) else [])
+  expect tab.is_enabled(css(".oops")) == (@last_move is not none)
   expect is_named_truly(tab)
 }
 
@@ -167,7 +179,7 @@ fn settle_debts(tab: BrowserTab, edit referee: Referee) {
   }
 }
 
-type Act = press(row: Int, column: Int) | settle | dawdle | pause
+type Act = press(row: Int, column: Int) | settle | dawdle | pause | oops
 
 fn play(acts: [Act]) -> Referee {
   tab = start("Zoomies", frame_rate: 1000 / frame_time)
@@ -177,8 +189,13 @@ fn play(acts: [Act]) -> Referee {
       :press(row, column) => press_key(tab, edit referee, row, column)
       :settle => settle_debts(tab, edit referee)
       :dawdle => for _ in 0..6 { pass_frame(tab, edit referee) }
+      :oops => {
+        tab.press("backspace")
+        referee.oops()
+      }
       :pause => {
         tab.press("escape")
+        tab.press("backspace")
         wait(5s)
         referee.check(tab)
         tab.click("Carry on")
@@ -197,10 +214,11 @@ fn play(acts: [Act]) -> Referee {
 test "the page agrees with the referee, however it's played" {
   set_time_limit(120s)
   var rng = random.new(each(0..4))
-  _ = play(List.filled_by(50, _ => match rng.below(10) {
+  _ = play(List.filled_by(60, _ => match rng.below(12) {
     0 => Act.pause
     1..=2 => :dawdle
     3..=5 => :settle
+    6..=7 => :oops
     else => :press(rng.below(3), rng.below(4))
   }))
 }
