@@ -54,6 +54,9 @@ pub fn Concert.move(edit self, voice: Voice, to: Note) {
 }
 
 pub fn Concert.take_back(edit self) {
+  claim Game.take_back.calls.size == if old @phase == :playing { 1 } else { 0 }
+  claim @phase == old @phase
+
   if @phase == :playing { @game.take_back() }
 }
 

@@ -79,6 +79,13 @@ pub type Game {
       any voice: Voice { @ensemble.part(voice).standing != :clear }
     }
   }
+  // Whenever Oops is on, it has somewhere to go, and no landing leaves it on.
+  claim if @way_back is some(back) {
+    back.voice.can_reach(back.to) and back.to != @ensemble.part(back.voice).note
+  }
+  claim every pub method {
+    if @hops_made() != (old self).hops_made() { @way_back is none }
+  }
   // A debt gets the piece's whole time, whatever starts it.
   claim every pub method {
     @piece == old @piece and every voice: Voice {
@@ -133,6 +140,7 @@ pub type Game {
 // A rehearsal has no wishes.
 pub fn Game.new(piece: Piece, seed: Int, is_rehearsal: Bool = false) -> Game {
   claim result.piece == piece and result.now == 0 and result.hop is none
+  claim result.way_back is none
   claim result.ensemble == Ensemble() and result.score == Score()
   claim result.wish is none and result.wishful_landings.is_empty() and result.grants.is_empty()
   claim result.recording == [Entry { sounding: result.ensemble.sounding() }]
@@ -244,6 +252,13 @@ pub fn Game.move(edit self, voice: Voice, to: Note) {
 
   claim @wishful_landings == old @wishful_landings
 
+  // The last move is the latest that changed a note, however far it went.
+  claim if @ensemble.part(voice).note == before.note {
+    @way_back == old @way_back
+  } else {
+    @way_back == Move { voice, to: before.note }
+  }
+
   if not voice.can_reach(to) { return }
   from = @ensemble.part(voice).note
   if to != from { @way_back = Move { voice, to: from } }
@@ -263,9 +278,41 @@ pub fn Game.move(edit self, voice: Voice, to: Note) {
 
 // The way back is a move like any other, so it's no way round a debt. But it can't be taken back.
 pub fn Game.take_back(edit self) {
+  claim if old @way_back is some(back) {
+    identical(self, Game { ..(old self).after_move(back), way_back: none })
+  } else {
+    identical(self, old self)
+  }
+
+  // The voice is heard where it came from, everyone else carries on, and there's no second press.
+  claim every voice: Voice {
+    if old @way_back is some(back) and back.voice == voice {
+      @ensemble.part(voice).sound() == back.to
+    } else {
+      @ensemble.part(voice) == (old @ensemble).part(voice)
+    }
+  }
+
+  claim every kitten: Kitten { @ensemble.paw(kitten) == (old @ensemble).paw(kitten) }
+  claim @hop == old @hop and @now == old @now and @way_back is none
+
+  // No debt is lost except by a small step to a note that fits.
+  claim every voice: Voice {
+    (before, after) = ((old @ensemble).part(voice), @ensemble.part(voice))
+    if before.owes() and after.standing != before.standing {
+      1 <= (after.note - before.note).abs() <= 2 and (old @ensemble).fits(voice, after.note)
+    }
+  }
+
   back = copy @way_back else return
   @move(back.voice, back.to)
   @way_back = none
+}
+
+spec fn Game.after_move(self, move: Move) -> Game {
+  var moved = self
+  moved.move(move.voice, move.to)
+  moved
 }
 
 pub fn Game.advance(edit self, tick: Tick) {
@@ -280,6 +327,7 @@ pub fn Game.advance(edit self, tick: Tick) {
   spec lands = old @hop is some(hop) and hop.lands_at <= old @now + tick
   claim @now == old @now + tick
   claim @has_recorded(old @recording, none)
+  claim @way_back == if lands { none } else { old @way_back }
 
   // No voice moves by itself.
   claim every voice: Voice {
