@@ -95,6 +95,11 @@ async function play() {
   while (button("Play Zoomies again").disabled) await new Promise(resolve => setTimeout(resolve, 50))
   button("Play Zoomies again").click()
   await wait(0.1)
+  button("Cello down 2").click()
+  await wait(0.3)
+  button("Oops").click()
+  await wait(0.5)
+  await expectNotes("the chord after Oops", [60, 67, 76])
   await grantWish()
   await expectBells("a granted wish", shownNotes())
   button("Mute").click()
