@@ -35,3 +35,35 @@ README.md names the first four, and I saw each of them.
 - **Should a link that's cut short always be refused?** Cut to its first 20 letters, a duet of 32 chords opens as one of 4, with no warning.
 - **Should smaller phones fit too?** At 568x320 the arrows are below the screen. README.md doesn't say that upright phones can have this too: at 390x664, which is about what a browser's bars leave, the cello's arrows are out of view.
 - **Should a finger that lands on Oops while it's off count as a press?** Rest a thumb there, in the screen's corner, and tap the cello to 52 with another finger. When the thumb lifts, the cello goes back to 60.
+
+## 2027-01-09, a second review, at 16261a2
+
+I found two more bugs, both in what's in view. None was in the rules or the sound. The code hasn't changed since the review above, and I didn't try its bugs again.
+
+### What I tried
+
+I looked where that review didn't, on the built page in Chromium, with emulated touch and keyboards. I had no real phone, and measured the sound without hearing it.
+
+- The sound, in real time: each note of each voice and of the piano, starting muted, the help, pausing, leaving, a link's playback, five players on one tone, and 25 seconds of random keys. The pitches were right, nothing clipped, and no note was left ringing.
+- The symbols of 6,744 chords, each a different set of tones and bass, so inversions too. A reader of my own agreed with every playback card's symbol, notes and clash color.
+- Eight whole games at four sizes, played on the stage. All 258 presses on the middle of a green spot, a sun, a moon or a dotted ring moved the right voice to its note.
+- A pin that's held while its debt sours and a kitten lands, or let go outside the stage. Also Tab, a held Enter, keys after the focused button goes off, Escape through the help and the pause, and a double tap on "Got it".
+- The menu and the review at eight sizes, a short link opened during a long one, pasting a copied link, going to another page and back in a piece, and high contrast.
+
+### Bugs
+
+1. **On a phone that's on its side, the end of a piece scrolls its result off the screen.**
+   - *Input:* At 667x375 or 844x390, start Zoomies and let it end. Don't touch the screen.
+   - *Right answer:* The player sees how they did: the percentage, the stars, the purrs and the wishes granted. They're what the piece was played for, and the ticket's complaint about these sizes is that what's off the screen is never found.
+   - *What it did:* The page jumped down 143 pixels by itself, and stayed there. The whole result was above the top of the screen, with the playing chord's name in words, Mute and half of the clarinet's pin. "Play Zoomies again" and "Choose a piece" were in view, and both end the review for good. A friend's link opens with the same jump, which hides "A duet for you".
+
+2. **An arrow's forecast covers the coach, and stays there for the rest of the piece.**
+   - *Input:* At 1280x800, 667x375 or 844x390, start Lullaby. Click "Horn up 2" with a mouse, press A, and play on with the letter keys. Tabbing to one of the horn's arrows does it too.
+   - *Right answer:* The coach can be read. Case 7 of the ticket and README.md have it in view at these sizes, with the arrows not covering it.
+   - *What it did:* The clicked arrow's forecast appeared at the first key, and lay over the middle of the coach's sentence in each of the piece's 80 seconds. In Zoomies at 667x375, "The cello clashes with Miso, 11 semitones away" was cut to "The cello clashe", and the names of three sounding keys were hidden too. At 1280x800 it covers the lower half of the words.
+
+### For the owner to decide
+
+- **Should a tap that just misses a sun or a moon move another voice?** On a phone they're 12 to 14 pixels wide. At 390x800, with one on the horn's 69, a tap 7 pixels below its middle left the horn alone, and leapt the cello from 60 to 68.
+- **Should a tap on the word "sour" bring its voice back where it was?** A tap on the pin does. At 390x800, a tap on the word leapt the horn from 67 to 71, and one on a timer's digit leapt the clarinet from 76 to 79.
+- **Should the keys go by their place on the keyboard?** They go by letter. With a Russian layout, none of the twelve does anything. With a French one, the top row's first two keys move the horn and the cello, and not the clarinet.
