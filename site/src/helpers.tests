@@ -1,5 +1,5 @@
 // Reads the page as a player would, for the page tests.
-import test_tabs { BoundingBox, BrowserTab, becomes_true, css, open_tab, wait }
+import test_tabs { BoundingBox, BrowserTab, becomes_true, css, open_blank_tab, open_tab, wait }
 import ./chord
 import ./luck { Luck }
 import ./name_reader { range, read_symbol, read_words }
@@ -23,6 +23,17 @@ pub fn start(piece: Str, frame_rate: Int = 10) -> BrowserTab {
   tab
 }
 
+// The masthead's buttons are larger on a touch screen.
+pub fn start_with(piece: Str, has_touch: Bool) -> BrowserTab {
+  tab = open_blank_tab()
+  if has_touch { tab.add_touch_screen() }
+  tab.visit("/")
+  tab.set_frame_rate(5)
+  tab.click("Mute")
+  tab.press_in("Play {piece}", "enter")
+  tab
+}
+
 // Clicks a button that changes the screen, and waits until the next click isn't a double one.
 pub fn go_by(tab: BrowserTab, button: Str) {
   tab.click(button)
@@ -33,11 +44,18 @@ pub const screens: List<(Int, Int)> = [
   (360, 720), (390, 800), (568, 320), (667, 375), (768, 1024), (960, 800), (1280, 600), (1280, 800),
 ]
 
+// At these, nothing has to be scrolled to.
+pub const four_sizes: List<(Int, Int)> = [(1280, 800), (390, 800), (667, 375), (844, 390)]
+
 pub fn holds(outer: BoundingBox, inner: BoundingBox) -> Bool {
   outer.x <= inner.x
     and inner.x + inner.width <= outer.x + outer.width
     and outer.y <= inner.y
     and inner.y + inner.height <= outer.y + outer.height
+}
+
+pub fn middle(box: BoundingBox) -> (F64, F64) {
+  (box.x + box.width / 2.0, box.y + box.height / 2.0)
 }
 
 pub fn note_at(tab: BrowserTab, selector: Str) -> Int {

@@ -1,27 +1,14 @@
 // All that a piece is played with has to be in view at once.
-import test_tabs { BoundingBox, BrowserTab, css, open_blank_tab, wait }
-import ./helpers { Seeded, holds, rail_of, voices, x_of }
+import test_tabs { BoundingBox, BrowserTab, css, wait }
+import ./helpers { Seeded, four_sizes, holds, rail_of, start_with, voices, x_of }
 import ./luck { Luck }
 
 with test_tabs
 
-const sizes: List<(Int, Int)> = [(1280, 800), (390, 800), (667, 375), (844, 390)]
-
-// The masthead's buttons are larger on a touch screen.
-fn start(piece: Str, has_touch: Bool) -> BrowserTab {
-  tab = open_blank_tab()
-  if has_touch { tab.add_touch_screen() }
-  tab.visit("/")
-  tab.set_frame_rate(5)
-  tab.click("Mute")
-  tab.press_in("Play {piece}", "enter")
-  tab
-}
-
 // It gives the places of the buttons, at each size in turn.
 fn expect_all_in_view(tab: BrowserTab) -> List<BoundingBox> {
   expect tab.count(css(".pads .voice button")) == 12 and tab.is_visible("Oops")
-  sizes.flat_map(((width, height)) => {
+  four_sizes.flat_map(((width, height)) => {
     tab.resize(width, height)
     window = BoundingBox { x: 0.0, y: 0.0, width: F64(width), height: F64(height) }
     expect holds(window, tab.bounding_box(css("main")))
@@ -39,7 +26,7 @@ fn expect_all_in_view(tab: BrowserTab) -> List<BoundingBox> {
 
 test "the stage, the coach, the arrows and Oops are in view, and no button moves with Oops" {
   set_time_limit(120s)
-  tab = start("Lullaby", has_touch: each(false, true))
+  tab = start_with("Lullaby", has_touch: each(false, true))
   expect tab.is_disabled("Oops")
   places = expect_all_in_view(tab)
   tab.press("z")
@@ -57,7 +44,7 @@ test "the stage, the coach, the arrows and Oops are in view, and no button moves
 // the first of these, or a longer symbol than the second.
 test "the longest chord names fit beside the masthead's buttons" with Luck = Seeded { by: 5 } {
   set_time_limit(120s)
-  tab = start("Zoomies", has_touch: true)
+  tab = start_with("Zoomies", has_touch: true)
   wait(10400ms)
   for (notes, name) in [
     ([83, 62, 48], "B♭ major with a ninth and no fifth, over C, plus a stray C♯ and B"),

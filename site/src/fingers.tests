@@ -1,0 +1,64 @@
+// Fingers on the arrows and Oops.
+import test_tabs { BrowserTab, css, wait }
+import ./helpers { middle, notes_of, rail_of, start_with, voices, x_of }
+
+with test_tabs
+
+fn land(tab: BrowserTab, button: Str, finger: Int) {
+  (x, y) = middle(tab.bounding_box(button))
+
+  // A step refuses a button that's off as its target, but a finger can still land there.
+  tab.finger_down(css("html"), x, y, finger: finger)
+}
+
+fn land_on_cello_rail(tab: BrowserTab, note: Int, finger: Int) {
+  tab.finger_down(css(".stage"), x_of(note), rail_of("cello"), finger: finger)
+}
+
+test "two thumbs press two arrows, and Oops takes back the one that lifted last" {
+  set_time_limit(120s)
+  tab = start_with("Lullaby", has_touch: true)
+  land(tab, "Cello down 2", 1)
+  land(tab, "Clarinet up 1", 2)
+  for finger in [1, 2] { tab.finger_up(finger: finger) }
+  expect notes_of(tab, voices) == [77, 67, 58]
+  tab.tap("Oops")
+  expect notes_of(tab, voices) == [76, 67, 58]
+}
+
+test "a lone finger takes one step, however long it stays" {
+  set_time_limit(120s)
+  tab = start_with("Lullaby", has_touch: true)
+  land(tab, "Cello down 2", 1)
+  wait(each(0ms, 1200ms))
+  tab.finger_up()
+  wait(400ms)
+  expect notes_of(tab, voices) == [76, 67, 58]
+}
+
+test "a tap on an arrow takes its voice's pin out of the other hand" {
+  set_time_limit(120s)
+  tab = start_with("Lullaby", has_touch: true)
+  land_on_cello_rail(tab, 52, 1)
+  land(tab, "Cello down 2", 2)
+  for finger in [2, 1] { tab.finger_up(finger: finger) }
+  expect notes_of(tab, voices) == [76, 67, 58]
+}
+
+test "a thumb that came to rest on Oops while it was off doesn't press it" {
+  set_time_limit(120s)
+  tab = start_with("Lullaby", has_touch: true)
+  land(tab, "Oops", 1)
+  land_on_cello_rail(tab, 52, 2)
+  for finger in [2, 1] { tab.finger_up(finger: finger) }
+  expect notes_of(tab, voices) == [76, 67, 52] and tab.is_enabled("Oops")
+}
+
+test "a finger that slides off an arrow moves nothing" {
+  set_time_limit(120s)
+  tab = start_with("Lullaby", has_touch: true)
+  land(tab, "Cello down 2", 1)
+  tab.finger_move(each("Cello down 1", css(".coach")), 20.0, 10.0)
+  tab.finger_up()
+  expect notes_of(tab, voices) == [76, 67, 60]
+}
