@@ -77,6 +77,13 @@ dialog { border-color: var(--edge); background: var(--panel); color: var(--cream
   .coach { min-height: 0; font-size: 0.85rem; line-height: 18px }
 }
 
+/* Once a browser has taken one finger for a scroll or a zoom, it tells the page of no others. So it
+   gets none in a piece, on the screens where that fits without scrolling. */
+@media (min-width: 701px) and (min-height: 640px), (max-aspect-ratio: 1 / 2) and (min-height: 720px),
+  (orientation: landscape) and (max-height: 480px) and (min-width: 640px) {
+  html:has(.in-piece):not(:has(dialog)) { touch-action: none }
+}
+
 @media (prefers-reduced-motion: reduce) {
   *, ::before, ::after { animation: none !important; transition: none !important }
 }

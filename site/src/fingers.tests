@@ -1,6 +1,6 @@
 // Fingers on the arrows and Oops.
 import test_tabs { BrowserTab, css, wait }
-import ./helpers { middle, notes_of, rail_of, start_with, voices, x_of }
+import ./helpers { four_sizes, middle, notes_of, rail_of, start_with, voices, x_of }
 
 with test_tabs
 
@@ -61,4 +61,22 @@ test "a finger that slides off an arrow moves nothing" {
   tab.finger_move(each("Cello down 1", css(".coach")), 20.0, 10.0)
   tab.finger_up()
   expect notes_of(tab, voices) == [76, 67, 60]
+}
+
+// Once a browser has taken a finger for a scroll, it tells the page of no others.
+test "a tap counts while another thumb is sliding about, wherever that began" {
+  set_time_limit(120s)
+  (width, height) = four_sizes[each(0..4)]
+  tab = start_with("Lullaby", has_touch: true)
+  tab.resize(width, height)
+  starts = [".coach", ".chord-name strong", ".voice.by-horn > svg"].map(
+    selector => middle(tab.bounding_box(css(selector)))
+  )
+  for i, (x, y) in starts + [(2.0, 200.0), (2.0, F64(height) - 2.0)] {
+    tab.finger_down(css("html"), x, y, finger: 1)
+    tab.finger_move(css("html"), x + 40.0, (y - 80.0).abs(), finger: 1)
+    land(tab, "Cello down 1", 2)
+    for finger in [2, 1] { tab.finger_up(finger: finger) }
+    expect notes_of(tab, voices) == [76, 67, 59 - i]
+  }
 }

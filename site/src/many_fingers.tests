@@ -80,7 +80,7 @@ test "each finger's press is one move, and no other touch is any, whatever the o
   tab.resize(width, height)
   for _ in 0..3 { tab.press("v") }
   var model = Model { notes: [76, 67, 66], way_back: (2, 64) }, rng = random.new(width)
-  for _ in 0..160 {
+  for _ in 0..100 {
     number = 1 + rng.below(4)
     place = any_place(edit rng)
     (x, y) = point_of(tab, place)

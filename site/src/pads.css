@@ -4,7 +4,7 @@
 .voice.owing { border-color: var(--clash) }
 .voice circle { fill: var(--player) }
 
-button { position: static; display: grid; place-items: stretch; grid-template: 100% / 100%; min-width: 0; padding: 0; height: 44px; border-radius: 10px; background: color-mix(in srgb, var(--player) 14%, transparent); color: var(--player); touch-action: manipulation }
+button { position: static; display: grid; place-items: stretch; grid-template: 100% / 100%; min-width: 0; padding: 0; height: 44px; border-radius: 10px; background: color-mix(in srgb, var(--player) 14%, transparent); color: var(--player); touch-action: none; user-select: none }
 button:hover { background: color-mix(in srgb, var(--player) 28%, transparent) }
 button:disabled { opacity: 0.3 }
 button.settles { background: var(--fits); color: var(--ink) }

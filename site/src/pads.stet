@@ -71,22 +71,15 @@ pub view Pads(ensemble: Ensemble) {
   </div>
 }
 
-// A browser sends no click for a tap while another finger holds a pin, so this hears the finger
-// lift. If a click does follow, Oops is off by then.
 view Oops() {
-  <button
+  <FingerButton
     class="plain oops"
     aria-keyshortcuts="Backspace"
-    disabled={session.game.way_back is none}
-    on.click={take_back()}
-    on.pointerup={if event.touch and is_inside(event) { take_back() }}
+    is_on={session.game.way_back is not none}
+    on.press={take_back()}
   >
     <Icon name={icons.undo_2}/>{oops.label}
-  </button>
-}
-
-fn is_inside(event: PointerEvent) -> Bool {
-  0.0 <= event.x <= event.width and 0.0 <= event.y <= event.height
+  </FingerButton>
 }
 
 view Pad(ensemble: Ensemble, command: Command<Step>) {
@@ -101,13 +94,13 @@ view Pad(ensemble: Ensemble, command: Command<Step>) {
   // A screen reader can't see the suns and moons.
   directions = toward.map(chord => " · Toward {chord.words()}").join("")
 
-  <button
+  <FingerButton
     class="plain"
     class.settles={settles}
     aria-label={command.label}
     aria-description={words.map(said => said + directions)}
-    disabled={to is none}
-    on.click={take_step(command.id)}
+    is_on={to is not none}
+    on.press={take_step(command.id)}
   >
     <span class="face">
       <b>{arrow.repeat(semitones.abs())}</b>
@@ -117,5 +110,44 @@ view Pad(ensemble: Ensemble, command: Command<Step>) {
       }
     </span>
     if words is some(said) { <span class="outlook">{said}</span> }
+  </FingerButton>
+}
+
+// A browser sends no click for a long tap, or for one while another finger is down. So this follows
+// each finger itself, and takes clicks only from a mouse, a pen or the keyboard.
+view FingerButton(is_on: Bool, on.press, children: view(), ...button) {
+  var fingers = Set<Int>()
+
+  // Not every browser marks a tap's click as a touch.
+  var was_touched_last = false
+
+  fn is_at(event: PointerEvent) -> Bool {
+    is_on and 0.0 <= event.x <= event.width and 0.0 <= event.y <= event.height
+  }
+
+  fn land(event: PointerEvent) {
+    @was_touched_last = event.touch
+    if event.touch and is_at(event) { @fingers.add(event.id) }
+  }
+
+  fn lift(event: PointerEvent) {
+    if @fingers.swap_remove(event.id) and is_at(event) { on.press() }
+  }
+
+  fn click(event: PointerEvent) {
+    is_from_tap = event.touch or (@was_touched_last and event.click_count > 0)
+    if not is_from_tap { on.press() }
+  }
+
+  <button
+    ...
+    disabled={not is_on}
+    on.pointerdown={land(event)}
+    on.pointerup={lift(event)}
+    on.pointercancel={_ = @fingers.swap_remove(event.id)}
+    on.click={click(event)}
+    on.contextmenu={if @was_touched_last { event.prevent_default() }}
+  >
+    children()
   </button>
 }
