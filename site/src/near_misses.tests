@@ -1,0 +1,37 @@
+// Presses that fall just below a sun or a moon.
+import test_tabs { BrowserTab, css, wait }
+import ./helpers { Seeded, middle, notes_of, start_with, voices }
+import ./luck { Luck }
+
+// With this seed, Miso's third landing in a lullaby is on 69, with a wish for F major or A minor.
+with test_tabs, Luck = Seeded { by: 753_859 }
+
+fn wishing(keys: Str, width: Int, height: Int) -> BrowserTab {
+  tab = start_with("Lullaby", has_touch: true)
+  wait(15400ms)
+  for key in keys.chars { tab.press("{key}") }
+  tab.resize(width, height)
+  tab
+}
+
+fn tap_at(tab: BrowserTab, x: F64, y: F64) {
+  tab.finger_down(css("html"), x, y)
+  tab.finger_up()
+}
+
+test "a tap just below a sun takes its step, and one on the rail below is still the horn's" {
+  set_time_limit(120s)
+  (width, height) = each((390, 800), (667, 375))
+  tab = wishing("qa", width, height)
+  expect notes_of(tab, voices) == [74, 65, 60]
+  (x, y) = middle(tab.bounding_box(css(".sign.by-clarinet[data-note='72'] .disc")))
+  (_, rail) = middle(tab.bounding_box(css(".by-horn .sounding circle")))
+  (over_71, _) = middle(tab.bounding_box(css(".peg:nth-of-type(24)")))
+  (at, notes) = each(
+    ((x, y + 7.0), [72, 65, 60]),
+    ((x, y + 15.0), [72, 65, 60]),
+    ((over_71, rail), [74, 71, 60]),
+  )
+  tap_at(tab, at.0, at.1)
+  expect notes_of(tab, voices) == notes
+}
