@@ -4,6 +4,7 @@ import ./session
 import ./stage/game_stage { GameStage }
 import ./stage/grip { Grip }
 import ./stage/layout { Layout }
+import ./stage/scene
 import ./wish_card { WishCard }
 
 var grips: List<Grip> = []
@@ -19,10 +20,9 @@ task drop_on_pause {
 
 fn press(layout: Layout, event: PointerEvent) {
   if event.button != 0 or session.phase != :playing { return }
-  scale = layout.width() / event.width
-  (x, y) = (event.x * scale, event.y * scale)
-  on_sign = grip.on_sign(layout, session.signs, event.id, x, y)
-  caught = (on_sign else grip.at(layout, session.game.ensemble, event.id, x, y)) else return
+  pixel = layout.width() / event.width
+  at = grip.Press { pointer: event.id, x: event.x * pixel, y: event.y * pixel, pixel }
+  caught = grip.of(at, layout, scene.of_game(session.game, @grips).pins, session.signs) else return
   if @grips.any(held => held.voice == caught.voice or held.pointer == event.id) { return }
   @grips.push(caught)
 }
