@@ -19,7 +19,7 @@ fn tap_at(tab: BrowserTab, x: F64, y: F64) {
   tab.finger_up()
 }
 
-test "a tap just below a sun takes its step, and one on the rail below is still the horn's" {
+test "a tap just below a sun takes its step, and one further down is still the horn's" {
   set_time_limit(120s)
   (width, height) = each((390, 800), (667, 375))
   tab = wishing("qa", width, height)
@@ -30,6 +30,7 @@ test "a tap just below a sun takes its step, and one on the rail below is still 
   (at, notes) = each(
     ((x, y + 7.0), [72, 65, 60]),
     ((x, y + 15.0), [72, 65, 60]),
+    ((x, y + 17.0), [74, 72, 60]),
     ((over_71, rail), [74, 71, 60]),
   )
   tap_at(tab, at.0, at.1)

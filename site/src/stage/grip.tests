@@ -1,5 +1,4 @@
 import random { Rng }
-import ../advice { Move }
 import ../plain_chord { Mood, PlainChord }
 
 // The pins are near each other, so that one's head is often under another's signs.
