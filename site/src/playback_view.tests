@@ -1,0 +1,48 @@
+// All of a playback has to be in view at once.
+import test_tabs { BoundingBox, BrowserTab, becomes_true, css, wait }
+import ./helpers { four_sizes, holds, start_with }
+
+with test_tabs
+
+const parts =
+  ".review > *, .total > *, .chord-name > *, .masthead button, .stage, #chords, .controls button"
+
+fn expect_in_view(tab: BrowserTab, width: Int, height: Int) {
+  window = BoundingBox { x: 0.0, y: 0.0, width: F64(width), height: F64(height) }
+  boxes = tab.bounding_boxes(css(parts))
+  for i, box in boxes {
+    expect holds(window, box) and not boxes[..i].any(other => other.overlaps(box))
+  }
+}
+
+test "when Zoomies ends, its result is in view with all else, and stays so while the duet plays" {
+  set_time_limit(120s)
+  (width, height) = four_sizes[each(0..4)]
+  tab = start_with("Zoomies", has_touch: true)
+  tab.resize(width, height)
+  wait(80s)
+  expect becomes_true(3s, () => tab.count(css("#chords")) == 1)
+  expect tab.texts(css(".review h2, .total > *")).size == 4 and tab.is_visible(css(".stars"))
+  expect tab.count(css(".controls button")) == 4
+  for _ in 0..8 {
+    expect tab.is_visible("Pause")
+    expect_in_view(tab, width, height)
+    wait(3s)
+  }
+}
+
+test "a friend's link and the last duet open with their greeting and all else in view" {
+  set_time_limit(120s)
+  tab = start_with("Lullaby", has_touch: true)
+  tab.store(:local, "last_duet", `{"letters":"2tm__2tmi_2umi_"}`)
+  for (width, height) in four_sizes {
+    tab.resize(width, height)
+    tab.visit("/#duet=2tm__2tmi_2umi_")
+    expect tab.is_visible("A duet for you")
+    expect_in_view(tab, width, height)
+    tab.visit("/#")
+    tab.press_in("Hear your last duet", "enter")
+    expect tab.is_visible("Your last duet")
+    expect_in_view(tab, width, height)
+  }
+}
