@@ -98,6 +98,12 @@ pub fn rail_of(voice: Str) -> F64 {
   }
 }
 
+pub fn tap_rail(tab: BrowserTab, voice: Str, note: Int) {
+  tab.point_at(css(".stage"), x_of(note), rail_of(voice))
+  tab.pointer_down()
+  tab.pointer_up()
+}
+
 // Takes hold of a pin off its middle, and carries it a semitone at a time to `to`.
 pub fn carry(tab: BrowserTab, voice: Str, to: Int) {
   var note = note_at(tab, ".pin.by-{voice}")

@@ -1,6 +1,7 @@
 // All of a playback has to be in view at once.
 import test_tabs { BoundingBox, BrowserTab, becomes_true, css, wait }
-import ./helpers { four_sizes, holds, start_with }
+import ./helpers { Seeded, four_sizes, holds, start_with, tap_rail, voices }
+import ./luck { Luck }
 
 with test_tabs
 
@@ -45,4 +46,50 @@ test "a friend's link and the last duet open with their greeting and all else in
     expect tab.is_visible("Your last duet")
     expect_in_view(tab, width, height)
   }
+}
+
+// If all of the page is in the window, nothing can scroll any of it away.
+fn expect_page_fits(tab: BrowserTab) {
+  for (width, height) in four_sizes {
+    tab.resize(width, height)
+    window = BoundingBox { x: 0.0, y: 0.0, width: F64(width), height: F64(height) }
+    expect holds(window, tab.bounding_box(css("main")))
+    expect_in_view(tab, width, height)
+    cards = tab.bounding_boxes(css("#chords button"))
+    for words in ["#chords strong", "#chords .notes"] {
+      for i, box in tab.bounding_boxes(css(words)) { expect holds(cards[i], box) }
+    }
+  }
+}
+
+// The first has the longest words that there are, and the second the longest symbol.
+const long_names: List<(List<Int>, Text)> = [
+  ([83, 62, 48], "B♭add9(no5)/C + C♯ + B"),
+  ([81, 63, 50], "B♭maj7(no5)/D + C♯ + E♭"),
+]
+
+// With this seed, Miso is on 73 and Pepper on 58 after ten seconds.
+test "no playback is larger than the window, whatever it has to say" with Luck = Seeded { by: 5 } {
+  set_time_limit(120s)
+  tab = start_with("Zoomies", has_touch: each(false, true))
+  tab.set_storage_full(true)
+  wait(10400ms)
+  for (notes, _) in long_names {
+    for row, voice in voices { tap_rail(tab, voice, notes[row]) }
+  }
+
+  wait(72s)
+  expect tab.has_text(css(".notices"), "couldn't be saved") and tab.is_visible(css(".total"))
+  expect_page_fits(tab)
+  tab.click("Dismiss")
+  expect_page_fits(tab)
+  for (_, symbol) in long_names {
+    tab.click(css("#chords strong", text: symbol))
+    expect tab.texts(css(".chord-name strong")) == [symbol]
+    expect_page_fits(tab)
+  }
+
+  tab.visit("/#duet=utksv")
+  expect tab.is_visible("A duet for you")
+  expect_page_fits(tab)
 }

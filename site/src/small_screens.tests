@@ -1,6 +1,6 @@
 // All that a piece is played with has to be in view at once.
 import test_tabs { BoundingBox, BrowserTab, css, wait }
-import ./helpers { Seeded, four_sizes, holds, rail_of, start_with, voices, x_of }
+import ./helpers { Seeded, four_sizes, holds, start_with, tap_rail, voices }
 import ./luck { Luck }
 
 with test_tabs
@@ -55,10 +55,4 @@ test "the longest chord names fit beside the masthead's buttons" with Luck = See
     expect tab.texts(css(".chord-name > *")).has(name)
     _ = expect_all_in_view(tab)
   }
-}
-
-fn tap_rail(tab: BrowserTab, voice: Str, note: Int) {
-  tab.point_at(css(".stage"), x_of(note), rail_of(voice))
-  tab.pointer_down()
-  tab.pointer_up()
 }
