@@ -28,8 +28,11 @@ html, body { background: var(--night); color: var(--cream) }
 
 .stage { display: block; width: 100%; border-radius: 18px; user-select: none }
 
-/* The stage is 1200 by 540, and gets whatever height the bars around it leave. */
-main { display: grid; grid-template-columns: minmax(0, 1fr); gap: 10px; max-width: clamp(800px, (100dvh - 268px) * 1200 / 540 + 40px, 1560px); margin: 0 auto; padding: 10px 20px 16px; background: none; color: inherit }
+/* The stage is 1200 by 540, and gets whatever height the bars around it leave. The page would be
+   scrolled to a notice that didn't fit, so one takes its room from the stage too. */
+main { --height: 100dvh; display: grid; grid-template-columns: minmax(0, 1fr); gap: 10px; max-width: clamp(800px, (var(--height) - 268px) * 1200 / 540 + 40px, 1560px); margin: 0 auto; padding: 10px 20px 16px; background: none; color: inherit }
+main:has(.notices) { --height: calc(100dvh - 42px) }
+main.in-playback { padding-bottom: 4px }
 .untouchable { pointer-events: none; user-select: none }
 
 .masthead { display: flex; align-items: center; gap: 4px }
@@ -52,6 +55,9 @@ main { display: grid; grid-template-columns: minmax(0, 1fr); gap: 10px; max-widt
 .toasts { --toasts-inset: 3rem 1rem auto auto }
 .toast:not(:last-child) { display: none }
 
+.notices { padding: 1px 10px; font-size: 0.8rem }
+.notices button { height: 28px; min-height: 0; font-size: inherit }
+
 dialog { border-color: var(--edge); background: var(--panel); color: var(--cream) }
 
 @media (max-width: 700px) and (orientation: portrait) {
@@ -65,15 +71,16 @@ dialog { border-color: var(--edge); background: var(--panel); color: var(--cream
   .playable, main > .stage { width: min(100%, (100dvh - 115px) * 1200 / 540); margin: 0 auto }
 }
 
-/* In a piece, the readouts take the title's place there, to make room for the coach and the arrows.
-   The stage gets what they leave. */
+/* In a piece or a playback, the readouts take the title's place there, to make room for what's
+   under the stage. The stage gets what's left. */
 @media (orientation: landscape) and (max-height: 480px) and (min-width: 640px) {
-  main.in-piece { grid-template-columns: minmax(0, 1fr) auto; gap: 3px 8px; padding: 2px 8px 4px }
-  .in-piece > * { grid-column: 1 / -1 }
-  .in-piece .masthead { grid-area: 1 / 2; align-self: start }
-  .in-piece h1 { position: absolute; width: 1px; height: 1px; overflow: hidden; clip-path: inset(50%) }
-  .in-piece .above-stage { grid-area: 1 / 1; grid-template-columns: 144px minmax(0, 1fr) minmax(96px, auto); gap: 6px; height: 50px }
-  .playable { width: min(100%, (100dvh - 132px) * 1200 / 540) }
+  main:is(.in-piece, .in-playback) { grid-template-columns: minmax(0, 1fr) auto; gap: 3px 8px; padding: 2px 8px 4px }
+  :is(.in-piece, .in-playback) > * { grid-column: 1 / -1 }
+  :is(.in-piece, .in-playback) .masthead { grid-area: 1 / 2; align-self: start }
+  :is(.in-piece, .in-playback) h1 { position: absolute; width: 1px; height: 1px; overflow: hidden; clip-path: inset(50%) }
+  :is(.in-piece, .in-playback) .above-stage { grid-area: 1 / 1; grid-template-columns: 144px minmax(0, 1fr) minmax(96px, auto); gap: 6px; height: 50px }
+  .playable { width: min(100%, (var(--height) - 132px) * 1200 / 540) }
+  main > .stage { width: min(100%, (var(--height) - 164px) * 1200 / 540) }
   .coach { min-height: 0; font-size: 0.85rem; line-height: 18px }
 }
 

@@ -95,6 +95,7 @@ view Page() {
   <main
     class="dark"
     class.in-piece={session.phase is :playing | :paused}
+    class.in-playback={session.phase is :encore | :recalling | :visiting}
     class.untouchable={double_click.would_stray}
     on.keydown={press(event)}
     on.pointerup={double_click.note_click()}

@@ -1,11 +1,13 @@
-ol { display: flex; margin: 0; padding: 0 0 4px; overflow-x: auto; list-style: none; scrollbar-width: thin; scrollbar-color: var(--edge) transparent }
+/* Its height includes any scroll bar, so that one can't push the buttons off the screen. */
+ol { display: flex; height: 66px; margin: 0; padding: 0; overflow-x: auto; list-style: none; scrollbar-width: thin; scrollbar-color: var(--edge) transparent }
 li { flex: none; margin: 0; padding-right: 6px }
-li button { position: relative; display: grid; align-content: center; gap: 2px; width: 100%; height: 66px; padding: 0 4px; border: 2px solid transparent; border-radius: 12px; background: var(--panel); text-align: center; white-space: normal; outline-offset: -2px }
+li button { position: relative; display: grid; align-content: center; gap: 4px; width: 100%; height: 100%; padding: 0 4px; border: 2px solid transparent; border-radius: 12px; background: var(--panel); text-align: center; white-space: normal; outline-offset: -2px }
 li button:hover { border-color: var(--edge) }
 li button[aria-current="true"] { border-color: var(--cream); background: var(--edge) }
 li strong { font: 700 1.1rem / 1 var(--font-heading) }
 li .clashing strong { color: var(--clash); font-size: 0.95rem }
 .mark { position: absolute; top: 1px; left: 1px; display: flex; font-size: 22px }
+.notes { line-height: 1 }
 .notes span { color: var(--player); font-size: 0.85rem; font-weight: 700 }
 
 .controls { display: flex; flex-wrap: wrap; align-items: center; gap: 8px }
@@ -26,4 +28,10 @@ li .clashing strong { color: var(--clash); font-size: 0.95rem }
 @media (orientation: landscape) and (max-height: 480px) {
   .controls p { display: none }
   .transport { margin-right: auto }
+}
+
+@media (orientation: landscape) and (max-height: 480px) and (min-width: 640px) {
+  ol { height: 54px }
+  li button { gap: 2px }
+  li .clashing strong { font-size: 0.85rem }
 }

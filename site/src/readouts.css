@@ -44,9 +44,11 @@
   .chord-name { grid-area: 2 / 1 / 3 / 3; height: 56px }
 }
 
-/* On a phone that's on its side, a piece's readouts share their row with the masthead's buttons. */
+/* On a phone that's on its side, the readouts share their row with the masthead's buttons. */
 @media (orientation: landscape) and (max-height: 480px) and (min-width: 640px) {
-  :global(.in-piece) .trail svg { width: 12px; height: 12px }
-  :global(.in-piece) .chord-name strong { font-size: 1.2rem }
-  :global(.in-piece) .chord-name span { font-size: 0.75rem; line-height: 1.15 }
+  .trail svg { width: 12px; height: 12px }
+  .chord-name strong { font-size: 1.2rem }
+  .chord-name span { font-size: 0.75rem; line-height: 1.15 }
+  .review h2, .total strong { font-size: 1.15rem; white-space: nowrap }
+  .review p, .total p { flex-wrap: wrap; gap: 0 6px; font-size: 0.75rem; line-height: 1.1 }
 }
