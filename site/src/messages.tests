@@ -1,6 +1,6 @@
 // The page's own messages are toasts, and Stet's are notices. None may cover a button.
 import test_tabs { BrowserTab, css, open_blank_tab, wait }
-import ./helpers { go_by, screens, start }
+import ./helpers { go_by, notes_of, rail_of, screens, start, start_with, x_of }
 
 with test_tabs
 
@@ -67,4 +67,30 @@ test "after Copy link, every button of the review is clear, even if the save has
     go_by(tab, button)
     expect_buttons_clear(tab)
   }
+}
+
+const game_parts = ".stage, .coach, div.trail, .chord-name > *, .purrs > *, .review > *, .total > *"
+
+fn expect_game_clear(tab: BrowserTab) {
+  parts = tab.bounding_boxes(css(game_parts))
+  for message in tab.bounding_boxes(css(".toasts, .toast, .notices")) {
+    expect not parts.any(part => part.overlaps(message))
+  }
+}
+
+test "word that a link was copied neither hides the next piece nor takes its touches" {
+  set_time_limit(120s)
+  tab = start_with("Zoomies", has_touch: true)
+  tab.resize(667, 375)
+  wait(83s)
+  tab.tap("Copy link")
+  wait(1s)
+  tab.tap("Play Zoomies again")
+  wait(500ms)
+  expect tab.has_text(css(".toast"), "Copied")
+  expect_game_clear(tab)
+  tab.finger_down(css(".stage"), x_of(76), rail_of("clarinet") - 37.0)
+  tab.finger_move(css(".stage"), x_of(78), rail_of("clarinet") - 37.0)
+  tab.finger_up()
+  expect notes_of(tab, ["clarinet"]) == [78]
 }
