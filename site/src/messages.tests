@@ -1,6 +1,7 @@
-// The page's own messages are toasts, and Stet's are notices. None may cover a button.
-import test_tabs { BrowserTab, css, open_blank_tab, wait }
-import ./helpers { go_by, notes_of, rail_of, screens, start, start_with, x_of }
+// The page's own messages are toasts, and Stet's are notices. None may cover a button, or
+// the game.
+import test_tabs { BoundingBox, BrowserTab, css, open_blank_tab, wait }
+import ./helpers { four_sizes, go_by, holds, notes_of, rail_of, screens, start, start_with, x_of }
 
 with test_tabs
 
@@ -93,4 +94,43 @@ test "word that a link was copied neither hides the next piece nor takes its tou
   tab.finger_move(css(".stage"), x_of(78), rail_of("clarinet") - 37.0)
   tab.finger_up()
   expect notes_of(tab, ["clarinet"]) == [78]
+}
+
+// Where the page scrolls, this looks from both of its ends.
+fn expect_game_clear_at(tab: BrowserTab, sizes: [(Int, Int)]) {
+  for (width, height) in sizes {
+    tab.resize(width, height)
+    for distance in [2000.0, -2000.0] {
+      tab.scroll_by(
+        css(if tab.count(css("dialog")) > 0 { "dialog" } else { "main" }),
+        0.0,
+        distance,
+      )
+      expect_game_clear(tab)
+    }
+
+    window = BoundingBox { x: 0.0, y: 0.0, width: F64(width), height: F64(height) }
+    expect holds(window, tab.bounding_box(css(".toast")))
+    expect not tab.overflows_horizontally(css(".toast"))
+  }
+}
+
+// A damaged link has the longest message, and can be opened at any time.
+test "no message covers a piece on any screen, or a playback or the rehearsal at the four sizes" {
+  set_time_limit(120s)
+  tab = start_with("Lullaby", has_touch: each(false, true))
+  tab.set_storage_full(true)
+  tab.visit("/#duet=a")
+  expect_game_clear_at(tab, screens + [(844, 390), (640, 480), (390, 664)])
+  tab.press("escape")
+  expect_game_clear_at(tab, four_sizes)
+  tab.press("escape")
+  wait(82s)
+  tab.visit("/#duet=b")
+  expect tab.is_visible(css(".total")) and tab.has_text(css(".notices"), "couldn't be saved")
+  expect_game_clear_at(tab, four_sizes)
+  for button in ["Choose a piece", "Play Zoomies"] {
+    tab.press_in(button, "enter")
+    expect_game_clear_at(tab, four_sizes)
+  }
 }
