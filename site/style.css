@@ -50,10 +50,14 @@ main.in-playback { padding-bottom: 4px }
   .coach { min-height: 2.6em; font-size: 0.95rem; line-height: 1.3 }
 }
 
-/* Messages go just under the masthead, where no screen has a button. A pile of them would reach
-   further down, so only the newest shows. */
-.toasts { --toasts-inset: 3rem 1rem auto auto }
+/* Messages take the title's place, clear of the masthead's buttons, and in a piece they scroll away
+   with it. A pile of them would reach further down, so only the newest shows. */
+.toasts { --toasts-inset: 2px auto auto 4px; width: min(100vw - 168px, 26rem) }
+main:has(.toast) h1 { opacity: 0 }
+.in-piece .toasts { position: absolute !important; touch-action: none }
+.toast { gap: 4px; min-height: 36px; margin: 0; padding: 0 2px 0 10px; font-size: clamp(0.7rem, 3vw, 0.85rem); line-height: 1.15; animation: none }
 .toast:not(:last-child) { display: none }
+.toast button { width: 32px; height: 32px; min-width: 0; min-height: 0; margin: 0 }
 
 .notices { padding: 1px 10px; font-size: 0.8rem }
 .notices button { height: 28px; min-height: 0; font-size: inherit }
@@ -72,15 +76,18 @@ dialog { border-color: var(--edge); background: var(--panel); color: var(--cream
 }
 
 /* In a piece or a playback, the readouts take the title's place there, to make room for what's
-   under the stage. The stage gets what's left. */
+   under the stage. The stage gets what's left, and messages go in the margin beside it. */
 @media (orientation: landscape) and (max-height: 480px) and (min-width: 640px) {
-  main:is(.in-piece, .in-playback) { grid-template-columns: minmax(0, 1fr) auto; gap: 3px 8px; padding: 2px 8px 4px }
+  .in-piece { --bars: 132px }
+  .in-playback { --bars: 164px }
+  main:is(.in-piece, .in-playback) { --stage-width: min(100vw - 126px, (var(--height) - var(--bars)) * 1200 / 540); grid-template-columns: minmax(0, 1fr) auto; gap: 3px 8px; padding: 2px 8px 4px }
   :is(.in-piece, .in-playback) > * { grid-column: 1 / -1 }
   :is(.in-piece, .in-playback) .masthead { grid-area: 1 / 2; align-self: start }
   :is(.in-piece, .in-playback) h1 { position: absolute; width: 1px; height: 1px; overflow: hidden; clip-path: inset(50%) }
   :is(.in-piece, .in-playback) .above-stage { grid-area: 1 / 1; grid-template-columns: 144px minmax(0, 1fr) minmax(96px, auto); gap: 6px; height: 50px }
-  .playable { width: min(100%, (var(--height) - 132px) * 1200 / 540) }
-  main > .stage { width: min(100%, (var(--height) - 164px) * 1200 / 540) }
+  .playable, main > .stage { width: var(--stage-width) }
+  :is(.in-piece, .in-playback) .toasts { --toasts-inset: 56px auto auto 2px; width: min((100vw - var(--stage-width)) / 2 - 4px, 12rem) }
+  :is(.in-piece, .in-playback) .toast { flex-direction: column; padding: 8px 2px 0; font-size: 0.75rem; text-align: center }
   .coach { min-height: 0; font-size: 0.85rem; line-height: 18px }
 }
 
