@@ -134,3 +134,16 @@ test "no message covers a piece on any screen, or a playback or the rehearsal at
     expect_game_clear_at(tab, four_sizes)
   }
 }
+
+test "only the newest message shows, whichever came first" {
+  tab = open_blank_tab()
+  tab.store(:local, "last_duet", `{"letters":"2tm__"}`)
+  tab.visit("/#duet=a")
+  tab.click("Mute")
+  tab.press_in("Hear your last duet", "enter")
+  tab.click("Copy link")
+  expect tab.texts(css(".toast span")) == ["Copied. Anyone with the link can hear this duet."]
+  tab.visit("/#duet=b")
+  expect tab.texts(css(".toast span"))
+    == ["That link has been chewed, and its duet can't be played."]
+}
