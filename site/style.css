@@ -56,7 +56,7 @@ main.in-playback { padding-bottom: 4px }
 main:has(.toast) h1 { opacity: 0 }
 .in-piece .toasts { position: absolute !important; touch-action: none }
 .toast { gap: 4px; min-height: 36px; margin: 0; padding: 0 2px 0 10px; font-size: clamp(0.7rem, 3vw, 0.85rem); line-height: 1.15; animation: none }
-.toast:not(:last-child) { display: none }
+.toast:not(:first-child) { display: none }
 .toast button { width: 32px; height: 32px; min-width: 0; min-height: 0; margin: 0 }
 
 .notices { padding: 1px 10px; font-size: 0.8rem }
