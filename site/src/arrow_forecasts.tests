@@ -1,6 +1,7 @@
 // The forecast of an arrow that the keyboard is on has to be readable, and hide nothing.
-import test_tabs { BoundingBox, BrowserTab, becomes_true, css }
-import ./helpers { four_sizes, holds, start_with }
+import test_tabs { BoundingBox, BrowserTab, becomes_true, css, wait }
+import ./helpers { Seeded, four_sizes, holds, rail_of, start_with, tap_rail, voices, x_of }
+import ./luck { Luck }
 
 with test_tabs
 
@@ -27,4 +28,46 @@ test "each arrow's forecast can be read whole, and so can the coach" {
   tab.press("a")
   expect becomes_true(3s, () => tab.count(css(".key.by-miso")) == 1)
   expect_forecast_clear(tab, width, height)
+}
+
+// What slides along a rail or the keyboard could be anywhere in its row, so the whole row has to be
+// clear.
+fn expect_nothing_hidden(tab: BrowserTab) {
+  for (width, height) in four_sizes {
+    tab.resize(width, height)
+    expect_forecast_clear(tab, width, height)
+    row = BoundingBox { ..tab.bounding_box(css(".outlook")), x: 0.0, width: F64(width) }
+    others = ".pin, .way-out, .sign, .key, .key-name, .wish, .above-stage, .toast, .notices"
+    expect not tab.bounding_boxes(css(others)).any(box => box.overlaps(row))
+  }
+}
+
+// With this seed, Miso is on 73 and Pepper on 58 after ten seconds. No chord has a longer symbol
+// than the one that the cello is then a step from.
+test "no arrow's forecast hides anything, wherever the voices and the kittens are"
+    with Luck = Seeded { by: 5 } {
+  set_time_limit(120s)
+  tab = start_with("Zoomies", has_touch: each(false, true))
+  wait(10400ms)
+  for row, voice in voices { tap_rail(tab, voice, [81, 63, 52][row]) }
+  tab.visit("/#duet=a")
+  expect tab.count(css(".timer")) == 3 and tab.count(css(".toast")) == 1
+  tab.focus("Mute")
+  var said = List<Text>()
+  for _ in 0..12 {
+    tab.press("tab")
+    said += tab.texts(css(".outlook"))
+    expect_nothing_hidden(tab)
+  }
+
+  expect said[0] == "D · Clashes · Sounds B♭maj7(no5)/D + C♯ + E♭"
+
+  // It stays put while its button is held down.
+  tab.key_down("space")
+  expect_nothing_hidden(tab)
+
+  // A pin that's held has a forecast of its own, which the arrow's mustn't hide.
+  tab.resize(1280, 800)
+  tab.finger_down(css(".stage"), x_of(66), rail_of("cello"))
+  expect tab.texts(css(".forecast, .outlook")).size == 1 and tab.is_visible(css(".forecast"))
 }
