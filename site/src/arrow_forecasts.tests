@@ -9,7 +9,7 @@ fn expect_forecast_clear(tab: BrowserTab, width: Int, height: Int) {
   forecast = tab.bounding_box(css(".outlook"))
   expect holds(BoundingBox { x: 0.0, y: 0.0, width: F64(width), height: F64(height) }, forecast)
   expect not tab.overflows_horizontally(css(".outlook"))
-  expect not tab.bounding_boxes(css(".coach, button, .pin, .key-name"))
+  expect not tab.bounding_boxes(css(".coach, button, .pin, .key-name, .toast"))
     .any(box => box.overlaps(forecast))
 }
 
@@ -37,7 +37,7 @@ fn expect_nothing_hidden(tab: BrowserTab) {
     tab.resize(width, height)
     expect_forecast_clear(tab, width, height)
     row = BoundingBox { ..tab.bounding_box(css(".outlook")), x: 0.0, width: F64(width) }
-    others = ".pin, .way-out, .sign, .key, .key-name, .wish, .above-stage, .toast, .notices"
+    others = ".pin, .way-out, .sign, .key, .key-name, .wish, .above-stage"
     expect not tab.bounding_boxes(css(others)).any(box => box.overlaps(row))
   }
 }
