@@ -26,6 +26,14 @@ test "notes that are in no chord are named as strays" {
   expect words_of([60, 64, 67, 78, 73]) == "C major, plus a stray C♯ and F♯"
 }
 
+test "just two tones that clash aren't a unison" {
+  expect symbol_of([76, 64, 58]) == "B♭ tritone" and words_of([76, 64, 58]) == "B♭ tritone"
+  expect symbol_of([76, 70, 52]) == "E tritone"
+  expect symbol_of([71, 60]) == "Cmaj7(no3,5)" and words_of([71, 60]) == "C bare major seventh"
+  expect symbol_of([61, 60]) == "C♯maj7(no3,5)/C"
+  expect words_of([61, 60]) == "C♯ bare major seventh, over C"
+}
+
 // Every set of from one to five tones.
 fn playable_sets() -> List<List<Int>> {
   range(4096)

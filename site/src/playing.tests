@@ -1,6 +1,7 @@
 import test_tabs { css, role, wait }
 import ./helpers {
   all_but, debtors, go_by, is_named_truly, name_on_stage, note_at, notes_of, start, start_in_debt,
+  voices,
 }
 import ./pitch { Note }
 
@@ -81,4 +82,11 @@ test "the kittens take a different stroll each time" {
   }
 
   expect first_keys.size > 1
+}
+
+test "the cello on B flat, under two Es, is a tritone" {
+  tab = start("Lullaby")
+  for key in ["a", "s", "z"] { tab.press(key) }
+  expect notes_of(tab, voices) == [76, 64, 58]
+  expect tab.texts(css(".chord-name > *")) == ["B♭ tritone", "B♭ tritone"]
 }
