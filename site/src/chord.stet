@@ -63,6 +63,11 @@ pub fn of(notes: [Note]) -> Chord? {
 
   claim if result is some(chord) and notes.min() is some(lowest) { chord.bass == lowest % 12 }
 
+  // A single tone, in any octaves, is a unison, and nothing else is.
+  claim if result is some(chord) {
+    (chord.shape.quality == :unison) == notes.all(note => note % 12 == chord.bass)
+  }
+
   bass = tone_of(try notes.min())
   played = notes.map(tone_of)
   shape = fullest_shape(played, bass)
