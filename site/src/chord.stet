@@ -2,40 +2,42 @@
 import ./pitch { Note, Tone, all_tones, tone_name, tone_of }
 
 // `steps` are semitones above the root. Where two names suit equally well, the earlier one is used.
-pub table Quality | suffix: Str | words: Str                        | steps: [Int] {
-  major           | ""          | "major"                           | [0, 4, 7]
-  minor           | "m"         | "minor"                           | [0, 3, 7]
-  sus4            | "sus4"      | "suspended fourth"                | [0, 5, 7]
-  sus2            | "sus2"      | "suspended second"                | [0, 2, 7]
-  augmented       | "aug"       | "augmented"                       | [0, 4, 8]
-  diminished      | "dim"       | "diminished"                      | [0, 3, 6]
-  minor7          | "m7"        | "minor seventh"                   | [0, 3, 7, 10]
-  sixth           | "6"         | "major sixth"                     | [0, 4, 7, 9]
-  seventh         | "7"         | "dominant seventh"                | [0, 4, 7, 10]
-  major7          | "maj7"      | "major seventh"                   | [0, 4, 7, 11]
-  minor6          | "m6"        | "minor sixth"                     | [0, 3, 7, 9]
-  half_diminished | "m7♭5"      | "half-diminished"                 | [0, 3, 6, 10]
-  diminished7     | "dim7"      | "diminished seventh"              | [0, 3, 6, 9]
-  seventh_sus4    | "7sus4"     | "seventh with a suspended fourth" | [0, 5, 7, 10]
-  add9            | "add9"      | "major with a ninth"              | [0, 2, 4, 7]
-  minor_add9      | "m(add9)"   | "minor with a ninth"              | [0, 2, 3, 7]
-  minor_add11     | "m(add11)"  | "minor with an eleventh"          | [0, 3, 5, 7]
-  six_nine        | "6add9"     | "major sixth with a ninth"        | [0, 2, 4, 7, 9]
-  minor7_add11    | "m7(add11)" | "minor seventh with an eleventh"  | [0, 3, 5, 7, 10]
-  ninth_sus4      | "9sus4"     | "ninth with a suspended fourth"   | [0, 2, 5, 7, 10]
-  ninth           | "9"         | "dominant ninth"                  | [0, 2, 4, 7, 10]
-  major9          | "maj9"      | "major ninth"                     | [0, 2, 4, 7, 11]
-  minor9          | "m9"        | "minor ninth"                     | [0, 2, 3, 7, 10]
-  minor7_no5      | "m7(no5)"   | "minor seventh with no fifth"     | [0, 3, 10]
-  seventh_no5     | "7(no5)"    | "dominant seventh with no fifth"  | [0, 4, 10]
-  major7_no5      | "maj7(no5)" | "major seventh with no fifth"     | [0, 4, 11]
-  seventh_no3     | "7(no3)"    | "seventh with no third"           | [0, 7, 10]
-  add9_no5        | "add9(no5)" | "major with a ninth and no fifth" | [0, 2, 4]
-  fifth           | "5"         | "open fifth"                      | [0, 7]
-  major_no5       | "(no5)"     | "major with no fifth"             | [0, 4]
-  minor_no5       | "m(no5)"    | "minor with no fifth"             | [0, 3]
-  bare_seventh    | "7(no3,5)"  | "bare seventh"                    | [0, 10]
-  unison          | " unison"   | "in unison"                       | [0]
+pub table Quality | suffix: Str   | words: Str                        | steps: [Int] {
+  major           | ""            | "major"                           | [0, 4, 7]
+  minor           | "m"           | "minor"                           | [0, 3, 7]
+  sus4            | "sus4"        | "suspended fourth"                | [0, 5, 7]
+  sus2            | "sus2"        | "suspended second"                | [0, 2, 7]
+  augmented       | "aug"         | "augmented"                       | [0, 4, 8]
+  diminished      | "dim"         | "diminished"                      | [0, 3, 6]
+  minor7          | "m7"          | "minor seventh"                   | [0, 3, 7, 10]
+  sixth           | "6"           | "major sixth"                     | [0, 4, 7, 9]
+  seventh         | "7"           | "dominant seventh"                | [0, 4, 7, 10]
+  major7          | "maj7"        | "major seventh"                   | [0, 4, 7, 11]
+  minor6          | "m6"          | "minor sixth"                     | [0, 3, 7, 9]
+  half_diminished | "m7♭5"        | "half-diminished"                 | [0, 3, 6, 10]
+  diminished7     | "dim7"        | "diminished seventh"              | [0, 3, 6, 9]
+  seventh_sus4    | "7sus4"       | "seventh with a suspended fourth" | [0, 5, 7, 10]
+  add9            | "add9"        | "major with a ninth"              | [0, 2, 4, 7]
+  minor_add9      | "m(add9)"     | "minor with a ninth"              | [0, 2, 3, 7]
+  minor_add11     | "m(add11)"    | "minor with an eleventh"          | [0, 3, 5, 7]
+  six_nine        | "6add9"       | "major sixth with a ninth"        | [0, 2, 4, 7, 9]
+  minor7_add11    | "m7(add11)"   | "minor seventh with an eleventh"  | [0, 3, 5, 7, 10]
+  ninth_sus4      | "9sus4"       | "ninth with a suspended fourth"   | [0, 2, 5, 7, 10]
+  ninth           | "9"           | "dominant ninth"                  | [0, 2, 4, 7, 10]
+  major9          | "maj9"        | "major ninth"                     | [0, 2, 4, 7, 11]
+  minor9          | "m9"          | "minor ninth"                     | [0, 2, 3, 7, 10]
+  minor7_no5      | "m7(no5)"     | "minor seventh with no fifth"     | [0, 3, 10]
+  seventh_no5     | "7(no5)"      | "dominant seventh with no fifth"  | [0, 4, 10]
+  major7_no5      | "maj7(no5)"   | "major seventh with no fifth"     | [0, 4, 11]
+  seventh_no3     | "7(no3)"      | "seventh with no third"           | [0, 7, 10]
+  add9_no5        | "add9(no5)"   | "major with a ninth and no fifth" | [0, 2, 4]
+  fifth           | "5"           | "open fifth"                      | [0, 7]
+  major_no5       | "(no5)"       | "major with no fifth"             | [0, 4]
+  minor_no5       | "m(no5)"      | "minor with no fifth"             | [0, 3]
+  bare_seventh    | "7(no3,5)"    | "bare seventh"                    | [0, 10]
+  bare_major7     | "maj7(no3,5)" | "bare major seventh"              | [0, 11]
+  tritone         | " tritone"    | "tritone"                         | [0, 6]
+  unison          | " unison"     | "in unison"                       | [0]
 }
 
 // A root and a quality, as in A minor.
@@ -79,23 +81,57 @@ pub fn of(notes: [Note]) -> Chord? {
 fn fullest_shape(played: [Tone], bass: Tone) -> Shape {
   proved require played.has(bass)
   claim is_within(result, played)
+  claim (result.quality == :unison) == played.all(tone => tone == bass)
 
   var best = Shape { root: bass, quality: :unison }
-  for quality in Quality.all {
-    for root in played {
+  for done, quality in Quality.all {
+    invariant every tried in Quality.all[..done] {
+      every root in played {
+        is_no_better(Shape { root, quality: tried }, best, played, bass)
+      }
+    }
+
+    spec before = best
+    for at, root in played {
+      invariant merit(best, bass) >= merit(before, bass)
+      invariant every tried in played[..at] {
+        is_no_better(Shape { root: tried, quality }, best, played, bass)
+      }
+
       shape = Shape { root, quality }
       if merit(shape, bass) > merit(best, bass) and is_within(shape, played) { best = shape }
     }
   }
 
+  if played.first_where(tone => tone != bass) is some(other) {
+    proof any_two_make_a_shape(played, bass, other)
+  }
+
   best
+}
+
+proof fn any_two_make_a_shape(played: [Tone], a: Tone, b: Tone) {
+  require a != b and played.has(a) and played.has(b)
+  claim any quality in Quality.all {
+    quality.steps.size == 2
+      and (is_within(Shape { root: a, quality }, played)
+        or is_within(Shape { root: b, quality }, played))
+  }
+}
+
+spec fn is_no_better(shape: Shape, best: Shape, played: [Tone], bass: Tone) -> Bool {
+  not is_within(shape, played) or merit(shape, bass) <= merit(best, bass)
 }
 
 fn is_within(shape: Shape, played: [Tone]) -> Bool {
   all_tones.all(tone => played.has(tone) or not shape.has(tone))
 }
 
-fn merit(shape: Shape, bass: Tone) -> (Int, Bool) { (shape.quality.steps.size, shape.root == bass) }
+// A bare clash gives way to any other pair, and three tones always have one. So it only ever names
+// just two.
+fn merit(shape: Shape, bass: Tone) -> (Int, Bool, Bool) {
+  (shape.quality.steps.size, shape.quality is not :bare_major7 | :tritone, shape.root == bass)
+}
 
 // The short name, as in "Am7/C" or "C + F♯".
 pub fn Chord.symbol(self) -> Text {

@@ -83,6 +83,19 @@ test "notes that don't clash always make a whole chord, with no strays" {
   }
 }
 
+test "a tritone or a bare major seventh is just its two tones, and those have no other name" {
+  set_time_limit(120s)
+  for tones in playable_sets() {
+    apart = if tones is [low, high] { high - low } else { 0 }
+    for bass in tones {
+      chord = of(voiced(tones, bass)) else panic("these notes aren't silence")
+      expect (chord.shape.quality == :tritone) == (apart == 6)
+      expect (chord.shape.quality == :bare_major7) == (apart is 1 | 11)
+      if apart == 6 { expect chord.shape.root == bass }
+    }
+  }
+}
+
 test "the words for each kind of chord mean its notes too" {
   for quality in Quality.all {
     expect read_steps(quality.words, word_marks).sorted() == quality.steps

@@ -17,15 +17,33 @@ fn read_lone_tone(text: Str) -> Int {
 pub type Mark = (Text, List<Int>, List<Int>)
 
 const symbol_marks: List<Mark> = [
-  (" unison", [], [4, 7]), ("maj7", [11], []), ("maj9", [11, 2], []), ("m", [3], [4]),
-  ("dim7", [3, 6, 9], [4, 7]), ("dim", [3, 6], [4, 7]), ("aug", [8], [7]), ("sus4", [5], [4]),
-  ("sus2", [2], [4]), ("add9", [2], []), ("add11", [5], []), ("no3", [], [4]), ("no5", [], [7]),
-  (",5", [], [7]), ("♭5", [6], [7]), ("5", [], [4]), ("6", [9], []), ("7", [10], []),
-  ("9", [10, 2], []), ("(", [], []), (")", [], []),
+  (" unison", [], [4, 7]),
+  (" tritone", [6], [4, 7]),
+  ("maj7", [11], []),
+  ("maj9", [11, 2], []),
+  ("m", [3], [4]),
+  ("dim7", [3, 6, 9], [4, 7]),
+  ("dim", [3, 6], [4, 7]),
+  ("aug", [8], [7]),
+  ("sus4", [5], [4]),
+  ("sus2", [2], [4]),
+  ("add9", [2], []),
+  ("add11", [5], []),
+  ("no3", [], [4]),
+  ("no5", [], [7]),
+  (",5", [], [7]),
+  ("♭5", [6], [7]),
+  ("5", [], [4]),
+  ("6", [9], []),
+  ("7", [10], []),
+  ("9", [10, 2], []),
+  ("(", [], []),
+  (")", [], []),
 ]
 
 pub const word_marks: List<Mark> = [
   ("in unison", [], [4, 7]),
+  ("tritone", [6], [4, 7]),
   ("major seventh", [11], []),
   ("major ninth", [11, 2], []),
   ("major", [], []),

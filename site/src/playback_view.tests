@@ -89,7 +89,10 @@ test "no playback is larger than the window, whatever it has to say" with Luck =
     expect_page_fits(tab)
   }
 
-  tab.visit("/#duet=utksv")
+  // After a very long name come all twelve semitones, whose symbols have nowhere to break.
+  keys = "mnopqrstuvwxy"
+  semitones = List.filled_by(12, i => "_{keys[i + 1..i + 2]}_{keys[i..i + 1]}_")
+  tab.visit("/#duet=utksv{semitones.join("")}")
   expect tab.is_visible("A duet for you")
   expect_page_fits(tab)
 }
