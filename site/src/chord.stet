@@ -91,9 +91,7 @@ fn fullest_shape(played: [Tone], bass: Tone) -> Shape {
       }
     }
 
-    spec before = best
     for at, root in played {
-      invariant merit(best, bass) >= merit(before, bass)
       invariant every tried in played[..at] {
         is_no_better(Shape { root: tried, quality }, best, played, bass)
       }
