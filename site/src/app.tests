@@ -1,9 +1,9 @@
 import test_tabs { css, open_tab, wait }
-import ./helpers {
+import ./luck { Luck }
+import ./page_tests/support/helpers {
   Seeded, all_but, debtors, go_by, is_clash, note_at, notes_of, start, start_in_debt, voices,
   ways_out,
 }
-import ./luck { Luck }
 
 with test_tabs
 

@@ -1,5 +1,5 @@
 // A slow, plain model of wishes, from README.md's words. It uses none of the page's rules.
-import ./helpers { is_clash }
+import ./page_tests/support/helpers { is_clash }
 
 const ranges: List<(Int, Int)> = [(64, 84), (55, 75), (48, 68)]
 const roots: List<Text> = ["C", "C♯", "D", "E♭", "E", "F", "F♯", "G", "A♭", "A", "B♭", "B"]

@@ -1,7 +1,7 @@
 // The forecast of an arrow that the keyboard is on has to be readable, and hide nothing.
 import test_tabs { BoundingBox, BrowserTab, becomes_true, css, wait }
-import ./helpers { Seeded, four_sizes, holds, rail_of, start_with, tap_rail, voices, x_of }
-import ./luck { Luck }
+import ../luck { Luck }
+import ./support/helpers { Seeded, four_sizes, holds, rail_of, start_with, tap_rail, voices, x_of }
 
 with test_tabs
 

@@ -1,5 +1,5 @@
 import test_tabs { BrowserTab, css, open_tab, role, wait }
-import ./helpers { all_but, go_by, notes_of, play_through, screens, start }
+import ./support/helpers { all_but, go_by, notes_of, play_through, screens, start }
 
 with test_tabs
 

@@ -1,9 +1,9 @@
 // Reads the page as a player would, for the page tests.
 import test_tabs { BoundingBox, BrowserTab, becomes_true, css, open_blank_tab, open_tab, wait }
-import ./chord
-import ./luck { Luck }
-import ./name_reader { range, read_symbol, read_words }
-import ./pitch { Note }
+import ../../chord
+import ../../luck { Luck }
+import ../../name_reader { range, read_symbol, read_words }
+import ../../pitch { Note }
 
 pub data Seeded { by: Int }
 

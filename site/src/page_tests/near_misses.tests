@@ -1,7 +1,7 @@
 // Presses that fall just below a sun or a moon.
 import test_tabs { BrowserTab, css, wait }
-import ./helpers { Seeded, middle, notes_of, start_with, voices }
-import ./luck { Luck }
+import ../luck { Luck }
+import ./support/helpers { Seeded, middle, notes_of, start_with, voices }
 
 // With this seed, Miso's third landing in a lullaby is on 69, with a wish for F major or A minor.
 with test_tabs, Luck = Seeded { by: 753_859 }

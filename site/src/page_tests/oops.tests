@@ -1,6 +1,8 @@
 import test_tabs { BrowserTab, css, open_tab, wait }
-import ./helpers { Seeded, carry, debtors, go_by, note_at, notes_of, rail_of, start, voices, x_of }
-import ./luck { Luck }
+import ../luck { Luck }
+import ./support/helpers {
+  Seeded, carry, debtors, go_by, note_at, notes_of, rail_of, start, voices, x_of,
+}
 
 // With this seed, Miso's first hop in a lullaby is to 72.
 with test_tabs, Luck = Seeded { by: 753_859 }

@@ -2,8 +2,10 @@
 // uses none of the page's code, and takes from the page only where each kitten said it would land.
 import random
 import test_tabs { BrowserTab, css, wait }
-import ./helpers { is_clash, is_named_truly, note_at, notes_of, signs_in, start, voices, ways_out }
-import ./wish_model { Position }
+import ../wish_model { Position }
+import ./support/helpers {
+  is_clash, is_named_truly, note_at, notes_of, signs_in, start, voices, ways_out,
+}
 
 with test_tabs
 

@@ -1,5 +1,5 @@
 import test_tabs { BrowserTab, css, open_tab, wait }
-import ./helpers { screens, start }
+import ./support/helpers { screens, start }
 
 with test_tabs
 

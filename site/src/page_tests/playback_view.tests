@@ -1,7 +1,7 @@
 // All of a playback has to be in view at once.
 import test_tabs { BoundingBox, BrowserTab, becomes_true, css, wait }
-import ./helpers { Seeded, four_sizes, holds, start_with, tap_rail, voices }
-import ./luck { Luck }
+import ../luck { Luck }
+import ./support/helpers { Seeded, four_sizes, holds, start_with, tap_rail, voices }
 
 with test_tabs
 

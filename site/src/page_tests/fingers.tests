@@ -1,6 +1,6 @@
 // Fingers on the arrows and Oops.
 import test_tabs { BrowserTab, css, wait }
-import ./helpers { four_sizes, middle, notes_of, rail_of, start_with, voices, x_of }
+import ./support/helpers { four_sizes, middle, notes_of, rail_of, start_with, voices, x_of }
 
 with test_tabs
 

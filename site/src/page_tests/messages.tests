@@ -1,7 +1,9 @@
 // The page's own messages are toasts, and Stet's are notices. None may cover a button, or
 // the game.
 import test_tabs { BoundingBox, BrowserTab, css, open_blank_tab, wait }
-import ./helpers { four_sizes, go_by, holds, notes_of, rail_of, screens, start, start_with, x_of }
+import ./support/helpers {
+  four_sizes, go_by, holds, notes_of, rail_of, screens, start, start_with, x_of,
+}
 
 with test_tabs
 

@@ -1,5 +1,5 @@
 import test_tabs { BrowserTab, css, wait }
-import ./helpers { debtors, notes_of, start, start_in_debt, voices }
+import ./support/helpers { debtors, notes_of, start, start_in_debt, voices }
 
 with test_tabs
 

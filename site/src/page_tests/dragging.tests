@@ -1,5 +1,5 @@
 import test_tabs { css, wait }
-import ./helpers {
+import ./support/helpers {
   all_but, carry, debtors, is_clash, note_at, notes_of, rail_of, start, start_in_debt, voices,
   ways_out, x_of,
 }

@@ -1,5 +1,5 @@
 import test_tabs { css, open_tab, role, wait }
-import ./helpers { all_but, marks_in, notes_of, start }
+import ./support/helpers { all_but, marks_in, notes_of, start }
 
 with test_tabs
 

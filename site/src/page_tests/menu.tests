@@ -1,5 +1,5 @@
 import test_tabs { css, open_tab, role, wait }
-import ./helpers { all_but, go_by, notes_of, play_through, start }
+import ./support/helpers { all_but, go_by, notes_of, play_through, start }
 
 with test_tabs
 

@@ -1,5 +1,6 @@
 import test_tabs { becomes_true, css, open_tab, role, wait }
-import ./helpers {
+import ../pitch { Note }
+import ./support/helpers {
   all_but, is_named_truly, name_on_stage, note_at, notes_of, play_through, start, voices,
 }
 
@@ -23,7 +24,7 @@ test "the duet plays back with every chord that was played, by its name" {
       expect tab.texts(css(".chord-name strong, {current} strong")) == [name, name]
       expect is_named_truly(tab)
       expect tab.texts(css("{current} .notes span"))
-        == notes.sorted().map(it => pitch.name(pitch.Note(it)))
+        == notes.sorted().map(it => pitch.name(Note(it)))
       replayed.push(name)
     }
 

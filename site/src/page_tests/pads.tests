@@ -1,5 +1,6 @@
 import test_tabs { css }
-import ./helpers {
+import ../pitch { Note }
+import ./support/helpers {
   all_but, debtors, is_clash, note_at, notes_of, start, start_in_debt, symbol_of, voices, ways_out,
 }
 

@@ -1,10 +1,10 @@
 // These measure the drawing on the screen.
 import test_tabs { BrowserTab, css, open_tab, wait }
 import ../game { Entry }
-import ../helpers { holds, note_at, screens, start, start_in_debt, voices, ways_out }
 import ../link
 import ../pitch { Note }
 import ../players { Sounding }
+import ./support/helpers { holds, note_at, screens, start, start_in_debt, voices, ways_out }
 
 with test_tabs
 

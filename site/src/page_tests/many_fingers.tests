@@ -2,7 +2,7 @@
 // README's rule. No time passes, so no kitten lands.
 import random { Rng }
 import test_tabs { BrowserTab, css }
-import ./helpers { four_sizes, middle, notes_of, start_with, voices }
+import ./support/helpers { four_sizes, middle, notes_of, start_with, voices }
 
 with test_tabs
 

@@ -1,9 +1,9 @@
 import test_tabs { BoundingBox, BrowserTab, css, open_tab, wait }
-import ./helpers {
+import ../luck { Luck }
+import ./support/helpers {
   Seeded, debtors, go_by, holds, marks_in, name_on_stage, note_at, notes_of, screens, signs_in,
-  start, ways_out,
+  start, voices, ways_out,
 }
-import ./luck { Luck }
 
 // With this seed, Miso lands on 72, 79 and 69 in a lullaby, if nobody has moved.
 with test_tabs, Luck = Seeded { by: 753_859 }
@@ -146,7 +146,7 @@ test "a tap on a sun or a moon takes its step, even where it has made room for a
     ("clarinet", "moon", [76, 67, 60]),
   )
   tab.tap(css(".sign.by-{voice} .{emblem}"))
-  expect notes_of(tab, helpers.voices) == notes
+  expect notes_of(tab, voices) == notes
 }
 
 test "a forecast names the chord, and says so if its move grants the wish" {
@@ -222,7 +222,7 @@ fn play_for(tab: BrowserTab, emblems: [Text]) -> (Int, List<Text>) {
 
     if emblems.get(granted.size) is some(emblem) and tab.count(css(".wish .{emblem}")) > 0 {
       while tab.count(css(".wish")) > 0 {
-        voice = helpers.voices.first_where(it => tab.count(css(".pads .by-{it} .{emblem}")) > 0)
+        voice = voices.first_where(it => tab.count(css(".pads .by-{it} .{emblem}")) > 0)
         button = "button:has(.{emblem})"
         tab.click(css(".by-{voice else panic("there's no way")} {button}:not({button} ~ *)"))
       }
