@@ -1,9 +1,9 @@
 import test_tabs { css, open_tab, wait }
 import ./luck { Luck }
 import ./page_tests/support/helpers {
-  Seeded, all_but, debtors, go_by, is_clash, note_at, notes_of, start, start_in_debt, voices,
-  ways_out,
+  all_but, debtors, go_by, is_clash, note_at, notes_of, voices, ways_out, x_of,
 }
+import ./page_tests/support/setups { Seeded, start, start_in_debt }
 
 with test_tabs
 
@@ -23,7 +23,7 @@ test "a kitten crouches, and lands on the key that it showed" {
 
   // The kitten is drawn over that key's string.
   expect tab.attribute(css(".cat.by-miso"), "transform")
-    == "translate({114 + 27 * (key - 48)}.0 434.0) rotate(0.0 0 -45)"
+    == "translate({x_of(key).to_fixed(1)} 434.0) rotate(0.0 0 -45)"
 }
 
 test "the second kitten sleeps until it joins in" {

@@ -1,7 +1,8 @@
 // The forecast of an arrow that the keyboard is on has to be readable, and hide nothing.
-import test_tabs { BoundingBox, BrowserTab, becomes_true, css, wait }
+import test_tabs { BoundingBox, BrowserTab, becomes_true, css }
 import ../luck { Luck }
-import ./support/helpers { Seeded, four_sizes, holds, rail_of, start_with, tap_rail, voices, x_of }
+import ./support/helpers { four_sizes, holds, rail_of, tap_rails, x_of }
+import ./support/setups { long_name_luck, ready_for_long_names, start }
 
 with test_tabs
 
@@ -16,7 +17,7 @@ fn expect_forecast_clear(tab: BrowserTab, width: Int, height: Int) {
 test "each arrow's forecast can be read whole, and so can the coach" {
   set_time_limit(120s)
   (width, height) = four_sizes[each(0..4)]
-  tab = start_with("Lullaby", has_touch: false)
+  tab = start("Lullaby", frame_rate: 5)
   tab.resize(width, height)
   tab.focus("Mute")
   for _ in 0..12 {
@@ -42,14 +43,12 @@ fn expect_nothing_hidden(tab: BrowserTab) {
   }
 }
 
-// With this seed, Miso is on 73 and Pepper on 58 after ten seconds. No chord has a longer symbol
-// than the one that the cello is then a step from.
+// The cello is put a step from the chord with the longest symbol.
 test "no arrow's forecast hides anything, wherever the voices and the kittens are"
-    with Luck = Seeded { by: 5 } {
+    with Luck = long_name_luck {
   set_time_limit(120s)
-  tab = start_with("Zoomies", has_touch: each(false, true))
-  wait(10400ms)
-  for row, voice in voices { tap_rail(tab, voice, [81, 63, 52][row]) }
+  tab = ready_for_long_names(has_touch: each(false, true))
+  tap_rails(tab, [81, 63, 52])
   tab.visit("/#duet=a")
   expect tab.count(css(".timer")) == 3 and tab.count(css(".toast")) == 1
   tab.focus("Mute")

@@ -1,8 +1,8 @@
 import test_tabs { css, wait }
 import ./support/helpers {
-  all_but, carry, debtors, is_clash, note_at, notes_of, rail_of, start, start_in_debt, voices,
-  ways_out, x_of,
+  all_but, carry, debtors, is_clash, note_at, notes_of, press_keys, rail_of, voices, ways_out, x_of,
 }
+import ./support/setups { start, start_in_debt }
 
 with test_tabs
 
@@ -167,7 +167,7 @@ test "however a drag is cut short, its pin goes back, and the next click moves o
 test "three fingers on voices that owe get three forecasts, and none hides another" {
   set_time_limit(120s)
   tab = start("Lullaby")
-  for key in "crrrrs".chars { tab.press("{key}") }
+  press_keys(tab, "crrrrs")
   expect debtors(tab) == voices
   for i, voice in voices {
     tab.finger_down(css(".stage"), x_of(66), rail_of(voice), finger: i + 1)

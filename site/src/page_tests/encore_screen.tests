@@ -1,8 +1,9 @@
 import test_tabs { becomes_true, css, open_tab, role, wait }
 import ../pitch { Note }
 import ./support/helpers {
-  all_but, is_named_truly, name_on_stage, note_at, notes_of, play_through, start, voices,
+  all_but, is_named_truly, name_on_stage, note_at, notes_of, play_through, voices,
 }
+import ./support/setups { start }
 
 with test_tabs
 

@@ -1,6 +1,7 @@
 // Fingers on the arrows and Oops.
 import test_tabs { BrowserTab, css, wait }
-import ./support/helpers { four_sizes, middle, notes_of, rail_of, start_with, voices, x_of }
+import ./support/helpers { four_sizes, middle, notes_of, rail_of, voices, x_of }
+import ./support/setups { start }
 
 with test_tabs
 
@@ -17,7 +18,7 @@ fn land_on_cello_rail(tab: BrowserTab, note: Int, finger: Int) {
 
 test "two thumbs press two arrows, and Oops takes back the one that lifted last" {
   set_time_limit(120s)
-  tab = start_with("Lullaby", has_touch: true)
+  tab = start("Lullaby", has_touch: true)
   land(tab, "Cello down 2", 1)
   land(tab, "Clarinet up 1", 2)
   for finger in [1, 2] { tab.finger_up(finger: finger) }
@@ -28,7 +29,7 @@ test "two thumbs press two arrows, and Oops takes back the one that lifted last"
 
 test "a lone finger takes one step, however long it stays" {
   set_time_limit(120s)
-  tab = start_with("Lullaby", has_touch: true)
+  tab = start("Lullaby", has_touch: true)
   land(tab, "Cello down 2", 1)
   wait(each(0ms, 1200ms))
   tab.finger_up()
@@ -38,7 +39,7 @@ test "a lone finger takes one step, however long it stays" {
 
 test "a tap on an arrow takes its voice's pin out of the other hand" {
   set_time_limit(120s)
-  tab = start_with("Lullaby", has_touch: true)
+  tab = start("Lullaby", has_touch: true)
   land_on_cello_rail(tab, 52, 1)
   land(tab, "Cello down 2", 2)
   for finger in [2, 1] { tab.finger_up(finger: finger) }
@@ -47,7 +48,7 @@ test "a tap on an arrow takes its voice's pin out of the other hand" {
 
 test "a thumb that came to rest on Oops while it was off doesn't press it" {
   set_time_limit(120s)
-  tab = start_with("Lullaby", has_touch: true)
+  tab = start("Lullaby", has_touch: true)
   land(tab, "Oops", 1)
   land_on_cello_rail(tab, 52, 2)
   for finger in [2, 1] { tab.finger_up(finger: finger) }
@@ -56,7 +57,7 @@ test "a thumb that came to rest on Oops while it was off doesn't press it" {
 
 test "a finger that slides off an arrow moves nothing" {
   set_time_limit(120s)
-  tab = start_with("Lullaby", has_touch: true)
+  tab = start("Lullaby", has_touch: true)
   land(tab, "Cello down 2", 1)
   tab.finger_move(each("Cello down 1", css(".coach")), 20.0, 10.0)
   tab.finger_up()
@@ -67,7 +68,7 @@ test "a finger that slides off an arrow moves nothing" {
 test "a tap counts while another thumb is sliding about, wherever that began" {
   set_time_limit(120s)
   (width, height) = four_sizes[each(0..4)]
-  tab = start_with("Lullaby", has_touch: true)
+  tab = start("Lullaby", has_touch: true)
   tab.resize(width, height)
   starts = [".coach", ".chord-name strong", ".voice.by-horn > svg"].map(
     selector => middle(tab.bounding_box(css(selector)))

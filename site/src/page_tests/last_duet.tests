@@ -1,5 +1,6 @@
 import test_tabs { BrowserTab, css, open_tab, role, wait }
-import ./support/helpers { all_but, go_by, notes_of, play_through, screens, start }
+import ./support/helpers { all_but, go_by, notes_of, play_through, screens }
+import ./support/setups { start }
 
 with test_tabs
 

@@ -2,7 +2,8 @@
 // README's rule. No time passes, so no kitten lands.
 import random { Rng }
 import test_tabs { BrowserTab, css }
-import ./support/helpers { four_sizes, middle, notes_of, start_with, voices }
+import ./support/helpers { four_sizes, middle, notes_of, voices }
+import ./support/setups { start }
 
 with test_tabs
 
@@ -76,7 +77,7 @@ fn point_of(tab: BrowserTab, place: Place) -> (F64, F64) {
 test "each finger's press is one move, and no other touch is any, whatever the other fingers do" {
   set_time_limit(120s)
   (width, height) = four_sizes[each(0..4)]
-  tab = start_with("Lullaby", has_touch: true)
+  tab = start("Lullaby", has_touch: true)
   tab.resize(width, height)
   for _ in 0..3 { tab.press("v") }
   var model = Model { notes: [76, 67, 66], way_back: (2, 64) }, rng = random.new(width)

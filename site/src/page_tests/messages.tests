@@ -1,9 +1,8 @@
 // The page's own messages are toasts, and Stet's are notices. None may cover a button, or
 // the game.
 import test_tabs { BoundingBox, BrowserTab, css, open_blank_tab, wait }
-import ./support/helpers {
-  four_sizes, go_by, holds, notes_of, rail_of, screens, start, start_with, x_of,
-}
+import ./support/helpers { four_sizes, go_by, holds, notes_of, rail_of, screens, x_of }
+import ./support/setups { start }
 
 with test_tabs
 
@@ -83,7 +82,7 @@ fn expect_game_clear(tab: BrowserTab) {
 
 test "word that a link was copied neither hides the next piece nor takes its touches" {
   set_time_limit(120s)
-  tab = start_with("Zoomies", has_touch: true)
+  tab = start("Zoomies", frame_rate: 5, has_touch: true)
   tab.resize(667, 375)
   wait(83s)
   tab.tap("Copy link")
@@ -120,7 +119,7 @@ fn expect_game_clear_at(tab: BrowserTab, sizes: [(Int, Int)]) {
 // A damaged link has the longest message, and can be opened at any time.
 test "no message covers a piece on any screen, or a playback or the rehearsal at the four sizes" {
   set_time_limit(120s)
-  tab = start_with("Lullaby", has_touch: each(false, true))
+  tab = start("Lullaby", frame_rate: 5, has_touch: each(false, true))
   tab.set_storage_full(true)
   tab.visit("/#duet=a")
   expect_game_clear_at(tab, screens + [(844, 390), (640, 480), (390, 664)])

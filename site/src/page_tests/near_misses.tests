@@ -1,18 +1,10 @@
 // Presses that fall just below a sun or a moon.
-import test_tabs { BrowserTab, css, wait }
+import test_tabs { BrowserTab, css }
 import ../luck { Luck }
-import ./support/helpers { Seeded, middle, notes_of, start_with, voices }
+import ./support/helpers { middle, notes_of, press_keys, voices }
+import ./support/setups { wishing, wishing_luck }
 
-// With this seed, Miso's third landing in a lullaby is on 69, with a wish for F major or A minor.
-with test_tabs, Luck = Seeded { by: 753_859 }
-
-fn wishing(keys: Str, width: Int, height: Int) -> BrowserTab {
-  tab = start_with("Lullaby", has_touch: true)
-  wait(15400ms)
-  for key in keys.chars { tab.press("{key}") }
-  tab.resize(width, height)
-  tab
-}
+with test_tabs, Luck = wishing_luck
 
 fn tap_at(tab: BrowserTab, x: F64, y: F64) {
   tab.finger_down(css("html"), x, y)
@@ -22,7 +14,9 @@ fn tap_at(tab: BrowserTab, x: F64, y: F64) {
 test "a tap just below a sun takes its step, and one further down is still the horn's" {
   set_time_limit(120s)
   (width, height) = each((390, 800), (667, 375))
-  tab = wishing("qa", width, height)
+  tab = wishing(has_touch: true)
+  press_keys(tab, "qa")
+  tab.resize(width, height)
   expect notes_of(tab, voices) == [74, 65, 60]
   (x, y) = middle(tab.bounding_box(css(".sign.by-clarinet[data-note='72'] .disc")))
   (_, rail) = middle(tab.bounding_box(css(".by-horn .sounding circle")))

@@ -1,11 +1,9 @@
 import test_tabs { BrowserTab, css, open_tab, wait }
 import ../luck { Luck }
-import ./support/helpers {
-  Seeded, carry, debtors, go_by, note_at, notes_of, rail_of, start, voices, x_of,
-}
+import ./support/helpers { carry, debtors, go_by, note_at, notes_of, rail_of, voices, x_of }
+import ./support/setups { start, wishing_luck }
 
-// With this seed, Miso's first hop in a lullaby is to 72.
-with test_tabs, Luck = Seeded { by: 753_859 }
+with test_tabs, Luck = wishing_luck
 
 fn drag(tab: BrowserTab, voice: Str, to: Int) {
   carry(tab, voice, to)

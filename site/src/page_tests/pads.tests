@@ -1,8 +1,9 @@
 import test_tabs { css }
 import ../pitch { Note }
 import ./support/helpers {
-  all_but, debtors, is_clash, note_at, notes_of, start, start_in_debt, symbol_of, voices, ways_out,
+  all_but, debtors, is_clash, note_at, notes_of, symbol_of, voices, ways_out,
 }
+import ./support/setups { start, start_in_debt }
 
 with test_tabs
 

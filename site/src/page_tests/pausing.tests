@@ -1,5 +1,6 @@
 import test_tabs { BrowserTab, css, wait }
-import ./support/helpers { debtors, notes_of, start, start_in_debt, voices }
+import ./support/helpers { debtors, notes_of, voices }
+import ./support/setups { start, start_in_debt }
 
 with test_tabs
 

@@ -1,7 +1,8 @@
 // All of a playback has to be in view at once.
 import test_tabs { BoundingBox, BrowserTab, becomes_true, css, wait }
 import ../luck { Luck }
-import ./support/helpers { Seeded, four_sizes, holds, start_with, tap_rail, voices }
+import ./support/helpers { four_sizes, holds, tap_rails }
+import ./support/setups { long_name_luck, longest_names, ready_for_long_names, start }
 
 with test_tabs
 
@@ -19,7 +20,7 @@ fn expect_in_view(tab: BrowserTab, width: Int, height: Int) {
 test "when Zoomies ends, its result is in view with all else, and stays so while the duet plays" {
   set_time_limit(120s)
   (width, height) = four_sizes[each(0..4)]
-  tab = start_with("Zoomies", has_touch: true)
+  tab = start("Zoomies", frame_rate: 5, has_touch: true)
   tab.resize(width, height)
   wait(80s)
   expect becomes_true(3s, () => tab.count(css("#chords")) == 1)
@@ -34,7 +35,7 @@ test "when Zoomies ends, its result is in view with all else, and stays so while
 
 test "a friend's link and the last duet open with their greeting and all else in view" {
   set_time_limit(120s)
-  tab = start_with("Lullaby", has_touch: true)
+  tab = start("Lullaby", frame_rate: 5, has_touch: true)
   tab.store(:local, "last_duet", `{"letters":"2tm__2tmi_2umi_"}`)
   for (width, height) in four_sizes {
     tab.resize(width, height)
@@ -62,30 +63,19 @@ fn expect_page_fits(tab: BrowserTab) {
   }
 }
 
-// The first has the longest words that there are, and the second the longest symbol.
-const long_names: List<(List<Int>, Text)> = [
-  ([83, 62, 48], "B♭add9(no5)/C + C♯ + B"),
-  ([81, 63, 50], "B♭maj7(no5)/D + C♯ + E♭"),
-]
-
-// With this seed, Miso is on 73 and Pepper on 58 after ten seconds.
-test "no playback is larger than the window, whatever it has to say" with Luck = Seeded { by: 5 } {
+test "no playback is larger than the window, whatever it has to say" with Luck = long_name_luck {
   set_time_limit(120s)
-  tab = start_with("Zoomies", has_touch: each(false, true))
+  tab = ready_for_long_names(has_touch: each(false, true))
   tab.set_storage_full(true)
-  wait(10400ms)
-  for (notes, _) in long_names {
-    for row, voice in voices { tap_rail(tab, voice, notes[row]) }
-  }
-
+  for name in longest_names { tap_rails(tab, name.notes) }
   wait(72s)
   expect tab.has_text(css(".notices"), "couldn't be saved") and tab.is_visible(css(".total"))
   expect_page_fits(tab)
   tab.click("Dismiss")
   expect_page_fits(tab)
-  for (_, symbol) in long_names {
-    tab.click(css("#chords strong", text: symbol))
-    expect tab.texts(css(".chord-name strong")) == [symbol]
+  for name in longest_names {
+    tab.click(css("#chords strong", text: name.symbol))
+    expect tab.texts(css(".chord-name strong")) == [name.symbol]
     expect_page_fits(tab)
   }
 

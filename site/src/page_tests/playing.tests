@@ -1,9 +1,9 @@
 import test_tabs { css, role, wait }
 import ../pitch { Note }
 import ./support/helpers {
-  all_but, debtors, go_by, is_named_truly, name_on_stage, note_at, notes_of, start, start_in_debt,
-  voices,
+  all_but, debtors, go_by, is_named_truly, name_on_stage, note_at, notes_of, voices,
 }
+import ./support/setups { start, start_in_debt }
 
 with test_tabs
 

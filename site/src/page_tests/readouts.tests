@@ -1,5 +1,6 @@
 import test_tabs { BrowserTab, css, open_tab, wait }
-import ./support/helpers { screens, start }
+import ./support/helpers { screens }
+import ./support/setups { start }
 
 with test_tabs
 

@@ -3,9 +3,8 @@
 import random
 import test_tabs { BrowserTab, css, wait }
 import ../wish_model { Position }
-import ./support/helpers {
-  is_clash, is_named_truly, note_at, notes_of, signs_in, start, voices, ways_out,
-}
+import ./support/helpers { is_clash, is_named_truly, note_at, notes_of, signs_in, voices, ways_out }
+import ./support/setups { start }
 
 with test_tabs
 

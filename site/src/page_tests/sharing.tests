@@ -1,5 +1,6 @@
 import test_tabs { css, open_tab, role, wait }
-import ./support/helpers { all_but, marks_in, notes_of, start }
+import ./support/helpers { all_but, marks_in, notes_of }
+import ./support/setups { start }
 
 with test_tabs
 

@@ -1,7 +1,8 @@
 // All that a piece is played with has to be in view at once.
-import test_tabs { BoundingBox, BrowserTab, css, wait }
+import test_tabs { BoundingBox, BrowserTab, css }
 import ../luck { Luck }
-import ./support/helpers { Seeded, four_sizes, holds, start_with, tap_rail, voices }
+import ./support/helpers { four_sizes, holds, tap_rail, tap_rails }
+import ./support/setups { long_name_luck, longest_names, ready_for_long_names, start }
 
 with test_tabs
 
@@ -26,7 +27,7 @@ fn expect_all_in_view(tab: BrowserTab) -> List<BoundingBox> {
 
 test "the stage, the coach, the arrows and Oops are in view, and no button moves with Oops" {
   set_time_limit(120s)
-  tab = start_with("Lullaby", has_touch: each(false, true))
+  tab = start("Lullaby", has_touch: each(false, true))
   expect tab.is_disabled("Oops")
   places = expect_all_in_view(tab)
   tab.press("z")
@@ -40,19 +41,13 @@ test "the stage, the coach, the arrows and Oops are in view, and no button moves
   expect expect_all_in_view(tab) == places
 }
 
-// With this seed, Miso is on 73 and Pepper on 58 after ten seconds. No chord has longer words than
-// the first of these, or a longer symbol than the second.
-test "the longest chord names fit beside the masthead's buttons" with Luck = Seeded { by: 5 } {
+test "the longest chord names fit beside the masthead's buttons" with Luck = long_name_luck {
   set_time_limit(120s)
-  tab = start_with("Zoomies", has_touch: true)
-  wait(10400ms)
-  for (notes, name) in [
-    ([83, 62, 48], "B♭ major with a ninth and no fifth, over C, plus a stray C♯ and B"),
-    ([81, 63, 50], "B♭maj7(no5)/D + C♯ + E♭"),
-  ] {
+  tab = ready_for_long_names(has_touch: true)
+  for name in longest_names {
     tab.resize(1280, 800)
-    for row, voice in voices { tap_rail(tab, voice, notes[row]) }
-    expect tab.texts(css(".chord-name > *")).has(name)
+    tap_rails(tab, name.notes)
+    expect tab.texts(css(".chord-name > *")) == [name.symbol, name.words]
     _ = expect_all_in_view(tab)
   }
 }

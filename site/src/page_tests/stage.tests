@@ -4,7 +4,8 @@ import ../game { Entry }
 import ../link
 import ../pitch { Note }
 import ../players { Sounding }
-import ./support/helpers { holds, note_at, screens, start, start_in_debt, voices, ways_out }
+import ./support/helpers { holds, note_at, press_keys, press_rail, screens, voices, ways_out }
+import ./support/setups { start, start_in_debt }
 
 with test_tabs
 
@@ -121,14 +122,13 @@ test "a timer's digit and the word sour can be read, by a clash line, a forecast
   tab = start("Lullaby")
 
   // The clarinet goes to the top of its rail, and all three voices owe.
-  for key in "crrrrs".chars { tab.press("{key}") }
+  press_keys(tab, "crrrrs")
   expect tab.count(css(".timer")) == 3
   line = tab.bounding_boxes(css(".snag polyline"))
   expect line.any(box => box.overlaps(tab.bounding_box(css(".by-horn .timer text"))))
   expect_labels_readable(tab)
 
-  tab.point_at(css(".stage"), 114.0 + 27.0 * 18.0, 84.0)
-  tab.pointer_down()
+  press_rail(tab, "clarinet", 66)
   expect tab.count(css(".forecast")) == 1
   expect_labels_readable(tab)
   tab.fire_event(css(".playable"), "pointercancel")

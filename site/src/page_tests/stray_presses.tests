@@ -1,6 +1,7 @@
 // A screen can change under a hand that's already on its way down.
 import test_tabs { BoundingBox, BrowserTab, becomes_true, css, open_tab, role, wait }
-import ./support/helpers { notes_of, start, voices }
+import ./support/helpers { notes_of, voices }
+import ./support/setups { start }
 
 with test_tabs
 

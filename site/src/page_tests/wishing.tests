@@ -1,28 +1,14 @@
 import test_tabs { BoundingBox, BrowserTab, css, open_tab, wait }
 import ../luck { Luck }
 import ./support/helpers {
-  Seeded, debtors, go_by, holds, marks_in, name_on_stage, note_at, notes_of, screens, signs_in,
-  start, voices, ways_out,
+  debtors, go_by, holds, marks_in, name_on_stage, note_at, notes_of, press_keys, press_rail,
+  screens, signs_in, tap_rail, voices, ways_out,
 }
+import ./support/setups { Seeded, crowded, just_before_the_wish, start, wishing, wishing_luck }
 
-// With this seed, Miso lands on 72, 79 and 69 in a lullaby, if nobody has moved.
-with test_tabs, Luck = Seeded { by: 753_859 }
+with test_tabs, Luck = wishing_luck
 
 const wish = "Miso wishes for F major or A minor"
-
-fn just_before_the_wish() -> BrowserTab {
-  tab = start("Lullaby", frame_rate: 5)
-  wait(15s)
-  expect note_at(tab, ".target") == 69 and tab.count(css(".wish")) == 0
-  tab
-}
-
-fn wishing() -> BrowserTab {
-  tab = just_before_the_wish()
-  wait(400ms)
-  expect note_at(tab, ".key.by-miso") == 69
-  tab
-}
 
 test "a wish says whose it is and names its chords, until it's granted" {
   tab = wishing()
@@ -62,7 +48,7 @@ test "on any screen, a wish can be read in full, covers nothing and moves no but
   expect buttons_on_every_screen(tab) == before
 
   // These take the two upper pins, with their timers, as near to the wish as they can go.
-  for key in "zzzxaaaaaaqqqqqq".chars { tab.press("{key}") }
+  press_keys(tab, "zzzxaaaaaaqqqqqq")
   expect note_at(tab, ".pin.by-clarinet") == 64 and note_at(tab, ".pin.by-horn") == 55
   expect debtors(tab)[..2] == ["clarinet", "horn"]
   expect_wish_readable(tab)
@@ -101,16 +87,6 @@ test "the suns and moons show on the rails and the arrows, and follow the voices
   expect signs_in(tab) == ["clarinet 76 moon", "horn 65 sun", "horn 69 sun"]
   tab.press("a")
   expect signs_in(tab).is_empty() and tab.is_visible("140 purrs")
-}
-
-// With the clarinet on F sharp, the horn's A is green and has both signs, and the clarinet has a
-// sun and a moon a semitone apart.
-fn crowded() -> BrowserTab {
-  tab = wishing()
-  tab.press("r")
-  expect signs_in(tab) == ["clarinet 76 moon", "clarinet 77 sun", "horn 69 moon", "horn 69 sun"]
-  expect ways_out(tab, "horn").has(69)
-  tab
 }
 
 fn middle_of(box: BoundingBox) -> BoundingBox {
@@ -164,28 +140,21 @@ test "a forecast names the chord, and says so if its move grants the wish" {
     (69, "A · Settles it · Sounds Am/C · Grants the wish"),
     (72, "C · Too far to settle it · Sounds Am/C"),
   ] {
-    hold(tab, note)
+    press_rail(tab, "horn", note)
     expect tab.texts(css(".forecast")) == [words]
     tab.fire_event(css(".playable"), "pointercancel")
     tab.pointer_up()
   }
 }
 
-// Presses the horn's rail.
-fn hold(tab: BrowserTab, note: Int) {
-  tab.point_at(css(".stage"), F64(114 + 27 * (note - 48)), 174.0)
-  tab.pointer_down()
-}
-
 test "a horn that leaps and sours has no signs, and a tap on it grants the wish" {
   set_time_limit(120s)
   tab = wishing()
-  hold(tab, 72)
-  tab.pointer_up()
+  tap_rail(tab, "horn", 72)
   expect tab.is_visible("60 purrs") and signs_in(tab).is_empty()
   wait(6s)
   expect tab.texts(css(".pin.by-horn")) == ["sour"] and signs_in(tab).is_empty()
-  hold(tab, 72)
+  press_rail(tab, "horn", 72)
   expect tab.texts(css(".forecast")) == ["C · Fits · Sounds Am/C · Grants the wish"]
   tab.pointer_up()
   expect tab.texts(css(".purrs > *")) == ["Streak 0 · ×1", "110 purrs"]

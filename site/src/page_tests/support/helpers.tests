@@ -1,38 +1,8 @@
-// Reads the page as a player would, for the page tests.
-import test_tabs { BoundingBox, BrowserTab, becomes_true, css, open_blank_tab, open_tab, wait }
+// Reads and works the page as a player would.
+import test_tabs { BoundingBox, BrowserTab, css, wait }
 import ../../chord
-import ../../luck { Luck }
 import ../../name_reader { range, read_symbol, read_words }
 import ../../pitch { Note }
-
-pub data Seeded { by: Int }
-
-pub Seeded is Luck {
-  fn seed(self) -> Int { @by }
-}
-
-pub fn start(piece: Str, frame_rate: Int = 10) -> BrowserTab {
-  tab = open_tab("/")
-  tab.set_frame_rate(frame_rate)
-
-  // Sound would move every test to Chromium. test/sound.mjs listens to it instead.
-  tab.click("Mute")
-
-  // After a click, the page would ignore the pointer for a moment of the piece's time.
-  tab.press_in("Play {piece}", "enter")
-  tab
-}
-
-// The masthead's buttons are larger on a touch screen.
-pub fn start_with(piece: Str, has_touch: Bool) -> BrowserTab {
-  tab = open_blank_tab()
-  if has_touch { tab.add_touch_screen() }
-  tab.visit("/")
-  tab.set_frame_rate(5)
-  tab.click("Mute")
-  tab.press_in("Play {piece}", "enter")
-  tab
-}
 
 // Clicks a button that changes the screen, and waits until the next click isn't a double one.
 pub fn go_by(tab: BrowserTab, button: Str) {
@@ -98,10 +68,24 @@ pub fn rail_of(voice: Str) -> F64 {
   }
 }
 
-pub fn tap_rail(tab: BrowserTab, voice: Str, note: Int) {
+// Presses a rail with the mouse, and doesn't let go.
+pub fn press_rail(tab: BrowserTab, voice: Str, note: Int) {
   tab.point_at(css(".stage"), x_of(note), rail_of(voice))
   tab.pointer_down()
+}
+
+pub fn tap_rail(tab: BrowserTab, voice: Str, note: Int) {
+  press_rail(tab, voice, note)
   tab.pointer_up()
+}
+
+// Takes the voices to their `notes`, from the clarinet down.
+pub fn tap_rails(tab: BrowserTab, notes: [Int]) {
+  for row, voice in voices { tap_rail(tab, voice, notes[row]) }
+}
+
+pub fn press_keys(tab: BrowserTab, keys: Str) {
+  for key in keys.chars { tab.press("{key}") }
 }
 
 // Takes hold of a pin off its middle, and carries it a semitone at a time to `to`.
@@ -142,14 +126,6 @@ pub fn marks_in(tab: BrowserTab) -> List<Text> {
     card = "#chords li:nth-child({i + 1})"
     ["sun", "moon"].filter(emblem => tab.count(css("{card} .{emblem}")) > 0).join("")
   })
-}
-
-// Starts the lullaby, and waits for its first landing. That puts one voice in debt.
-pub fn start_in_debt() -> (BrowserTab, Text) {
-  tab = start("Lullaby")
-  expect becomes_true(3s, () => tab.count(css(".timer")) > 0)
-  [voice] = debtors(tab) else panic("there should be just one debt")
-  (tab, voice)
 }
 
 // The page's own namer is checked in chord.tests. This gives it the notes that the stage shows.
