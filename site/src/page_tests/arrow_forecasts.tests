@@ -1,45 +1,43 @@
 // The forecast of an arrow that the keyboard is on has to be readable, and hide nothing.
 import test_tabs { BoundingBox, BrowserTab, becomes_true, css }
 import ../luck { Luck }
-import ./support/helpers { four_sizes, holds, rail_of, tap_rails, x_of }
+import ./support/boxes { box_of, boxes_of, expect_clear_of, four_sizes, holds, resize_to }
+import ./support/helpers { rail_of, tap_rails, x_of }
 import ./support/setups { long_name_luck, ready_for_long_names, start }
 
 with test_tabs
 
-fn expect_forecast_clear(tab: BrowserTab, width: Int, height: Int) {
-  forecast = tab.bounding_box(css(".outlook"))
-  expect holds(BoundingBox { x: 0.0, y: 0.0, width: F64(width), height: F64(height) }, forecast)
-  expect not tab.overflows_horizontally(css(".outlook"))
-  expect not tab.bounding_boxes(css(".coach, button, .pin, .key-name, .toast"))
-    .any(box => box.overlaps(forecast))
+fn expect_forecast_clear(tab: BrowserTab, window: BoundingBox) {
+  forecast = box_of(tab, ".outlook")
+  expect holds(window, forecast) and not tab.overflows_horizontally(css(".outlook"))
+  expect_clear_of(forecast, boxes_of(tab, ".coach, button, .pin, .key-name, .toast"))
 }
 
 test "each arrow's forecast can be read whole, and so can the coach" {
   set_time_limit(120s)
-  (width, height) = four_sizes[each(0..4)]
   tab = start("Lullaby", frame_rate: 5)
-  tab.resize(width, height)
+  window = resize_to(tab, four_sizes[each(0..4)])
   tab.focus("Mute")
   for _ in 0..12 {
     tab.press("tab")
-    expect_forecast_clear(tab, width, height)
+    expect_forecast_clear(tab, window)
   }
 
   tab.click("Horn up 2")
   tab.press("a")
   expect becomes_true(3s, () => tab.count(css(".key.by-miso")) == 1)
-  expect_forecast_clear(tab, width, height)
+  expect_forecast_clear(tab, window)
 }
 
 // What slides along a rail or the keyboard could be anywhere in its row, so the whole row has to be
 // clear.
 fn expect_nothing_hidden(tab: BrowserTab) {
-  for (width, height) in four_sizes {
-    tab.resize(width, height)
-    expect_forecast_clear(tab, width, height)
-    row = BoundingBox { ..tab.bounding_box(css(".outlook")), x: 0.0, width: F64(width) }
-    others = ".pin, .way-out, .sign, .key, .key-name, .wish, .above-stage"
-    expect not tab.bounding_boxes(css(others)).any(box => box.overlaps(row))
+  for size in four_sizes {
+    window = resize_to(tab, size)
+    expect_forecast_clear(tab, window)
+    row = BoundingBox { ..box_of(tab, ".outlook"), x: 0.0, width: window.width }
+    others = boxes_of(tab, ".pin, .way-out, .sign, .key, .key-name, .wish, .above-stage")
+    expect_clear_of(row, others)
   }
 }
 

@@ -1,4 +1,5 @@
 import test_tabs { css, wait }
+import ./support/boxes { boxes_of, expect_apart }
 import ./support/helpers {
   all_but, carry, debtors, is_clash, note_at, notes_of, press_keys, rail_of, voices, ways_out, x_of,
 }
@@ -173,7 +174,7 @@ test "three fingers on voices that owe get three forecasts, and none hides anoth
     tab.finger_down(css(".stage"), x_of(66), rail_of(voice), finger: i + 1)
   }
 
-  tags = tab.bounding_boxes(css(".forecast"))
+  tags = boxes_of(tab, ".forecast")
   expect tags.size == 3
-  for i, tag in tags { expect not tags[..i].any(other => other.overlaps(tag)) }
+  expect_apart(tags)
 }

@@ -1,6 +1,7 @@
 // Fingers on the arrows and Oops.
 import test_tabs { BrowserTab, css, wait }
-import ./support/helpers { four_sizes, middle, notes_of, rail_of, voices, x_of }
+import ./support/boxes { box_of, four_sizes, middle }
+import ./support/helpers { notes_of, rail_of, voices, x_of }
 import ./support/setups { start }
 
 with test_tabs
@@ -71,7 +72,7 @@ test "a tap counts while another thumb is sliding about, wherever that began" {
   tab = start("Lullaby", has_touch: true)
   tab.resize(width, height)
   starts = [".coach", ".chord-name strong", ".voice.by-horn > svg"].map(
-    selector => middle(tab.bounding_box(css(selector)))
+    selector => middle(box_of(tab, selector))
   )
   for i, (x, y) in starts + [(2.0, 200.0), (2.0, F64(height) - 2.0)] {
     tab.finger_down(css("html"), x, y, finger: 1)

@@ -1,5 +1,6 @@
 import test_tabs { BrowserTab, css, open_tab, role, wait }
-import ./support/helpers { all_but, go_by, notes_of, play_through, screens }
+import ./support/boxes { holds, resize_to, screens }
+import ./support/helpers { all_but, go_by, notes_of, play_through }
 import ./support/setups { start }
 
 with test_tabs
@@ -131,9 +132,8 @@ test "a friend's link that's opened over the last duet is the friend's, and leav
 
 test "the offer is in sight without scrolling, on any screen that has room for the pieces" {
   tab = open_with("last_duet", short_duet)
-  for (width, height) in screens.filter(screen => screen != (1280, 600)) {
-    tab.resize(width, height)
-    button = tab.bounding_box(offer)
-    expect button.x + button.width <= F64(width) and button.y + button.height <= F64(height)
+  for size in screens.filter(screen => screen != (1280, 600)) {
+    window = resize_to(tab, size)
+    expect holds(window, tab.bounding_box(offer))
   }
 }

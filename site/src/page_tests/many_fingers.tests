@@ -2,7 +2,8 @@
 // README's rule. No time passes, so no kitten lands.
 import random { Rng }
 import test_tabs { BrowserTab, css }
-import ./support/helpers { four_sizes, middle, notes_of, voices }
+import ./support/boxes { box_of, four_sizes, middle }
+import ./support/helpers { notes_of, voices }
 import ./support/setups { start }
 
 with test_tabs
@@ -71,7 +72,7 @@ fn point_of(tab: BrowserTab, place: Place) -> (F64, F64) {
     :idle(idle) => "{idle}"
   }
 
-  middle(tab.bounding_box(css(selector)))
+  middle(box_of(tab, selector))
 }
 
 test "each finger's press is one move, and no other touch is any, whatever the other fingers do" {

@@ -1,27 +1,34 @@
 // The page's own messages are toasts, and Stet's are notices. None may cover a button, or
 // the game.
-import test_tabs { BoundingBox, BrowserTab, css, open_blank_tab, wait }
-import ./support/helpers { four_sizes, go_by, holds, notes_of, rail_of, screens, x_of }
+import test_tabs { BrowserTab, css, open_blank_tab, wait }
+import ./support/boxes {
+  box_of, boxes_of, expect_apart, expect_between_sides, expect_clear_of, four_sizes, holds,
+  resize_to, screens,
+}
+import ./support/helpers { go_by, notes_of, rail_of, x_of }
 import ./support/setups { start }
 
 with test_tabs
 
+fn front_of(tab: BrowserTab) -> Text {
+  if tab.count(css("dialog")) > 0 { "dialog" } else { "main" }
+}
+
 // A small screen scrolls, so this looks from both ends of the page.
 fn expect_buttons_clear(tab: BrowserTab) {
-  front = if tab.count(css("dialog")) > 0 { "dialog" } else { "main" }
+  front = front_of(tab)
 
   // The notices that the page draws itself are behind any dialog.
   messages = ":is(.toast, #notices, {front} .notices)"
-  for (width, height) in screens {
-    tab.resize(width, height)
+  for size in screens {
+    window = resize_to(tab, size)
     for distance in [-2000.0, 2000.0] {
       tab.scroll_by(css(front), 0.0, distance)
-      buttons = tab.bounding_boxes(css("{front} button:not({messages} *)"))
-      shown = tab.bounding_boxes(css(messages))
-      for i, message in shown {
-        expect message.x >= 0.0 and message.x + message.width <= F64(width)
-        expect not (buttons + shown[..i]).any(other => other.overlaps(message))
-      }
+      buttons = boxes_of(tab, "{front} button:not({messages} *)")
+      shown = boxes_of(tab, messages)
+      expect_between_sides(window, shown)
+      expect_apart(shown)
+      for message in shown { expect_clear_of(message, buttons) }
     }
   }
 }
@@ -56,7 +63,7 @@ test "after Copy link, every button of the review is clear, even if the save has
   for (width, height) in [(1280, 800), (390, 800), (667, 375)] {
     tab.resize(width, height)
     tab.click("Copy link")
-    expect tab.bounding_boxes(css("#chords, .controls button"))
+    expect boxes_of(tab, "#chords, .controls button")
       .all(box => box.y >= 0.0 and (box.y + box.height).floor() <= F64(height))
   }
 
@@ -74,10 +81,8 @@ test "after Copy link, every button of the review is clear, even if the save has
 const game_parts = ".stage, .coach, div.trail, .chord-name > *, .purrs > *, .review > *, .total > *"
 
 fn expect_game_clear(tab: BrowserTab) {
-  parts = tab.bounding_boxes(css(game_parts))
-  for message in tab.bounding_boxes(css(".toasts, .toast, .notices")) {
-    expect not parts.any(part => part.overlaps(message))
-  }
+  parts = boxes_of(tab, game_parts)
+  for message in boxes_of(tab, ".toasts, .toast, .notices") { expect_clear_of(message, parts) }
 }
 
 test "word that a link was copied neither hides the next piece nor takes its touches" {
@@ -99,20 +104,14 @@ test "word that a link was copied neither hides the next piece nor takes its tou
 
 // Where the page scrolls, this looks from both of its ends.
 fn expect_game_clear_at(tab: BrowserTab, sizes: [(Int, Int)]) {
-  for (width, height) in sizes {
-    tab.resize(width, height)
+  for size in sizes {
+    window = resize_to(tab, size)
     for distance in [2000.0, -2000.0] {
-      tab.scroll_by(
-        css(if tab.count(css("dialog")) > 0 { "dialog" } else { "main" }),
-        0.0,
-        distance,
-      )
+      tab.scroll_by(css(front_of(tab)), 0.0, distance)
       expect_game_clear(tab)
     }
 
-    window = BoundingBox { x: 0.0, y: 0.0, width: F64(width), height: F64(height) }
-    expect holds(window, tab.bounding_box(css(".toast")))
-    expect not tab.overflows_horizontally(css(".toast"))
+    expect holds(window, box_of(tab, ".toast")) and not tab.overflows_horizontally(css(".toast"))
   }
 }
 

@@ -1,7 +1,8 @@
 // Presses that fall just below a sun or a moon.
 import test_tabs { BrowserTab, css }
 import ../luck { Luck }
-import ./support/helpers { middle, notes_of, press_keys, voices }
+import ./support/boxes { box_of, middle }
+import ./support/helpers { notes_of, press_keys, voices }
 import ./support/setups { wishing, wishing_luck }
 
 with test_tabs, Luck = wishing_luck
@@ -18,9 +19,9 @@ test "a tap just below a sun takes its step, and one further down is still the h
   press_keys(tab, "qa")
   tab.resize(width, height)
   expect notes_of(tab, voices) == [74, 65, 60]
-  (x, y) = middle(tab.bounding_box(css(".sign.by-clarinet[data-note='72'] .disc")))
-  (_, rail) = middle(tab.bounding_box(css(".by-horn .sounding circle")))
-  (over_71, _) = middle(tab.bounding_box(css(".peg:nth-of-type(24)")))
+  (x, y) = middle(box_of(tab, ".sign.by-clarinet[data-note='72'] .disc"))
+  (_, rail) = middle(box_of(tab, ".by-horn .sounding circle"))
+  (over_71, _) = middle(box_of(tab, ".peg:nth-of-type(24)"))
   (at, notes) = each(
     ((x, y + 7.0), [72, 65, 60]),
     ((x, y + 15.0), [72, 65, 60]),

@@ -1,34 +1,26 @@
 // All of a playback has to be in view at once.
-import test_tabs { BoundingBox, BrowserTab, becomes_true, css, wait }
+import test_tabs { BrowserTab, becomes_true, css, wait }
 import ../luck { Luck }
-import ./support/helpers { four_sizes, holds, tap_rails }
+import ./support/boxes { box_of, boxes_of, expect_in_view, four_sizes, holds, resize_to }
+import ./support/helpers { tap_rails }
 import ./support/setups { long_name_luck, longest_names, ready_for_long_names, start }
 
 with test_tabs
 
-const parts =
+const playback_parts =
   ".review > *, .total > *, .chord-name > *, .masthead button, .stage, #chords, .controls button"
-
-fn expect_in_view(tab: BrowserTab, width: Int, height: Int) {
-  window = BoundingBox { x: 0.0, y: 0.0, width: F64(width), height: F64(height) }
-  boxes = tab.bounding_boxes(css(parts))
-  for i, box in boxes {
-    expect holds(window, box) and not boxes[..i].any(other => other.overlaps(box))
-  }
-}
 
 test "when Zoomies ends, its result is in view with all else, and stays so while the duet plays" {
   set_time_limit(120s)
-  (width, height) = four_sizes[each(0..4)]
   tab = start("Zoomies", frame_rate: 5, has_touch: true)
-  tab.resize(width, height)
+  window = resize_to(tab, four_sizes[each(0..4)])
   wait(80s)
   expect becomes_true(3s, () => tab.count(css("#chords")) == 1)
   expect tab.texts(css(".review h2, .total > *")).size == 4 and tab.is_visible(css(".stars"))
   expect tab.count(css(".controls button")) == 4
   for _ in 0..8 {
     expect tab.is_visible("Pause")
-    expect_in_view(tab, width, height)
+    expect_in_view(window, boxes_of(tab, playback_parts))
     wait(3s)
   }
 }
@@ -37,28 +29,27 @@ test "a friend's link and the last duet open with their greeting and all else in
   set_time_limit(120s)
   tab = start("Lullaby", frame_rate: 5, has_touch: true)
   tab.store(:local, "last_duet", `{"letters":"2tm__2tmi_2umi_"}`)
-  for (width, height) in four_sizes {
-    tab.resize(width, height)
+  for size in four_sizes {
+    window = resize_to(tab, size)
     tab.visit("/#duet=2tm__2tmi_2umi_")
     expect tab.is_visible("A duet for you")
-    expect_in_view(tab, width, height)
+    expect_in_view(window, boxes_of(tab, playback_parts))
     tab.visit("/#")
     tab.press_in("Hear your last duet", "enter")
     expect tab.is_visible("Your last duet")
-    expect_in_view(tab, width, height)
+    expect_in_view(window, boxes_of(tab, playback_parts))
   }
 }
 
 // If all of the page is in the window, nothing can scroll any of it away.
-fn expect_page_fits(tab: BrowserTab) {
-  for (width, height) in four_sizes {
-    tab.resize(width, height)
-    window = BoundingBox { x: 0.0, y: 0.0, width: F64(width), height: F64(height) }
-    expect holds(window, tab.bounding_box(css("main")))
-    expect_in_view(tab, width, height)
-    cards = tab.bounding_boxes(css("#chords button"))
+fn expect_playback_fits(tab: BrowserTab) {
+  for size in four_sizes {
+    window = resize_to(tab, size)
+    expect holds(window, box_of(tab, "main"))
+    expect_in_view(window, boxes_of(tab, playback_parts))
+    cards = boxes_of(tab, "#chords button")
     for words in ["#chords strong", "#chords .notes"] {
-      for i, box in tab.bounding_boxes(css(words)) { expect holds(cards[i], box) }
+      for i, box in boxes_of(tab, words) { expect holds(cards[i], box) }
     }
   }
 }
@@ -70,13 +61,13 @@ test "no playback is larger than the window, whatever it has to say" with Luck =
   for name in longest_names { tap_rails(tab, name.notes) }
   wait(72s)
   expect tab.has_text(css(".notices"), "couldn't be saved") and tab.is_visible(css(".total"))
-  expect_page_fits(tab)
+  expect_playback_fits(tab)
   tab.click("Dismiss")
-  expect_page_fits(tab)
+  expect_playback_fits(tab)
   for name in longest_names {
     tab.click(css("#chords strong", text: name.symbol))
     expect tab.texts(css(".chord-name strong")) == [name.symbol]
-    expect_page_fits(tab)
+    expect_playback_fits(tab)
   }
 
   // After a very long name come all twelve semitones, whose symbols have nowhere to break.
@@ -84,5 +75,5 @@ test "no playback is larger than the window, whatever it has to say" with Luck =
   semitones = List.filled_by(12, i => "_{keys[i + 1..i + 2]}_{keys[i..i + 1]}_")
   tab.visit("/#duet=utksv{semitones.join("")}")
   expect tab.is_visible("A duet for you")
-  expect_page_fits(tab)
+  expect_playback_fits(tab)
 }

@@ -1,5 +1,5 @@
 import test_tabs { BrowserTab, css, open_tab, wait }
-import ./support/helpers { screens }
+import ./support/boxes { box_of, boxes_of, expect_apart, expect_between_sides, resize_to, screens }
 import ./support/setups { start }
 
 with test_tabs
@@ -8,19 +8,15 @@ test "on a phone that's on its side, the chord's name is above the stage" {
   tab = start("Zoomies")
   tab.resize(667, 375)
   tab.press("s")
-  expect not tab.bounding_box(css(".chord-name")).overlaps(tab.bounding_box(css(".stage")))
+  expect not box_of(tab, ".chord-name").overlaps(box_of(tab, ".stage"))
 }
 
-fn expect_readable_on_every_screen(tab: BrowserTab) {
-  for (width, height) in screens {
-    tab.resize(width, height)
-    boxes = tab.bounding_boxes(
-      css(".masthead, div.trail, .chord-name > *, .purrs, .review, .total, .stage")
-    )
-    for i, box in boxes {
-      expect box.x >= 0.0 and box.x + box.width <= F64(width)
-      expect not boxes[..i].any(other => other.overlaps(box))
-    }
+fn expect_readouts_clear(tab: BrowserTab) {
+  for size in screens {
+    window = resize_to(tab, size)
+    boxes = boxes_of(tab, ".masthead, div.trail, .chord-name > *, .purrs, .review, .total, .stage")
+    expect_between_sides(window, boxes)
+    expect_apart(boxes)
   }
 }
 
@@ -29,16 +25,16 @@ test "nothing above the stage overlaps or is cut off, through a whole piece and 
   tab = start("Zoomies", frame_rate: 4)
   for key in "sqcdwxfe".chars {
     tab.press("{key}")
-    expect_readable_on_every_screen(tab)
+    expect_readouts_clear(tab)
     wait(11s)
   }
 
   expect tab.count(css(".review")) == 1
-  expect_readable_on_every_screen(tab)
+  expect_readouts_clear(tab)
 }
 
 test "a chord with a very long name fits too" {
   tab = open_tab("/#duet=utksv")
   expect tab.texts(css(".chord-name span"))[0].char_count() >= 60
-  expect_readable_on_every_screen(tab)
+  expect_readouts_clear(tab)
 }

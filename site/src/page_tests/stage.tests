@@ -4,7 +4,8 @@ import ../game { Entry }
 import ../link
 import ../pitch { Note }
 import ../players { Sounding }
-import ./support/helpers { holds, note_at, press_keys, press_rail, screens, voices, ways_out }
+import ./support/boxes { box_of, boxes_of, holds, middle, screens }
+import ./support/helpers { note_at, press_keys, press_rail, voices, ways_out }
 import ./support/setups { start, start_in_debt }
 
 with test_tabs
@@ -13,23 +14,20 @@ fn open_duet(chords: [Sounding]) -> BrowserTab {
   open_tab("/#duet={link.write(chords.map(sounding => Entry { sounding }))}")
 }
 
-fn middle(tab: BrowserTab, selector: Str) -> F64 {
-  box = tab.bounding_box(css(selector))
-  box.x + box.width / 2.0
-}
+fn middle_x(tab: BrowserTab, selector: Str) -> F64 { middle(box_of(tab, selector)).0 }
 
 fn is_near(a: F64, b: F64) -> Bool { (a - b).abs() < 6.0 }
 
 fn is_over_key(tab: BrowserTab, selector: Str, note: Int) -> Bool {
-  is_near(middle(tab, selector), middle(tab, ".peg:nth-of-type({note - 47})"))
+  is_near(middle_x(tab, selector), middle_x(tab, ".peg:nth-of-type({note - 47})"))
 }
 
 test "the paw print is on the key that the kitten will land on" {
   tab = start("Lullaby")
   wait(1s)
   key = ".key[data-note='{note_at(tab, ".target")}'] rect"
-  expect is_near(middle(tab, ".target rect"), middle(tab, key))
-  expect is_near(middle(tab, ".target g"), middle(tab, key))
+  expect is_near(middle_x(tab, ".target rect"), middle_x(tab, key))
+  expect is_near(middle_x(tab, ".target g"), middle_x(tab, key))
 }
 
 test "pins, strings and green spots stand over their keys" {
@@ -52,18 +50,18 @@ test "a clash's thread runs between the two notes" {
 
   // The clarinet is now on C sharp, 6 semitones above the horn and 13 above the cello.
   expect tab.texts(css(".snag")) == ["6", "13"]
-  threads = tab.bounding_boxes(css(".snag polyline"))
+  threads = boxes_of(tab, ".snag polyline")
   for i, voice in ["horn", "cello"] {
-    expect is_near(threads[i].x, middle(tab, ".pin.by-{voice} .face"))
-    expect is_near(threads[i].x + threads[i].width, middle(tab, ".pin.by-clarinet .face"))
+    expect is_near(threads[i].x, middle_x(tab, ".pin.by-{voice} .face"))
+    expect is_near(threads[i].x + threads[i].width, middle_x(tab, ".pin.by-clarinet .face"))
   }
 }
 
 // A name is dark, so it has to lie wholly on a player's color, with nothing in front of either. The
 // boxes come in the order that they're drawn.
 fn expect_readable(tab: BrowserTab, notes: [Note]) {
-  drawn = tab.bounding_boxes(css(".stage :is(rect, text, .target g)"))
-  colored = tab.bounding_boxes(css(".stage [class*='by-']:not(.target) > rect"))
+  drawn = boxes_of(tab, ".stage :is(rect, text, .target g)")
+  colored = boxes_of(tab, ".stage [class*='by-']:not(.target) > rect")
   names = notes.flat_map(note => tab.bounding_boxes(css(".stage text", text: pitch.name(note))))
   for name in names {
     [.., behind, front] = drawn.filter(box => box.overlaps(name)) else panic("nothing is behind it")
@@ -107,12 +105,12 @@ test "a sounding key's name can be read while a kitten crouches for it, and so c
 fn expect_labels_readable(tab: BrowserTab) {
   for (across, down) in screens {
     tab.resize(across, down)
-    drawn = tab.bounding_boxes(css(".snag polyline, .plate, .timer text, .soured text, .forecast"))
-    plates = tab.bounding_boxes(css(".plate"))
-    for i, label in tab.bounding_boxes(css(".timer text, .soured text")) {
+    drawn = boxes_of(tab, ".snag polyline, .plate, .timer text, .soured text, .forecast")
+    plates = boxes_of(tab, ".plate")
+    for i, label in boxes_of(tab, ".timer text, .soured text") {
       [.., behind, front] = drawn.filter(box => box.overlaps(label)) else panic("it has no plate")
       expect front == label and behind == plates[i] and holds(behind, label)
-      expect holds(tab.bounding_box(css(".stage")), label)
+      expect holds(box_of(tab, ".stage"), label)
     }
   }
 }
@@ -124,8 +122,8 @@ test "a timer's digit and the word sour can be read, by a clash line, a forecast
   // The clarinet goes to the top of its rail, and all three voices owe.
   press_keys(tab, "crrrrs")
   expect tab.count(css(".timer")) == 3
-  line = tab.bounding_boxes(css(".snag polyline"))
-  expect line.any(box => box.overlaps(tab.bounding_box(css(".by-horn .timer text"))))
+  line = boxes_of(tab, ".snag polyline")
+  expect line.any(box => box.overlaps(box_of(tab, ".by-horn .timer text")))
   expect_labels_readable(tab)
 
   press_rail(tab, "clarinet", 66)

@@ -1,5 +1,6 @@
 // A screen can change under a hand that's already on its way down.
 import test_tabs { BoundingBox, BrowserTab, becomes_true, css, open_tab, role, wait }
+import ./support/boxes { middle }
 import ./support/helpers { notes_of, voices }
 import ./support/setups { start }
 
@@ -9,7 +10,8 @@ with test_tabs
 fn click_in(tab: BrowserTab, box: BoundingBox) {
   front = css(if tab.count(css("dialog")) > 0 { "dialog" } else { "html" })
   corner = tab.bounding_box(front)
-  tab.point_at(front, box.x + box.width / 2.0 - corner.x, box.y + box.height / 2.0 - corner.y)
+  (x, y) = middle(box)
+  tab.point_at(front, x - corner.x, y - corner.y)
   tab.pointer_down()
   tab.pointer_up()
 }

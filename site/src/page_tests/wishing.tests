@@ -1,8 +1,11 @@
 import test_tabs { BoundingBox, BrowserTab, css, open_tab, wait }
 import ../luck { Luck }
+import ./support/boxes {
+  box_of, boxes_of, expect_between_sides, expect_clear_of, holds, resize_to, screens,
+}
 import ./support/helpers {
-  debtors, go_by, holds, marks_in, name_on_stage, note_at, notes_of, press_keys, press_rail,
-  screens, signs_in, tap_rail, voices, ways_out,
+  debtors, go_by, marks_in, name_on_stage, note_at, notes_of, press_keys, press_rail, signs_in,
+  tap_rail, voices, ways_out,
 }
 import ./support/setups { Seeded, crowded, just_before_the_wish, start, wishing, wishing_luck }
 
@@ -24,19 +27,18 @@ test "a wish says whose it is and names its chords, until it's granted" {
 fn buttons_on_every_screen(tab: BrowserTab) -> List<BoundingBox> {
   screens.flat_map(((width, height)) => {
     tab.resize(width, height)
-    tab.bounding_boxes(css("button"))
+    boxes_of(tab, "button")
   })
 }
 
 fn expect_wish_readable(tab: BrowserTab) {
-  for (width, height) in screens {
-    tab.resize(width, height)
-    card = tab.bounding_box(css(".wish"))
-    expect holds(BoundingBox { x: 0.0, y: 0.0, width: F64(width), height: F64(height) }, card)
-    expect tab.bounding_boxes(css(".wish :is(em, strong, svg)"))
+  for size in screens {
+    window = resize_to(tab, size)
+    card = box_of(tab, ".wish")
+    expect holds(window, card)
+    expect boxes_of(tab, ".wish :is(em, strong, svg)")
       .all(words => holds(card, words) and words.height >= 11.0)
-    expect not tab.bounding_boxes(css(".pin, .stop, .rail text, .key, button"))
-      .any(box => box.overlaps(card))
+    expect_clear_of(card, boxes_of(tab, ".pin, .stop, .rail text, .key, button"))
   }
 }
 
@@ -89,7 +91,7 @@ test "the suns and moons show on the rails and the arrows, and follow the voices
   expect signs_in(tab).is_empty() and tab.is_visible("140 purrs")
 }
 
-fn middle_of(box: BoundingBox) -> BoundingBox {
+fn central_half(box: BoundingBox) -> BoundingBox {
   BoundingBox {
     x: box.x + box.width / 4.0,
     y: box.y + box.height / 4.0,
@@ -103,11 +105,11 @@ test "a sun, a moon and a green spot on one step can all be seen, on any screen"
   tab = crowded()
   for (width, height) in screens {
     tab.resize(width, height)
-    signs = tab.bounding_boxes(css(".disc"))
-    others = tab.bounding_boxes(css(".way-out, .pin .face, .timer text"))
+    signs = boxes_of(tab, ".disc")
+    others = boxes_of(tab, ".way-out, .pin .face, .timer text")
     for i, sign in signs {
       expect sign.width >= 9.5
-      expect not (signs[..i] + others).any(other => other.overlaps(middle_of(sign)))
+      expect_clear_of(central_half(sign), signs[..i] + others)
     }
   }
 }
@@ -166,10 +168,9 @@ test "an arrow's forecast stays on the screen" {
   tab.focus("Mute")
   for _ in 0..12 {
     tab.press("tab")
-    for (width, height) in [(360, 720), (568, 320), (1280, 800)] {
-      tab.resize(width, height)
-      box = tab.bounding_box(css(".outlook"))
-      expect box.x >= 0.0 and box.x + box.width <= F64(width)
+    for size in [(360, 720), (568, 320), (1280, 800)] {
+      window = resize_to(tab, size)
+      expect_between_sides(window, [box_of(tab, ".outlook")])
     }
   }
 }

@@ -1,5 +1,5 @@
 // Reads and works the page as a player would.
-import test_tabs { BoundingBox, BrowserTab, css, wait }
+import test_tabs { BrowserTab, css, wait }
 import ../../chord
 import ../../name_reader { range, read_symbol, read_words }
 import ../../pitch { Note }
@@ -8,24 +8,6 @@ import ../../pitch { Note }
 pub fn go_by(tab: BrowserTab, button: Str) {
   tab.click(button)
   wait(333ms)
-}
-
-pub const screens: List<(Int, Int)> = [
-  (360, 720), (390, 800), (568, 320), (667, 375), (768, 1024), (960, 800), (1280, 600), (1280, 800),
-]
-
-// At these, nothing has to be scrolled to.
-pub const four_sizes: List<(Int, Int)> = [(1280, 800), (390, 800), (667, 375), (844, 390)]
-
-pub fn holds(outer: BoundingBox, inner: BoundingBox) -> Bool {
-  outer.x <= inner.x
-    and inner.x + inner.width <= outer.x + outer.width
-    and outer.y <= inner.y
-    and inner.y + inner.height <= outer.y + outer.height
-}
-
-pub fn middle(box: BoundingBox) -> (F64, F64) {
-  (box.x + box.width / 2.0, box.y + box.height / 2.0)
 }
 
 pub fn note_at(tab: BrowserTab, selector: Str) -> Int {
