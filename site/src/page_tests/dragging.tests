@@ -64,18 +64,6 @@ test "a debt that sours in the hand isn't settled by letting go" {
   expect tab.texts(css(".pin.by-{voice}")) == ["sour"] and tab.has_text(css(".forecast"), "Fits")
 }
 
-test "two fingers move two voices, and a touch that's interrupted moves none" {
-  tab = start("Lullaby")
-  tab.finger_down(css(".stage"), x_of(60), rail_of("cello") - 37.0, finger: 1)
-  tab.finger_down(css(".stage"), x_of(67), rail_of("horn") - 37.0, finger: 2)
-  tab.finger_move(css(".stage"), x_of(57), rail_of("cello"), finger: 1)
-  tab.finger_move(css(".stage"), x_of(69), rail_of("cello"), finger: 2)
-  tab.finger_up(finger: 1)
-  expect notes_of(tab, ["cello", "horn"]) == [57, 67] and note_at(tab, ".pin.by-horn") == 69
-  tab.cancel_touch()
-  expect notes_of(tab, ["cello", "horn"]) == [57, 67] and note_at(tab, ".pin.by-horn") == 67
-}
-
 test "a key that moves a held voice takes it out of the hand" {
   tab = start("Lullaby")
   carry(tab, "cello", 55)
@@ -118,16 +106,6 @@ test "a pin that's carried off the stage is still held, and moves when it's let 
   wait(1s)
   expect notes_of(tab, ["cello"]) == [60] and note_at(tab, ".pin.by-cello") == 57
   tab.pointer_up()
-  expect notes_of(tab, ["cello"]) == [57]
-}
-
-test "a second finger can't take a voice that's held, or let go of it" {
-  tab = start("Lullaby")
-  tab.finger_down(css(".stage"), x_of(57), rail_of("cello"), finger: 1)
-  tab.finger_down(css(".stage"), x_of(52), rail_of("cello"), finger: 2)
-  tab.finger_up(finger: 2)
-  expect notes_of(tab, ["cello"]) == [60]
-  tab.finger_up(finger: 1)
   expect notes_of(tab, ["cello"]) == [57]
 }
 

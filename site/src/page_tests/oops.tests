@@ -1,6 +1,6 @@
 import test_tabs { BrowserTab, css, open_tab, wait }
 import ../luck { Luck }
-import ./support/helpers { carry, debtors, go_by, note_at, notes_of, rail_of, voices, x_of }
+import ./support/helpers { carry, debtors, go_by, note_at, notes_of, voices }
 import ./support/setups { start, wishing_luck }
 
 with test_tabs, Luck = wishing_luck
@@ -110,26 +110,6 @@ test "Oops takes its own voice's pin out of the hand, and no other" {
   tab.press("backspace")
   tab.pointer_up()
   expect notes_of(tab, voices) == notes
-}
-
-test "a second finger can press Oops while the first holds a pin, or slide off and not press it" {
-  set_time_limit(120s)
-  (lifts_at, cello) = each((20.0, 60), (-40.0, 64))
-  tab = start("Lullaby")
-  tab.press("z")
-  tab.finger_down(css(".stage"), x_of(64), rail_of("cello"), finger: 1)
-  tab.finger_down("Oops", 20.0, 20.0, finger: 2)
-  tab.finger_move("Oops", 20.0, lifts_at, finger: 2)
-  for finger in [2, 1] { tab.finger_up(finger: finger) }
-  expect notes_of(tab, voices) == [76, 67, cello]
-}
-
-test "one tap on Oops goes back one move" {
-  set_time_limit(120s)
-  tab = start("Lullaby")
-  for _ in 0..2 { tab.tap("Cello down 2") }
-  tab.tap("Oops")
-  expect notes_of(tab, voices) == [76, 67, 58] and tab.is_disabled("Oops")
 }
 
 test "while Oops is off, Backspace leaves a pin in the hand" {

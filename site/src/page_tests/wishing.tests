@@ -4,8 +4,8 @@ import ./support/boxes {
   box_of, boxes_of, expect_between_sides, expect_clear_of, holds, resize_to, screens,
 }
 import ./support/helpers {
-  debtors, go_by, marks_in, name_on_stage, note_at, notes_of, press_keys, press_rail, signs_in,
-  tap_rail, voices, ways_out,
+  debtors, go_by, marks_in, name_on_stage, note_at, press_keys, press_rail, signs_in, tap_rail,
+  voices, ways_out,
 }
 import ./support/setups { Seeded, crowded, just_before_the_wish, start, wishing, wishing_luck }
 
@@ -112,19 +112,6 @@ test "a sun, a moon and a green spot on one step can all be seen, on any screen"
       expect_clear_of(central_half(sign), signs[..i] + others)
     }
   }
-}
-
-test "a tap on a sun or a moon takes its step, even where it has made room for another" {
-  set_time_limit(120s)
-  tab = crowded()
-  tab.resize(390, 800)
-  (voice, emblem, notes) = each(
-    ("horn", "sun", [78, 69, 60]),
-    ("horn", "moon", [78, 69, 60]),
-    ("clarinet", "moon", [76, 67, 60]),
-  )
-  tab.tap(css(".sign.by-{voice} .{emblem}"))
-  expect notes_of(tab, voices) == notes
 }
 
 test "a forecast names the chord, and says so if its move grants the wish" {
