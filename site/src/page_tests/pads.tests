@@ -91,13 +91,6 @@ test "at any width, the help shows the keys of each voice in the order of its ar
     == ["ClarinetQWER", "HornASDF", "CelloZXCV"]
 }
 
-test "with only a keyboard, you can see that a step would clash before you take it" {
-  tab = start("Lullaby")
-  tab.focus("Cello down 1")
-  tab.press("tab")
-  expect tab.has_text(css(".pads"), "C♯ · Clashes")
-}
-
 test "each arrow that Tab reaches shows where it leads and whether that clashes, and no other does" {
   (tab, debtor) = start_in_debt()
   tab.focus("Mute")

@@ -1,15 +1,10 @@
 import test_tabs { BrowserTab, css, open_tab, wait }
-import ./support/boxes { box_of, boxes_of, expect_apart, expect_between_sides, resize_to, screens }
+import ./support/boxes {
+  box_of, boxes_of, expect_apart, expect_between_sides, expect_clear_of, resize_to, screens,
+}
 import ./support/setups { start }
 
 with test_tabs
-
-test "on a phone that's on its side, the chord's name is above the stage" {
-  tab = start("Zoomies")
-  tab.resize(667, 375)
-  tab.press("s")
-  expect not box_of(tab, ".chord-name").overlaps(box_of(tab, ".stage"))
-}
 
 fn expect_readouts_clear(tab: BrowserTab) {
   for size in screens {
@@ -17,6 +12,7 @@ fn expect_readouts_clear(tab: BrowserTab) {
     boxes = boxes_of(tab, ".masthead, div.trail, .chord-name > *, .purrs, .review, .total, .stage")
     expect_between_sides(window, boxes)
     expect_apart(boxes)
+    expect_clear_of(box_of(tab, ".chord-name"), boxes_of(tab, ".stage"))
   }
 }
 
