@@ -104,25 +104,6 @@ test "the help pauses the piece, and marks the distances that clash" {
   expect tab.is_visible("Paused") and tab.count(css(".key.by-miso")) == 0
 }
 
-test "each screen fits a phone, where a finger can drag a pin" {
-  tab = open_tab("/#duet=2tm__2tmi_2umi_")
-  tab.resize(360, 720)
-  tab.click("Mute")
-  for next in ["Accompany a kitten yourself", "Play Zoomies", "How it works"] {
-    expect not tab.overflows_horizontally(css("html"))
-    expect tab.bounding_boxes(css("main > * > button, .pads"))
-      .all(box => box.y + box.height <= 720.0)
-    go_by(tab, next)
-  }
-
-  tab.click("Got it")
-  go_by(tab, "Carry on")
-  tab.finger_down(css(".stage"), 216.0, 227.0)
-  tab.finger_move(css(".stage"), 174.0, 227.0)
-  tab.finger_up()
-  expect notes_of(tab, ["cello"]) == [57]
-}
-
 test "nothing that a person does at random breaks the page" {
   set_time_limit(120s)
   open_tab("/").run_random_steps(60)

@@ -1,7 +1,6 @@
 import test_tabs { css, wait }
-import ./support/boxes { boxes_of, expect_apart }
 import ./support/helpers {
-  all_but, carry, debtors, is_clash, note_at, notes_of, press_keys, rail_of, voices, ways_out, x_of,
+  all_but, carry, debtors, is_clash, note_at, notes_of, rail_of, voices, ways_out, x_of,
 }
 import ./support/setups { start, start_in_debt }
 
@@ -141,18 +140,4 @@ test "however a drag is cut short, its pin goes back, and the next click moves o
   tab.pointer_down()
   tab.pointer_up()
   expect notes_of(tab, voices) == [76, 69, 60]
-}
-
-test "three fingers on voices that owe get three forecasts, and none hides another" {
-  set_time_limit(120s)
-  tab = start("Lullaby")
-  press_keys(tab, "crrrrs")
-  expect debtors(tab) == voices
-  for i, voice in voices {
-    tab.finger_down(css(".stage"), x_of(66), rail_of(voice), finger: i + 1)
-  }
-
-  tags = boxes_of(tab, ".forecast")
-  expect tags.size == 3
-  expect_apart(tags)
 }

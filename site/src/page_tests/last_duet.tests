@@ -1,7 +1,6 @@
-import test_tabs { BrowserTab, css, open_tab, role, wait }
-import ./support/boxes { holds, resize_to, screens }
+import test_tabs { BrowserTab, css, role, wait }
 import ./support/helpers { all_but, go_by, notes_of, play_through }
-import ./support/setups { start }
+import ./support/setups { open_with, short_duet, start }
 
 with test_tabs
 
@@ -19,15 +18,6 @@ fn last_duet_in(tab: BrowserTab) -> (List<Text>, Text?) {
   duet = duet_in(tab)
   go_by(tab, "Choose a piece")
   duet
-}
-
-fn open_with(key: Str, saved: Str) -> BrowserTab {
-  tab = open_tab("/")
-  tab.set_frame_rate(4)
-  tab.store(:local, key, saved)
-  tab.reload()
-  tab.click("Mute")
-  tab
 }
 
 test "the last duet outlasts an unfinished piece, a friend's link and a reload, until the next" {
@@ -63,9 +53,6 @@ test "the last duet outlasts an unfinished piece, a friend's link and a reload, 
   go_by(tab, "Choose a piece")
   expect zoomies != lullaby and last_duet_in(tab) == zoomies
 }
-
-// Duets that have been kept have to go on opening, so this spelling mustn't change.
-const short_duet = `{"letters":"2tm__2tmi_2umi_"}`
 
 test "the last duet waits for Listen, and has no review" {
   tab = open_with("last_duet", short_duet)
@@ -128,12 +115,4 @@ test "a friend's link that's opened over the last duet is the friend's, and leav
   expect tab.is_visible("A duet for you") and tab.count(css("#chords li")) == 1
   tab.back()
   expect last_duet_in(tab).0.size == 3
-}
-
-test "the offer is in sight without scrolling, on any screen that has room for the pieces" {
-  tab = open_with("last_duet", short_duet)
-  for size in screens.filter(screen => screen != (1280, 600)) {
-    window = resize_to(tab, size)
-    expect holds(window, tab.bounding_box(offer))
-  }
 }

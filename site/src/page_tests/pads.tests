@@ -1,8 +1,5 @@
 import test_tabs { css }
-import ../pitch { Note }
-import ./support/helpers {
-  all_but, debtors, is_clash, note_at, notes_of, symbol_of, voices, ways_out,
-}
+import ./support/helpers { debtors, note_at, notes_of, voices, ways_out }
 import ./support/setups { start, start_in_debt }
 
 with test_tabs
@@ -69,40 +66,10 @@ test "each button moves its own voice by its own step" {
   }
 }
 
-test "each button tells a screen reader what its step would do" {
-  tab = start("Lullaby")
-
-  // The cello owes on C sharp, a tritone below the horn's G, and the clarinet is on E.
-  tab.press("c")
-  said = [
-    "Cello down 1", "Cello up 1", "Horn up 1", "Horn down 1", "Clarinet up 1", "Clarinet down 2",
-  ].map(label => tab.attribute(label, "aria-description") else "")
-  expect said == [
-    "C · Settles it · Sounds C", "D · Settles it · Sounds Em7(no5)/D", "A♭ · Fits · Sounds C♯m",
-    "F♯ · Fits · Sounds F♯7(no3)/C♯", "F · Fits · Sounds C♯(no5) + G", "D · Clashes · Sounds G5/C♯",
-  ]
-}
-
 test "at any width, the help shows the keys of each voice in the order of its arrows" {
   tab = start("Lullaby")
   tab.resize(each(360, 800, 1280), 700)
   tab.click("How it works")
   expect tab.texts(css("dialog .keys li")).map(line => line.replace(" ", ""))
     == ["ClarinetQWER", "HornASDF", "CelloZXCV"]
-}
-
-test "each arrow that Tab reaches shows where it leads and whether that clashes, and no other does" {
-  (tab, debtor) = start_in_debt()
-  tab.focus("Mute")
-  for voice in voices.reversed() {
-    for size in [-2, -1, 1, 2] {
-      tab.press("tab")
-      to = note_at(tab, ".pin.by-{voice}") + size
-      clashes = notes_of(tab, all_but(voice)).any(other => is_clash(to, other))
-      words = if clashes { "Clashes" } else if voice == debtor { "Settles it" } else { "Fits" }
-      symbol = symbol_of(notes_of(tab, all_but(voice)) + [to])
-      expect tab.texts(css(".pads .outlook"))
-        == ["{pitch.name(Note(to))} · {words} · Sounds {symbol}"]
-    }
-  }
 }

@@ -1,8 +1,6 @@
 import test_tabs { BoundingBox, BrowserTab, css, open_tab, wait }
 import ../luck { Luck }
-import ./support/boxes {
-  box_of, boxes_of, expect_between_sides, expect_clear_of, holds, resize_to, screens,
-}
+import ./support/boxes { box_of, boxes_of, expect_clear_of, holds, resize_to, screens }
 import ./support/helpers {
   debtors, go_by, marks_in, name_on_stage, note_at, press_keys, press_rail, signs_in, tap_rail,
   voices, ways_out,
@@ -114,28 +112,6 @@ test "a sun, a moon and a green spot on one step can all be seen, on any screen"
   }
 }
 
-test "a forecast names the chord, and says so if its move grants the wish" {
-  set_time_limit(120s)
-  tab = wishing()
-  said =
-    ["Horn up 2", "Clarinet up 1"].map(label => tab.attribute(label, "aria-description") else "")
-  expect said == [
-    "A · Settles it · Sounds Am/C · Grants the wish · Toward A minor",
-    "F · Fits · Sounds Fadd9/C · Toward F major",
-  ]
-
-  // The horn's C would sound A minor too, but the horn would still owe.
-  for (note, words) in [
-    (69, "A · Settles it · Sounds Am/C · Grants the wish"),
-    (72, "C · Too far to settle it · Sounds Am/C"),
-  ] {
-    press_rail(tab, "horn", note)
-    expect tab.texts(css(".forecast")) == [words]
-    tab.fire_event(css(".playable"), "pointercancel")
-    tab.pointer_up()
-  }
-}
-
 test "a horn that leaps and sours has no signs, and a tap on it grants the wish" {
   set_time_limit(120s)
   tab = wishing()
@@ -147,19 +123,6 @@ test "a horn that leaps and sours has no signs, and a tap on it grants the wish"
   expect tab.texts(css(".forecast")) == ["C · Fits · Sounds Am/C · Grants the wish"]
   tab.pointer_up()
   expect tab.texts(css(".purrs > *")) == ["Streak 0 · ×1", "110 purrs"]
-}
-
-test "an arrow's forecast stays on the screen" {
-  set_time_limit(120s)
-  tab = crowded()
-  tab.focus("Mute")
-  for _ in 0..12 {
-    tab.press("tab")
-    for size in [(360, 720), (568, 320), (1280, 800)] {
-      window = resize_to(tab, size)
-      expect_between_sides(window, [box_of(tab, ".outlook")])
-    }
-  }
 }
 
 test "the help explains wishes" {

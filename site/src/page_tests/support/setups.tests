@@ -1,5 +1,5 @@
 // Brings a piece to the point where a page test begins.
-import test_tabs { BrowserTab, becomes_true, css, open_blank_tab, wait }
+import test_tabs { BrowserTab, becomes_true, css, open_blank_tab, open_tab, wait }
 import ../../luck { Luck }
 import ./helpers { debtors, note_at, signs_in, ways_out }
 
@@ -86,3 +86,16 @@ pub const longest_names: List<LongName> = [
     words: "B♭ major seventh with no fifth, over D, plus a stray C♯ and E♭",
   },
 ]
+
+// Opens the menu in a browser that has something `saved`.
+pub fn open_with(key: Str, saved: Str) -> BrowserTab {
+  tab = open_tab("/")
+  tab.set_frame_rate(4)
+  tab.store(:local, key, saved)
+  tab.reload()
+  tab.click("Mute")
+  tab
+}
+
+// Duets that have been kept have to go on opening, so this spelling mustn't change.
+pub const short_duet = `{"letters":"2tm__2tmi_2umi_"}`
