@@ -1,3 +1,4 @@
+// Moving a pin with the mouse.
 import test_tabs { css, wait }
 import ./support/helpers {
   all_but, carry, debtors, is_clash, note_at, notes_of, rail_of, voices, ways_out, x_of,

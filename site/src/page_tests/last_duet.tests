@@ -1,3 +1,4 @@
+// The duet that's kept in the browser.
 import test_tabs { BrowserTab, css, role, wait }
 import ./support/helpers { all_but, go_by, notes_of, play_through }
 import ./support/setups { open_with, short_duet, start }

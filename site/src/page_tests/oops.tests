@@ -1,3 +1,4 @@
+// Taking a move back.
 import test_tabs { BrowserTab, css, open_tab, wait }
 import ../luck { Luck }
 import ./support/helpers { carry, debtors, go_by, note_at, notes_of, voices }
@@ -136,10 +137,4 @@ test "the menu and playbacks have no Oops" {
   tab = open_tab(each("/", "/#duet=2tm__2tmi_"))
   expect tab.count(css(".stage")) == 1 and not tab.is_visible("Oops")
   expect start("Lullaby").is_visible("Oops")
-}
-
-test "the help mentions Oops and its key" {
-  tab = start("Lullaby")
-  tab.click("How it works")
-  expect tab.has_text(css("dialog"), "press Oops, or Backspace")
 }

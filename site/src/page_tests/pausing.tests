@@ -1,3 +1,4 @@
+// Each way of pausing, and what a pause leaves alone.
 import test_tabs { BrowserTab, css, wait }
 import ./support/helpers { debtors, notes_of, voices }
 import ./support/setups { start, start_in_debt }
@@ -89,4 +90,20 @@ test "a stalled page takes only a quarter of a second from a debt for each frame
   tab.set_frame_rate(1)
   wait(10s)
   expect tab.texts(css(".timer")) == ["4"]
+}
+
+test "nothing happens during a pause, and hiding the tab is one" {
+  tab = start("Lullaby")
+  wait(1s)
+  tab.click("Pause")
+  wait(10s)
+  tab.click("Carry on")
+  tab.hide()
+  wait(10s)
+  tab.show()
+  wait(10s)
+  expect tab.is_visible("Paused") and tab.count(css(".key.by-miso")) == 0
+  tab.press("escape")
+  wait(2s)
+  expect tab.count(css(".key.by-miso")) == 1
 }

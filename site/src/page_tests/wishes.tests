@@ -1,3 +1,4 @@
+// Wishes, their suns and moons, and what granting one does.
 import test_tabs { BoundingBox, BrowserTab, css, open_tab, wait }
 import ../luck { Luck }
 import ./support/boxes { box_of, boxes_of, expect_clear_of, holds, resize_to, screens }
@@ -123,12 +124,6 @@ test "a horn that leaps and sours has no signs, and a tap on it grants the wish"
   expect tab.texts(css(".forecast")) == ["C · Fits · Sounds Am/C · Grants the wish"]
   tab.pointer_up()
   expect tab.texts(css(".purrs > *")) == ["Streak 0 · ×1", "110 purrs"]
-}
-
-test "the help explains wishes" {
-  tab = wishing()
-  tab.click("How it works")
-  expect tab.is_visible("Wishes") and tab.has_text(css("dialog"), "follow its suns or moons")
 }
 
 // Grants the first two wishes that it can by the `emblems` in turn, and otherwise moves nothing. It

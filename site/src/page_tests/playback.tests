@@ -1,3 +1,4 @@
+// A duet as it plays back.
 import test_tabs { becomes_true, css, open_tab, role, wait }
 import ../pitch { Note }
 import ./support/helpers {

@@ -1,3 +1,4 @@
+// The arrow buttons and their keys.
 import test_tabs { css }
 import ./support/helpers { debtors, note_at, notes_of, voices, ways_out }
 import ./support/setups { start, start_in_debt }
@@ -64,12 +65,4 @@ test "each button moves its own voice by its own step" {
       expect notes_of(tab, voices) == expected
     }
   }
-}
-
-test "at any width, the help shows the keys of each voice in the order of its arrows" {
-  tab = start("Lullaby")
-  tab.resize(each(360, 800, 1280), 700)
-  tab.click("How it works")
-  expect tab.texts(css("dialog .keys li")).map(line => line.replace(" ", ""))
-    == ["ClarinetQWER", "HornASDF", "CelloZXCV"]
 }

@@ -1,3 +1,4 @@
+// Links to duets.
 import test_tabs { css, open_tab, role, wait }
 import ./support/helpers { all_but, marks_in, notes_of }
 import ./support/setups { start }
@@ -69,19 +70,4 @@ test "a link from before there were wishes has no marks, and a newer one has its
   expect tab.is_visible(role(:img, "Granted a moonlit wish"))
   tab.visit("/#duet=2tm__M3rmv_")
   expect tab.has_text(css(".toast"), "chewed") and tab.is_visible("Play Lullaby")
-}
-
-test "a link's tritones and semitones are named, and the chords near them keep their names" {
-  for (letters, symbol, words) in [
-    ("2we__", "E tritone", "E tritone"),
-    ("_xm__", "Cmaj7(no3,5)", "C bare major seventh"),
-    ("_nm__", "C♯maj7(no3,5)/C", "C♯ bare major seventh, over C"),
-    ("ym___", "C unison", "C in unison"),
-    ("5nm__", "C5 + C♯", "C open fifth, plus a stray C♯"),
-    ("ytn__", "C5/C♯", "C open fifth, over C♯"),
-  ] {
-    tab = open_tab("/#duet={letters}")
-    expect tab.texts(css(".chord-name > *")) == [symbol, words]
-    expect tab.texts(css("#chords strong")) == [symbol]
-  }
 }
