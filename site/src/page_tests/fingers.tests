@@ -36,8 +36,8 @@ test "two fingers move two voices, and a touch that's interrupted moves none" {
 
 test "a second finger can't take a voice that's held, or let go of it" {
   tab = start("Lullaby")
-  tab.finger_down(css(".stage"), x_of(57), rail_of("cello"), finger: 1)
-  tab.finger_down(css(".stage"), x_of(52), rail_of("cello"), finger: 2)
+  land_on_cello_rail(tab, 57, 1)
+  land_on_cello_rail(tab, 52, 2)
   tab.finger_up(finger: 2)
   expect notes_of(tab, ["cello"]) == [60]
   tab.finger_up(finger: 1)
@@ -134,6 +134,33 @@ test "a finger that slides off an arrow moves nothing" {
   expect notes_of(tab, voices) == [76, 67, 60]
 }
 
+test "after a tap the keyboard still presses an arrow, and two fingers on one press it twice" {
+  set_time_limit(120s)
+  tab = start("Lullaby", has_touch: true)
+  tab.tap("Horn up 2")
+  expect notes_of(tab, ["horn"]) == [69]
+  tab.focus("Horn down 2")
+  for (key, note) in [("space", 67), ("enter", 65)] {
+    tab.press(key)
+    expect notes_of(tab, ["horn"]) == [note]
+  }
+
+  for finger in [1, 2] { land(tab, "Horn up 2", finger) }
+  for finger in [1, 2] { tab.finger_up(finger: finger) }
+  expect notes_of(tab, ["horn"]) == [69]
+}
+
+test "a finger that lifts from an arrow during a pause moves nothing" {
+  set_time_limit(120s)
+  tab = start("Lullaby", has_touch: true)
+  land(tab, "Cello down 2", 1)
+  tab.press("escape")
+  tab.finger_up()
+  tab.tap("Carry on")
+  expect not tab.is_visible("Paused")
+  expect notes_of(tab, ["cello"]) == [60] and tab.is_disabled("Oops")
+}
+
 // Once a browser has taken a finger for a scroll, it tells the page of no others.
 test "a tap counts while another thumb is sliding about, wherever that began" {
   set_time_limit(120s)
@@ -157,7 +184,7 @@ test "a second finger can press Oops while the first holds a pin, or slide off a
   (lifts_at, cello) = each((20.0, 60), (-40.0, 64))
   tab = start("Lullaby")
   tab.press("z")
-  tab.finger_down(css(".stage"), x_of(64), rail_of("cello"), finger: 1)
+  land_on_cello_rail(tab, 64, 1)
   tab.finger_down("Oops", 20.0, 20.0, finger: 2)
   tab.finger_move("Oops", 20.0, lifts_at, finger: 2)
   for finger in [2, 1] { tab.finger_up(finger: finger) }

@@ -1,5 +1,5 @@
 // The forecasts of a pin that's held and of an arrow that the keyboard is on.
-import test_tabs { BoundingBox, BrowserTab, becomes_true, css }
+import test_tabs { BoundingBox, BrowserTab, becomes_true, css, wait }
 import ../luck { Luck }
 import ../pitch { Note }
 import ./support/boxes {
@@ -7,8 +7,8 @@ import ./support/boxes {
   resize_to,
 }
 import ./support/helpers {
-  all_but, debtors, is_clash, note_at, notes_of, press_keys, press_rail, rail_of, symbol_of,
-  tap_rails, voices, x_of,
+  all_but, carry, debtors, is_clash, note_at, notes_of, press_keys, press_rail, rail_of, symbol_of,
+  tap_rail, tap_rails, voices, x_of,
 }
 import ./support/setups {
   crowded, long_name_luck, ready_for_long_names, start, start_in_debt, wishing, wishing_luck,
@@ -69,6 +69,19 @@ test "a forecast names the chord, and says so if its move grants the wish"
     tab.fire_event(css(".playable"), "pointercancel")
     tab.pointer_up()
   }
+}
+
+test "a pin that's held where it is says that its voice still owes, and letting go settles nothing" {
+  set_time_limit(120s)
+  tab = start("Lullaby")
+  tap_rail(tab, "cello", 66)
+  tab.click("Oops")
+  carry(tab, "cello", 60)
+  expect tab.texts(css(".forecast")) == ["C · Still owes · Sounds C"]
+  tab.pointer_up()
+  expect notes_of(tab, ["cello"]) == [60] and tab.texts(css(".pin.by-cello .timer")) == ["6"]
+  wait(1500ms)
+  expect tab.texts(css(".pin.by-cello .timer")) == ["5"]
 }
 
 // Where they go. Each has to be readable, and hide nothing.

@@ -78,6 +78,15 @@ test "each card plays from its own chord, and is marked if that clashes" {
   }
 }
 
+test "a silence has a card and a name, and leaves the pins where they were" {
+  tab = open_tab("/#duet=2tm_______2tm__")
+  tab.click("Mute")
+  expect tab.texts(css("#chords strong")) == ["C", "Silence", "C"]
+  tab.click(css("#chords li:nth-child(2) button"))
+  expect tab.texts(css(".chord-name > *")) == ["Silence"]
+  expect voices.map(voice => note_at(tab, ".pin.silent.by-{voice}")) == [76, 67, 60]
+}
+
 test "hiding the tab stops a playback where it is" {
   tab = open_tab(duet)
   tab.click("Mute")

@@ -16,6 +16,19 @@ test "settling a debt earns ten purrs for each different note, and a green paw p
   expect tab.count(css("[data-verdict=ahead]")) == 11
 }
 
+test "the review's words go by the steps that were saved" {
+  set_time_limit(120s)
+  (saved, words) = each(
+    (0, "Clearly a cat on a piano."),
+    (7, "Daringly modern."),
+    (9, "The critics are purring."),
+    (12, "A born composer!"),
+  )
+  tab = start("Lullaby")
+  _ = play_through(tab, saved)
+  expect tab.is_visible("{saved} of 12 steps saved") and tab.texts(css(".review p")) == [words]
+}
+
 test "a piece's best is kept, and a worse or abandoned performance doesn't replace it" {
   set_time_limit(120s)
   tab = start("Lullaby")

@@ -3,8 +3,8 @@ import test_tabs { BoundingBox, BrowserTab, css, open_tab, wait }
 import ../luck { Luck }
 import ./support/boxes { box_of, boxes_of, expect_clear_of, holds, resize_to, screens }
 import ./support/helpers {
-  debtors, go_by, marks_in, name_on_stage, note_at, press_keys, press_rail, signs_in, tap_rail,
-  voices, ways_out,
+  debtors, follow_signs, go_by, landings_in, marks_in, name_on_stage, note_at, press_keys,
+  press_rail, signs_in, tap_rail, ways_out,
 }
 import ./support/setups { Seeded, crowded, just_before_the_wish, start, wishing, wishing_luck }
 
@@ -131,17 +131,10 @@ test "a horn that leaps and sours has no signs, and a tap on it grants the wish"
 fn play_for(tab: BrowserTab, emblems: [Text]) -> (Int, List<Text>) {
   var wishful_landings = Set<Int>(), granted = List<Text>()
   while tab.count(css("#chords")) == 0 {
-    if tab.count(css(".wish")) > 0 {
-      wishful_landings.add(tab.count(css("[data-verdict]:not([data-verdict=ahead])")))
-    }
+    if tab.count(css(".wish")) > 0 { wishful_landings.add(landings_in(tab)) }
 
     if emblems.get(granted.size) is some(emblem) and tab.count(css(".wish .{emblem}")) > 0 {
-      while tab.count(css(".wish")) > 0 {
-        voice = voices.first_where(it => tab.count(css(".pads .by-{it} .{emblem}")) > 0)
-        button = "button:has(.{emblem})"
-        tab.click(css(".by-{voice else panic("there's no way")} {button}:not({button} ~ *)"))
-      }
-
+      follow_signs(tab, emblem)
       granted.push(name_on_stage(tab))
     }
 

@@ -126,22 +126,36 @@ pub fn is_named_truly(tab: BrowserTab) -> Bool {
   read_symbol(name[0]) == played and read_words(name[1]) == played
 }
 
-// Plays until the piece ends, and settles the debts of the first `steps` landings. It gives the
+pub fn landings_in(tab: BrowserTab) -> Int {
+  tab.count(css("[data-verdict]:not([data-verdict=ahead])"))
+}
+
+// Presses a green arrow, and gives false if there's none.
+pub fn settle_a_debt(tab: BrowserTab) -> Bool {
+  voice = voices.first_where(it => not ways_out(tab, it).is_empty()) else return false
+  tab.click(css(".pads .by-{voice} .settles:not(.settles ~ *)"))
+  true
+}
+
+// Presses the arrows that have this `emblem`, a "sun" or a "moon", until the wish is granted.
+pub fn follow_signs(tab: BrowserTab, emblem: Str) {
+  while tab.count(css(".wish")) > 0 {
+    voice = voices.first_where(it => tab.count(css(".pads .by-{it} .{emblem}")) > 0)
+    button = "button:has(.{emblem})"
+    tab.click(css(".by-{voice else panic("there's no way")} {button}:not({button} ~ *)"))
+  }
+}
+
+// Plays until the piece ends, and settles the debts of the first `landings`. It gives the
 // name of each chord that it saw, looking after each move and once a second.
-pub fn play_through(tab: BrowserTab, steps: Int) -> List<Text> {
+pub fn play_through(tab: BrowserTab, landings: Int) -> List<Text> {
   tab.set_frame_rate(4)
   var names: List<Text> = [], before: List<List<Int>> = []
   while tab.count(css("#chords")) == 0 {
     notes = all_but("").map(player => notes_of(tab, [player]))
     if notes != before { names.push(name_on_stage(tab)) }
     before = notes
-    landings = tab.count(css("[data-verdict]:not([data-verdict=ahead])"))
-    if landings <= steps
-        and voices.first_where(it => not ways_out(tab, it).is_empty()) is some(voice) {
-      tab.click(css(".pads .by-{voice} .settles:not(.settles ~ *)"))
-    } else {
-      wait(1s)
-    }
+    if landings_in(tab) > landings or not settle_a_debt(tab) { wait(1s) }
   }
 
   names
