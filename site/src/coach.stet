@@ -13,7 +13,7 @@ pub fn says(game: Game) -> Text {
   }
 
   if most_urgent(game) is some(voice) { return about_debt(game, voice) }
-  if Voice.all.first_where(voice => ensemble.part(voice).standing == :resting) is some(voice) {
+  if Voice.all.first_where(voice => ensemble.part(voice).standing == :silent) is some(voice) {
     return "The {voice.name} went sour, and is sulking. Move it to bring it back."
   }
 

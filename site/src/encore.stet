@@ -13,7 +13,7 @@ pub live index = @duet?.index_at(@time) else 0
 pub live beat = @time / beat_time
 
 pub live heard = if @is_running and @duet is some(duet) {
-  duet.chords[@index].sounding
+  duet.entries[@index].sounding
 } else {
   Sounding {}
 }

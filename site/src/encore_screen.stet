@@ -20,7 +20,7 @@ const card_width = 128
 
 // `game` is none for a duet that was kept, or that came in a link.
 pub view Encore(layout: Layout, duet: Playback, game: Game?) {
-  live sounding = duet.chords[encore.index].sounding
+  live sounding = duet.entries[encore.index].sounding
   live is_a_friends = session.phase == :visiting
 
   <div class="above-stage">
@@ -35,7 +35,7 @@ pub view Encore(layout: Layout, duet: Playback, game: Game?) {
   <Stage layout={layout} scene={scene.of_playback(duet, encore.time)}>
     view badge(_) {}
   </Stage>
-  <Chords chords={duet.chords}/>
+  <Chords entries={duet.entries}/>
   <div class="controls">
     <button
       class="transport"
@@ -52,7 +52,7 @@ pub view Encore(layout: Layout, duet: Playback, game: Game?) {
     if @is_a_friends {
       <button class="primary" on.click={sharing.end_visit()}>"Accompany a kitten yourself"</button>
     } else {
-      <button on.click={sharing.copy_link(duet.chords)}>
+      <button on.click={sharing.copy_link(duet.entries)}>
         <Icon name={icons.link}/>"Copy link"
       </button>
       if game is some(played) {
@@ -79,7 +79,7 @@ view Exits(piece: Piece) {
   </button>
 }
 
-view Chords(chords: [Entry]) {
+view Chords(entries: [Entry]) {
   task follow {
     restart on encore.index
 
@@ -87,7 +87,7 @@ view Chords(chords: [Entry]) {
   }
 
   <ol id="chords" aria-label="Chords">
-    for i, entry in chords key i {
+    for i, entry in entries key i {
       <li style.width="{card_width}px">
         <Card entry={entry} is_current={i == encore.index} on.choose={encore.play_from(i)}/>
       </li>

@@ -5,13 +5,13 @@ import ./players { Kitten, Sounding, Voice }
 // When each of a voice's open debts falls due.
 pub type Deadlines = List<Int> where not it.is_empty()
 
-// A voice rests, in silence, from when its last debt sours until it's moved or a kitten next lands.
-pub type Standing = clear | owing(Deadlines) | resting
+// A voice is silent from when its last debt sours until it's moved or a kitten next lands.
+pub type Standing = clear | owing(Deadlines) | silent
 
 pub data Part { note: Note, standing: Standing = :clear }
 
 pub fn Part.owes(self) -> Bool {
-  claim result == (@standing != :clear and @standing != :resting)
+  claim result == (@standing != :clear and @standing != :silent)
 
   @standing is :owing(_)
 }
@@ -36,7 +36,7 @@ pub fn Part.sound(self) -> Note? {
   // A voice that owes is still heard.
   claim if @standing is :clear | :owing(_) { result == @note } else { result is none }
 
-  if @standing == :resting { none } else { @note }
+  if @standing == :silent { none } else { @note }
 }
 
 fn rubs(a: Note?, b: Note?) -> Bool { a is some(x) and b is some(y) and clashes(x, y) }
@@ -102,9 +102,9 @@ pub fn Ensemble.debtors(self) -> List<Voice> {
 }
 
 pub fn Ensemble.has_silent_voice(self) -> Bool {
-  claim result == any voice: Voice { @part(voice).standing == :resting }
+  claim result == any voice: Voice { @part(voice).standing == :silent }
 
-  @parts.any(part => part.standing == :resting)
+  @parts.any(part => part.standing == :silent)
 }
 
 // The latest deadline that has come by `now`, of the debts that are still open.
@@ -142,7 +142,7 @@ pub fn Ensemble.fits(self, voice: Voice, note: Note) -> Bool {
       if @paw(kitten) is some(key) { not clashes(note, key) }
     })
       and every other: Voice {
-        if other != voice and @part(other).standing != :resting {
+        if other != voice and @part(other).standing != :silent {
           not clashes(note, @part(other).note)
         }
       })
@@ -197,7 +197,7 @@ pub fn Ensemble.move(edit self, voice: Voice, to: Note, due_at: Int) {
   standing: Standing = match part.standing {
     :owing(_) => if @would_settle(voice, to) { :clear } else { part.standing }
     :clear if to == part.note => :clear
-    :clear | :resting => if @fits(voice, to) { :clear } else { :owing([due_at]) }
+    :clear | :silent => if @fits(voice, to) { :clear } else { :owing([due_at]) }
   }
 
   @parts[Int(voice)] = Part { note: to, standing }
@@ -207,7 +207,7 @@ pub fn Ensemble.has_room_for(self, kitten: Kitten, key: Note) -> Bool {
   not rubs(key, @paw(kitten.other()))
 }
 
-// Puts a kitten on a key, and brings back any voice that was resting. New debts fall due at
+// Puts a kitten on a key, and brings back any voice that was silent. New debts fall due at
 // `due_at`.
 pub fn Ensemble.land(edit self, kitten: Kitten, key: Note, due_at: Int) {
   proved require @has_room_for(kitten, key)
@@ -236,12 +236,12 @@ pub fn Ensemble.land(edit self, kitten: Kitten, key: Note, due_at: Int) {
     }
   }
 
-  // A voice that was playing answers only for the key that's landed on. One that comes back from a
-  // rest also answers for the voices that were playing.
+  // A voice that was playing answers only for the key that's landed on. One that comes back from
+  // silence also answers for the voices that were playing.
   claim every voice: Voice {
     before = (old self).part(voice)
     (if before.standing == :clear { @part(voice).owes() == clashes(before.note, key) })
-      and if before.standing == :resting {
+      and if before.standing == :silent {
         every other: Voice {
           if (old self).part(other).sound() is some(note) and clashes(before.note, note) {
             @part(voice).owes()
@@ -259,13 +259,13 @@ pub fn Ensemble.land(edit self, kitten: Kitten, key: Note, due_at: Int) {
   self = Ensemble { parts, paws }
 }
 
-// A voice that was playing answers only for the `key` that's landed on. One that comes back from a
-// rest is the newcomer, so it answers for any clash at all.
+// A voice that was playing answers only for the `key` that's landed on. One that comes back from
+// silence is the newcomer, so it answers for any clash at all.
 fn after_landing(parts: [Part; 3], paws: [Note?; 2], voice: Voice, key: Note, due_at: Int) -> Part {
   part = parts[Int(voice)]
   has_new_debt = match part.standing {
     :clear | :owing(_) => clashes(part.note, key)
-    :resting => not is_clear_of(parts, paws, voice, part.note)
+    :silent => not is_clear_of(parts, paws, voice, part.note)
   }
 
   if has_new_debt {
@@ -293,5 +293,5 @@ pub fn Ensemble.sour(edit self, now: Int) {
 fn soured(part: Part, now: Int) -> Part {
   :owing(deadlines) = part.standing else return part
   open = deadlines.filter(due_at => due_at > now)
-  Part { ..part, standing: if open.is_empty() { :resting } else { :owing(open) } }
+  Part { ..part, standing: if open.is_empty() { :silent } else { :owing(open) } }
 }

@@ -53,7 +53,7 @@ test "each landing that clashes is a debt of its own, and the voice is silent on
   ensemble.sour(5000)
   expect ensemble.part(:horn).standing == :owing([7000])
   ensemble.sour(7000)
-  expect ensemble.part(:horn).standing == :resting
+  expect ensemble.part(:horn).standing == :silent
 }
 
 test "a voice that moves into a clash owes for it, and the other voice doesn't" {

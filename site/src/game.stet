@@ -185,7 +185,7 @@ pub fn Game.is_threatened(self, voice: Voice) -> Bool {
 // Of the voices that are playing, those that are warned are just the ones that the landing would
 // give a debt, whether or not they have one already.
 pub proof fn warnings_come_true(game: Game, voice: Voice) {
-  claim if game.ensemble.part(voice).standing != :resting {
+  claim if game.ensemble.part(voice).standing != :silent {
     game.is_threatened(voice)
       == (game.hop is some(hop)
         and advice.imagine_landing(game.ensemble, hop.kitten, hop.key).part(voice).deadlines().size
@@ -209,7 +209,7 @@ pub fn Game.move(edit self, voice: Voice, to: Note) {
 
   // A voice that didn't owe is put in debt by just the moves that clash. One that's playing is
   // never the worse for staying where it is.
-  spec stays = before.standing != :resting and to == before.note
+  spec stays = before.standing != :silent and to == before.note
   claim if stays { @ensemble.part(voice) == before }
   claim if voice.can_reach(to) and not before.owes() and not stays {
     @ensemble.part(voice).standing
@@ -350,7 +350,7 @@ pub fn Game.advance(edit self, tick: Tick) {
       (before, after) = ((old @ensemble).part(voice), @ensemble.part(voice))
       open = before.deadlines().filter(due_at => due_at > @now)
       gains = after.deadlines() == open + [@now + @piece.debt_time]
-      after.standing != :resting
+      after.standing != :silent
         and if pitch.clashes(after.note, hop.key) {
           gains
         } else {

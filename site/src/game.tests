@@ -143,7 +143,7 @@ test "a debt that a move starts lasts as long as the piece allows, and no longer
     game.advance(99)
     expect game.ensemble.part(:cello).owes()
     game.advance(1)
-    expect game.ensemble.part(:cello).standing == :resting
+    expect game.ensemble.part(:cello).standing == :silent
   }
 }
 

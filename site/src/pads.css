@@ -22,11 +22,11 @@ button :global(kbd) { border: 0; background: none; box-shadow: none; color: inhe
 /* An arrow that the keyboard is on gives the same forecast as a pin that's held. It lies across
    the stage, between the lowest rail's signs and the keys, where no pin or name can be. It's placed
    by the page's grid, so nothing round it may be positioned or scaled. */
-.outlook { display: none; position: absolute; grid-row: var(--stage-row) / span 1; inset: 56% 0 auto; width: fit-content; margin: 0 auto; padding: 0 8px; border-radius: 1em; background: var(--cream); color: var(--ink); font-size: 0.8rem; font-weight: 700; line-height: 1.4; white-space: normal; pointer-events: none }
-button:focus-visible .outlook { display: block }
+.arrow-forecast { display: none; position: absolute; grid-row: var(--stage-row) / span 1; inset: 56% 0 auto; width: fit-content; margin: 0 auto; padding: 0 8px; border-radius: 1em; background: var(--cream); color: var(--ink); font-size: 0.8rem; font-weight: 700; line-height: 1.4; white-space: normal; pointer-events: none }
+button:focus-visible .arrow-forecast { display: block }
 
 /* A held pin's forecast can come to the same place, and matters more. */
-:global(main:has(.forecast)) button .outlook { display: none }
+:global(main:has(.forecast)) button .arrow-forecast { display: none }
 
 /* On a phone they're stacked as the rails are, with the highest voice on top. */
 @media (max-width: 700px) and (orientation: portrait) {

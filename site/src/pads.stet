@@ -109,7 +109,7 @@ view Pad(ensemble: Ensemble, command: Command<Step>) {
         <span class="toward is-{chord.mood.name}"><Emblem mood={chord.mood}/></span>
       }
     </span>
-    if words is some(said) { <span class="outlook">{said}</span> }
+    if words is some(said) { <span class="arrow-forecast">{said}</span> }
   </FingerButton>
 }
 

@@ -5,7 +5,7 @@ fn chord(horn: Note?, miso: Note?) -> Entry {
 // Miso lands on a clash, which is settled, and then on another, which sours.
 fn sample() -> Playback {
   of([chord(67, none), chord(67, 56), chord(68, 56), chord(68, 69), chord(none, 69)])
-    else panic("it has chords")
+    else panic("it has entries")
 }
 
 test "clashes pass quickly, and kittens land on strong beats" {

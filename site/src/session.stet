@@ -21,7 +21,7 @@ live ensemble = @game.ensemble
 pub live wish = @game.wish
 pub live signs = @wish?.signs(@ensemble) else []
 
-tested claim if @phase == :encore { encore.duet?.chords == @game.recording }
+tested claim if @phase == :encore { encore.duet?.entries == @game.recording }
 
 pub fn start(piece: Piece) {
   speaker.wake()

@@ -42,7 +42,7 @@ test "each arrow that Tab reaches shows where it leads and whether that clashes,
       clashes = notes_of(tab, all_but(voice)).any(other => is_clash(to, other))
       words = if clashes { "Clashes" } else if voice == debtor { "Settles it" } else { "Fits" }
       symbol = symbol_of(notes_of(tab, all_but(voice)) + [to])
-      expect tab.texts(css(".pads .outlook"))
+      expect tab.texts(css(".pads .arrow-forecast"))
         == ["{pitch.name(Note(to))} · {words} · Sounds {symbol}"]
     }
   }
@@ -87,8 +87,8 @@ test "a pin that's held where it is says that its voice still owes, and letting 
 // Where they go. Each has to be readable, and hide nothing.
 
 fn expect_forecast_clear(tab: BrowserTab, window: BoundingBox) {
-  forecast = box_of(tab, ".outlook")
-  expect holds(window, forecast) and not tab.overflows_horizontally(css(".outlook"))
+  forecast = box_of(tab, ".arrow-forecast")
+  expect holds(window, forecast) and not tab.overflows_horizontally(css(".arrow-forecast"))
   expect_clear_of(forecast, boxes_of(tab, ".coach, button, .pin, .key-name, .toast"))
 }
 
@@ -114,7 +114,7 @@ fn expect_nothing_hidden(tab: BrowserTab) {
   for size in four_sizes {
     window = resize_to(tab, size)
     expect_forecast_clear(tab, window)
-    row = BoundingBox { ..box_of(tab, ".outlook"), x: 0.0, width: window.width }
+    row = BoundingBox { ..box_of(tab, ".arrow-forecast"), x: 0.0, width: window.width }
     others = boxes_of(tab, ".pin, .way-out, .sign, .key, .key-name, .wish, .above-stage")
     expect_clear_of(row, others)
   }
@@ -132,7 +132,7 @@ test "no arrow's forecast hides anything, wherever the voices and the kittens ar
   var said = List<Text>()
   for _ in 0..12 {
     tab.press("tab")
-    said += tab.texts(css(".outlook"))
+    said += tab.texts(css(".arrow-forecast"))
     expect_nothing_hidden(tab)
   }
 
@@ -145,7 +145,7 @@ test "no arrow's forecast hides anything, wherever the voices and the kittens ar
   // A pin that's held has a forecast of its own, which the arrow's mustn't hide.
   tab.resize(1280, 800)
   tab.finger_down(css(".stage"), x_of(66), rail_of("cello"))
-  expect tab.texts(css(".forecast, .outlook")).size == 1 and tab.is_visible(css(".forecast"))
+  expect tab.texts(css(".forecast, .arrow-forecast")).size == 1 and tab.is_visible(css(".forecast"))
 }
 
 test "an arrow's forecast stays on the screen" with Luck = wishing_luck {
@@ -156,7 +156,7 @@ test "an arrow's forecast stays on the screen" with Luck = wishing_luck {
     tab.press("tab")
     for size in [(360, 720), (568, 320), (1280, 800)] {
       window = resize_to(tab, size)
-      expect_between_sides(window, [box_of(tab, ".outlook")])
+      expect_between_sides(window, [box_of(tab, ".arrow-forecast")])
     }
   }
 }

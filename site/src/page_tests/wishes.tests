@@ -167,18 +167,18 @@ test "the review counts the wishes, and the playback, its link and the last duet
 
 test "the kitten is delighted for a moment, and shows the mood and what it paid" {
   tab = wishing()
-  expect tab.count(css(".is-delighted, .thanks")) == 0
+  expect tab.count(css(".is-delighted, .delight")) == 0
   tab.press("f")
-  expect tab.count(css(".cat.by-miso.is-delighted")) == 1 and tab.texts(css(".thanks")) == ["+50"]
-  expect tab.count(css(".thanks .moon")) > 0 and tab.count(css(".sun")) == 0
+  expect tab.count(css(".cat.by-miso.is-delighted")) == 1 and tab.texts(css(".delight")) == ["+50"]
+  expect tab.count(css(".delight .moon")) > 0 and tab.count(css(".sun")) == 0
   expect tab.texts(css(".coach")) == ["A minor! Miso is delighted, and gives you 50 purrs."]
   wait(2200ms)
-  expect tab.count(css(".is-delighted, .thanks")) == 0
+  expect tab.count(css(".is-delighted, .delight")) == 0
 }
 
-test "a kitten that's already crouching again keeps its warning, and is still thankful" {
+test "a kitten that's already crouching again keeps its warning, and still shows its delight" {
   tab = wishing()
   wait(4500ms)
   tab.press("f")
-  expect tab.count(css(".cat.by-miso.is-crouching")) == 1 and tab.texts(css(".thanks")) == ["+50"]
+  expect tab.count(css(".cat.by-miso.is-crouching")) == 1 and tab.texts(css(".delight")) == ["+50"]
 }

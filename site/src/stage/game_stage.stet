@@ -45,10 +45,10 @@ pub view GameStage(layout: Layout, game: Game, grips: [Grip], signs: [Sign] = []
       side = marks.label_side(layout, shown.pin(voice))
       if part.next_deadline() is some(due_at) {
         <marks.Timer time_left={due_at - game.now} whole_time={game.piece.debt_time} side={side}/>
-      } else if part.standing == :resting {
+      } else if part.standing == :silent {
         <marks.Soured side={side}/>
       }
-      if part.standing != :resting and game.is_threatened(voice) { <marks.Warning/> }
+      if part.standing != :silent and game.is_threatened(voice) { <marks.Warning/> }
     }
   </Stage>
 }

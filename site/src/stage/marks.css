@@ -29,14 +29,14 @@ text { font-weight: 700 }
 .forecast.is-settles rect, .forecast.is-fits rect { fill: var(--fits) }
 .forecast.is-clashes rect { fill: var(--clash) }
 
-.delight path { fill: #ff9db4; opacity: 0; animation: float 1.3s ease-out }
-.delight path:nth-child(2) { animation-delay: 0.15s }
-.delight path:nth-child(3) { animation-delay: 0.3s }
+.hearts path { fill: #ff9db4; opacity: 0; animation: float 1.3s ease-out }
+.hearts path:nth-child(2) { animation-delay: 0.15s }
+.hearts path:nth-child(3) { animation-delay: 0.3s }
 
 @keyframes float { from { opacity: 1; scale: 0.5 } 60% { opacity: 1 } to { transform: translateY(-44px); scale: 1.1 } }
 
-.thanks { animation: burst 0.4s ease-out }
-.thanks text { fill: var(--sun); stroke: var(--night); stroke-width: 6; stroke-linejoin: round; paint-order: stroke; font-size: 30px; text-anchor: middle }
-.thanks.is-moonlit text { fill: var(--moon) }
+.delight { animation: burst 0.4s ease-out }
+.delight text { fill: var(--sun); stroke: var(--night); stroke-width: 6; stroke-linejoin: round; paint-order: stroke; font-size: 30px; text-anchor: middle }
+.delight.is-moonlit text { fill: var(--moon) }
 
 @keyframes burst { from { scale: 0.3; opacity: 0 } 70% { scale: 1.15 } }

@@ -127,9 +127,9 @@ pub view ForecastTag(layout: Layout, under: Voice, others: Size, forecast: Forec
   </g>
 }
 
-// Hearts that float up from a kitten.
-pub view Delight(x: F64) {
-  <g class="delight" transform="translate({x} {keys_top - 100.0})">
+// Hearts that float up from a kitten that's content.
+pub view Hearts(x: F64) {
+  <g class="hearts" transform="translate({x} {keys_top - 100.0})">
     for offset in [-34, 2, 36] {
       <path
         style.translate="{offset}px {offset.abs() / 2}px"
@@ -141,9 +141,9 @@ pub view Delight(x: F64) {
 
 // Suns or moons round a kitten whose wish has been granted, and what that paid. They show even if
 // it's already crouching for its next hop.
-pub view Thanks(x: F64, grant: Grant) {
+pub view Delight(x: F64, grant: Grant) {
   <g transform="translate({x} {keys_top - 60.0})">
-    <g class="thanks is-{grant.chord.mood.name}">
+    <g class="delight is-{grant.chord.mood.name}">
       for i, (across, down) in [(-54, 6), (-48, -34), (48, -34), (54, 6)] key i {
         <g transform="translate({across} {down})"><emblems.Disc mood={grant.chord.mood}/></g>
       }

@@ -42,7 +42,7 @@ pub fn of_game(game: Game, grips: [Grip]) -> Scene {
 
 pub fn of_playback(duet: Playback, time: Int) -> Scene {
   index = duet.index_at(time)
-  sounding = duet.chords[index].sounding
+  sounding = duet.entries[index].sounding
   Scene {
     sounding,
     pins: [duet.pin(index, :clarinet), duet.pin(index, :horn), duet.pin(index, :cello)],

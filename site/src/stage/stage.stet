@@ -25,9 +25,9 @@ pub view Stage(layout: Layout, scene: Scene, children: view(), badge: view(Voice
     for kitten in Kitten.all {
       pose = scene.pose(layout, kitten)
       <kittens.Cat kitten={kitten} pose={pose}/>
-      if pose.stance == :content { <marks.Delight x={pose.x}/> }
+      if pose.stance == :content { <marks.Hearts x={pose.x}/> }
       if scene.delight is some(grant) and grant.kitten == kitten {
-        <marks.Thanks x={pose.x} grant={grant}/>
+        <marks.Delight x={pose.x} grant={grant}/>
       }
     }
     for voice in Voice.all {
