@@ -77,7 +77,7 @@ fn press(event: KeyEvent) {
 
   // A key that's held down would run its voice off along the rail.
   if session.phase != :playing or event.repeat { return }
-  if @listener.press(event, pads.commands) is some(step) { pads.take_step(step) }
+  if @listener.press(event, pads.commands) is some(arrow) { pads.take_step(arrow) }
   if @listener.press(event, [pads.oops]) is not none { pads.take_back() }
   if event.key == "Escape" {
     // Otherwise the same press would close the dialog that it opens.

@@ -1,8 +1,9 @@
 // Names the chord that some notes make.
 import ./pitch { Note, Tone, all_tones, tone_name, tone_of }
 
-// `steps` are semitones above the root. Where two names suit equally well, the earlier one is used.
-pub table Quality | suffix: Str   | words: Str                        | steps: [Int] {
+// `intervals` are in semitones above the root. Where two names suit equally well, the earlier one
+// is used.
+pub table Quality | suffix: Str   | words: Str                        | intervals: [Int] {
   major           | ""            | "major"                           | [0, 4, 7]
   minor           | "m"           | "minor"                           | [0, 3, 7]
   sus4            | "sus4"        | "suspended fourth"                | [0, 5, 7]
@@ -43,7 +44,7 @@ pub table Quality | suffix: Str   | words: Str                        | steps: [
 // A root and a quality, as in A minor.
 pub data Shape { root: Tone, quality: Quality }
 
-pub fn Shape.has(self, tone: Tone) -> Bool { @quality.steps.has((tone + 12 - @root) % 12) }
+pub fn Shape.has(self, tone: Tone) -> Bool { @quality.intervals.has((tone + 12 - @root) % 12) }
 
 // A kitten can play notes that belong to no chord. The name lists those as strays, so that it never
 // leaves out a note that was played.
@@ -111,7 +112,7 @@ fn fullest_shape(played: [Tone], bass: Tone) -> Shape {
 proof fn any_two_make_a_shape(played: [Tone], a: Tone, b: Tone) {
   require a != b and played.has(a) and played.has(b)
   claim any quality in Quality.all {
-    quality.steps.size == 2
+    quality.intervals.size == 2
       and (is_within(Shape { root: a, quality }, played)
         or is_within(Shape { root: b, quality }, played))
   }
@@ -128,7 +129,7 @@ fn is_within(shape: Shape, played: [Tone]) -> Bool {
 // A bare clash gives way to any other pair, and three tones always have one. So it only ever names
 // just two.
 fn merit(shape: Shape, bass: Tone) -> (Int, Bool, Bool) {
-  (shape.quality.steps.size, shape.quality is not :bare_major7 | :tritone, shape.root == bass)
+  (shape.quality.intervals.size, shape.quality is not :bare_major7 | :tritone, shape.root == bass)
 }
 
 // The short name, as in "Am7/C" or "C + F♯".

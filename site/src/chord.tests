@@ -1,4 +1,4 @@
-import ./name_reader { range, read_steps, read_symbol, read_words, word_marks }
+import ./name_reader { range, read_intervals, read_symbol, read_words, word_marks }
 import ./pitch
 
 fn symbol_of(notes: [Note]) -> Text { of(notes)?.symbol() else "silence" }
@@ -78,7 +78,7 @@ test "notes that don't clash always make a whole chord, with no strays" {
     if tones.any(a => tones.any(b => pitch.is_harsh((a - b).abs() + 12))) { continue }
     for bass in tones {
       chord = of(voiced(tones, bass)) else panic("these notes aren't silence")
-      expect chord.shape.quality.steps.size == tones.size
+      expect chord.shape.quality.intervals.size == tones.size
     }
   }
 }
@@ -98,6 +98,6 @@ test "a tritone or a bare major seventh is just its two tones, and those have no
 
 test "the words for each kind of chord mean its notes too" {
   for quality in Quality.all {
-    expect read_steps(quality.words, word_marks).sorted() == quality.steps
+    expect read_intervals(quality.words, word_marks).sorted() == quality.intervals
   }
 }

@@ -65,15 +65,15 @@ pub type Game {
   claim if @is_rehearsal { @wishful_landings.is_empty() }
   // The recording has a mark for each wish that was granted, in its mood, and no other.
   claim @recording.filter_map(entry => entry.mark) == @grants.map(grant => grant.chord.mood)
-  // The kittens take no more steps than the piece has.
-  claim @score.steps.size + (if @hop is none { 0 } else { 1 }) <= @piece.hops
-  // While a voice is silent there's no streak, and no step waits beyond its time.
+  // There are no more landings than the piece has hops.
+  claim @score.verdicts.size + (if @hop is none { 0 } else { 1 }) <= @piece.hops
+  // While a voice is silent there's no streak, and no landing waits beyond its time.
   claim if @ensemble.has_silent_voice() {
-    @score.streak == 0 and every step in @score.steps {
-      if step is :pending(due_at) { due_at > @now }
+    @score.streak == 0 and every verdict in @score.verdicts {
+      if verdict is :pending(due_at) { due_at > @now }
     }
   }
-  // A step only waits while a voice owes or is silent.
+  // A landing only waits while a voice owes or is silent.
   claim every pub method {
     if @score.waiting() > 0 and not identical(self, old self) {
       any voice: Voice { @ensemble.part(voice).standing != :clear }
@@ -94,28 +94,29 @@ pub type Game {
       }
     }
   }
-  // No step goes sour before it has had the piece's whole time. It's given that as it lands, and
+  // No landing goes sour before it has had the piece's whole time. It's given that at once, and
   // its deadline never changes.
   claim every pub method {
-    every i, step in @score.steps {
-      match (old @score).steps.get(i) {
-        none => step == :intentional or step == :pending(@now + @piece.debt_time)
-        some(:pending(due_at)) =>
-          step == :intentional or step == :pending(due_at) or (step == :sour and due_at <= @now)
+    every i, verdict in @score.verdicts {
+      match (old @score).verdicts.get(i) {
+        none => verdict == :intentional or verdict == :pending(@now + @piece.debt_time)
+        some(:pending(due_at)) => verdict == :intentional
+          or verdict == :pending(due_at)
+          or (verdict == :sour and due_at <= @now)
         some(_) => true
       }
     }
   }
-  // A step is saved only if every voice that its key clashed with was settled in time. As it lands,
-  // each of those gets a debt with the step's own deadline (see `advance`). From then on the step
-  // is sour, or it waits for that debt, until the voice takes a small step to a note that fits.
+  // A landing is saved only if every voice that its key clashed with was settled in time. Each of
+  // those gets a debt with the landing's own deadline (see `advance`). From then on the landing is
+  // sour, or it waits for that debt, until the voice takes a small step to a note that fits.
   claim every pub method {
     every voice: Voice {
       (before, after) = ((old @ensemble).part(voice), @ensemble.part(voice))
-      every i, step in (old @score).steps {
-        if step is :pending(due_at) and before.deadlines().has(due_at) {
-          @score.steps.get(i) == :sour
-            or (@score.steps.get(i) == step and after.deadlines().has(due_at))
+      every i, verdict in (old @score).verdicts {
+        if verdict is :pending(due_at) and before.deadlines().has(due_at) {
+          @score.verdicts.get(i) == :sour
+            or (@score.verdicts.get(i) == verdict and after.deadlines().has(due_at))
             or (@now < due_at
               and 1 <= (after.note - before.note).abs() <= 2
               and @ensemble.fits(voice, after.note))
@@ -126,15 +127,16 @@ pub type Game {
   // Nothing is won while any voice owes or is silent, even if no clash can be heard.
   claim every pub method {
     if any voice: Voice { @ensemble.part(voice).standing != :clear } {
-      @score.purrs == (old @score).purrs and every i, step in @score.steps {
-        step != :intentional or (old @score).steps.get(i) == step
+      @score.purrs == (old @score).purrs and every i, verdict in @score.verdicts {
+        verdict != :intentional or (old @score).verdicts.get(i) == verdict
       }
     }
   }
-  // Purrs are never taken back, and a step's verdict is final.
+  // Purrs are never taken back, and a landing's verdict is final.
   claim every pub method {
-    @score.purrs >= (old @score).purrs
-      and every i, step in (old @score).steps { step is :pending(_) or @score.steps.get(i) == step }
+    @score.purrs >= (old @score).purrs and every i, verdict in (old @score).verdicts {
+      verdict is :pending(_) or @score.verdicts.get(i) == verdict
+    }
   }
 
 // A rehearsal has no wishes.
@@ -148,21 +150,21 @@ pub fn Game.new(piece: Piece, seed: Int, is_rehearsal: Bool = false) -> Game {
   Game { piece, is_rehearsal, rng: random.new(seed) }
 }
 
-pub fn Game.hops_made(self) -> Size { @score.steps.size }
+pub fn Game.hops_made(self) -> Size { @score.verdicts.size }
 
 // There are eight beats to a hop, counted from the first landing.
 pub fn Game.beat(self) -> Int { (@now - @piece.crouch_time).floor_div(@piece.hop_time / 8) }
 
 // The last chord is held for as long as a hop takes, and then until every debt is settled or sour
-// and every step has a verdict.
+// and every landing has a verdict.
 pub fn Game.is_over(self) -> Bool {
   claim if result {
     every voice: Voice { not @ensemble.part(voice).owes() }
   }
 
-  claim if result { @score.steps.size == @piece.hops and @hop is none }
+  claim if result { @score.verdicts.size == @piece.hops and @hop is none }
   claim if result {
-    every step in @score.steps { step is :intentional | :sour }
+    every verdict in @score.verdicts { verdict is :intentional | :sour }
   }
 
   @hops_made() >= @piece.hops
@@ -229,14 +231,14 @@ pub fn Game.move(edit self, voice: Voice, to: Note) {
 
   claim if voice.can_reach(to) {
     @has_scored(
-      (old @score).steps,
+      (old @score).verdicts,
       (old @score).streak,
       (old @score).purrs + @grants[(old @grants).size..].sum(grant => grant.purrs),
     )
   }
 
   // A move grants the open wish if, and only if, one of its chords is then made. That closes it,
-  // and pays by the streak as it stands once the waiting steps are paid for.
+  // and pays by the streak as it stands once the waiting landings are paid for.
   claim if old @wish is some(open) and open.granted_by(@ensemble) is some(chord) {
     @wish is none
       and @grants.size == (old @grants).size + 1
@@ -264,10 +266,10 @@ pub fn Game.move(edit self, voice: Voice, to: Note) {
   if to != from { @way_back = Move { voice, to: from } }
   @ensemble.move(voice, to, @now + @piece.debt_time)
   if copy @wish is some(open) and open.granted_by(@ensemble) is some(chord) {
-    // The waiting steps are paid for first, since they may raise the multiplier.
+    // The waiting landings are paid for first, since they may raise the multiplier.
     sounding = @ensemble.sounding()
     @score.resolve(sounding.tone_count())
-    purrs = @score.pay_for_wish(is_last: @score.steps.size == @piece.hops)
+    purrs = @score.pay_for_wish(is_last: @score.verdicts.size == @piece.hops)
     @wish = none
     @grants.push(Grant { kitten: open.kitten, chord, purrs, at: @now })
     @recording.push(Entry { sounding, mark: chord.mood })
@@ -370,15 +372,15 @@ pub fn Game.advance(edit self, tick: Tick) {
     }
   }
 
-  // A step that has had its whole time is spoiled by a voice that's silent, or by a debt that runs
-  // out from then on, and by nothing else. Only a debt that runs out ends a streak, and only a
-  // landing adds a step.
+  // A landing that has had its whole time is spoiled by a voice that's silent, or by a debt that
+  // runs out from then on, and by nothing else. Only a debt that runs out ends a streak, and only a
+  // landing adds a verdict.
   spec kept = if has_silence {
-    spoiled((old @score).steps, old @now + tick)
+    spoiled((old @score).verdicts, old @now + tick)
   } else if missed is some(due_at) {
-    spoiled((old @score).steps, due_at)
+    spoiled((old @score).verdicts, due_at)
   } else {
-    (old @score).steps
+    (old @score).verdicts
   }
 
   claim @has_scored(
@@ -422,8 +424,8 @@ pub fn Game.advance(edit self, tick: Tick) {
 
   @pass_time(tick)
 
-  // This step only shortens the prover's search.
-  prove @score.steps == kept
+  // This only shortens the prover's search.
+  prove @score.verdicts == kept
     and @score.streak == if missed is none { (old @score).streak } else { 0 }
   match @hop {
     some(hop) => if @now >= hop.lands_at { @land() }
@@ -434,8 +436,8 @@ pub fn Game.advance(edit self, tick: Tick) {
 }
 
 // Ends the debts that run out in this tick. One that leaves its voice playing is timed by its
-// deadline, and not by the tick that notices it, so that a slow frame spoils no more steps than a
-// quick one.
+// deadline, and not by the tick that notices it, so that a slow frame spoils no more landings than
+// a quick one.
 fn Game.pass_time(edit self, tick: Tick) {
   @now += tick
   missed = @ensemble.last_missed(@now)
@@ -455,16 +457,16 @@ fn Game.listen(edit self) {
   if @is_over() { @wish = none }
 }
 
-// Whether the score is the one given, with its waiting steps paid for if, and only if, all three
+// Whether the score is the one given, with its waiting landings paid for if, and only if, all three
 // voices are playing and none owes.
-spec fn Game.has_scored(self, steps: [Verdict], streak: Int, purrs: Int) -> Bool {
-  waiting = steps.count(step => step is :pending(_))
+spec fn Game.has_scored(self, verdicts: [Verdict], streak: Int, purrs: Int) -> Bool {
+  waiting = verdicts.count(verdict => verdict is :pending(_))
   if every voice: Voice { @ensemble.part(voice).standing == :clear } {
-    @score.steps == paid(steps)
+    @score.verdicts == paid(verdicts)
       and @score.streak == streak + waiting
       and @score.purrs == purrs + earnings(streak, waiting, @ensemble.sounding().tone_count())
   } else {
-    @score.steps == steps and @score.streak == streak and @score.purrs == purrs
+    @score.verdicts == verdicts and @score.streak == streak and @score.purrs == purrs
   }
 }
 
@@ -496,7 +498,7 @@ fn Game.land(edit self) {
   @way_back = none
   due_at = @now + @piece.debt_time
   @ensemble.land(hop.kitten, hop.key, due_at)
-  @score.add_step(due_at)
+  @score.add_landing(due_at)
   if @is_time_to_wish() and wish.of(hop.kitten, @ensemble) is some(made) {
     @wishful_landings.push(@hops_made())
     @wish = made

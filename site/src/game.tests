@@ -85,7 +85,7 @@ fn perform(edit game: Game, act: Act) {
   }
 }
 
-test "however it's played, the recording is what was heard and every step gets a verdict" (
+test "however it's played, the recording is what was heard and every landing gets a verdict" (
   piece: Piece,
   seed: u8,
   acts: List<Act>,
@@ -128,10 +128,10 @@ test "a leap to a note that fits earns nothing, until a step from there settles 
   game.move(voice, to else panic("no leap fits"))
   wait(edit game, 500)
   expect game.ensemble.sounding().clashes().is_empty()
-  expect game.score.steps is [:pending(_)] and game.score.purrs == 0
+  expect game.score.verdicts is [:pending(_)] and game.score.purrs == 0
 
   for _ in 0..2 { take_advice(edit game) }
-  expect game.score.steps == [:intentional] and game.score.purrs > 0
+  expect game.score.verdicts == [:intentional] and game.score.purrs > 0
 }
 
 test "a debt that a move starts lasts as long as the piece allows, and no longer" {
@@ -188,14 +188,14 @@ fn stroll_until(edit game: Game, keys: [Note], time: Int) {
   }
 }
 
-fn verdicts(game: Game) -> List<Text> { game.score.steps.map(step => step.name()) }
+fn verdicts(game: Game) -> List<Text> { game.score.verdicts.map(verdict => verdict.name()) }
 
 // The cello's deadlines, from the first landing.
 fn cello_debts(game: Game) -> List<Int> {
   game.ensemble.part(:cello).deadlines().map(due_at => due_at - game.piece.crouch_time)
 }
 
-test "a step that lands on a voice that's late isn't spoiled with the step before" {
+test "a landing on a voice that's late isn't spoiled with the one before" {
   var game = Game(:zoomies, 1)
   stroll_until(edit game, [71, 62], 3100)
   expect verdicts(game) == ["pending", "pending"] and cello_debts(game) == [3200, 6000]
@@ -208,7 +208,7 @@ test "a step that lands on a voice that's late isn't spoiled with the step befor
   expect game.score.purrs == 40 and game.score.streak == 1
 }
 
-test "one small step settles both of a voice's debts, and saves both paw steps" {
+test "one small step settles both of a voice's debts, and saves both landings" {
   var game = Game(:zoomies, 1)
   stroll_until(edit game, [71, 62], 3000)
   game.move(:cello, 59)
@@ -216,7 +216,7 @@ test "one small step settles both of a voice's debts, and saves both paw steps" 
   expect verdicts(game) == ["intentional", "intentional"] and game.score.purrs == 80
 }
 
-test "a leap leaves the second debt to run out, and a tap saves the step that came after it" {
+test "a leap leaves the second debt to run out, and a tap saves the landing that came after it" {
   var game = Game(:zoomies, 1)
   stroll_until(edit game, [71, 62, 79], 3500)
   game.move(:cello, 55)
@@ -231,7 +231,7 @@ test "a leap leaves the second debt to run out, and a tap saves the step that ca
   expect verdicts(game) == ["sour", "sour", "intentional"] and game.score.purrs == 20
 }
 
-test "a step waits for a silent voice that it didn't clash with" {
+test "a landing waits for a silent voice that it didn't clash with" {
   var game = Game(:zoomies, 1)
   stroll_until(edit game, [71, 74], 3200)
   expect game.ensemble.sounding().voice(:cello) is none and verdicts(game) == ["sour", "pending"]
@@ -244,7 +244,7 @@ test "a step waits for a silent voice that it didn't clash with" {
   expect verdicts(game) == ["sour", "intentional"] and game.score.purrs == 40
 }
 
-test "a last step that waits only on a silent voice gets its whole time before the review" {
+test "a last landing that waits only on a silent voice gets its whole time before the review" {
   // Every key fits, apart from the last but one.
   var game = Game(:zoomies, 1)
   stroll_until(edit game, List.filled(26, Note(79)) + [71, 76], 27 * 2800 + 3100)
@@ -257,7 +257,7 @@ test "a last step that waits only on a silent voice gets its whole time before t
 }
 
 // The cello moves into a clash at 0.1 s before a landing that fits, and the next landing keeps it
-// playing. Its first debt runs out just before the first step has had its time.
+// playing. Its first debt runs out just before the first landing has had its time.
 fn with_early_debt() -> Game {
   var game = Game(:zoomies, 1)
   stroll_until(edit game, [76], -100)
@@ -266,7 +266,7 @@ fn with_early_debt() -> Game {
   game
 }
 
-test "a debt that runs out just before a step's time is up spares it, however slow the frame" {
+test "a debt that runs out just before a landing's time is up spares it, however slow the frame" {
   var game = with_early_debt()
   expect cello_debts(game) == [3100, 6000]
   ticks: List<Tick> = each([100, 100, 50], [250])
@@ -276,7 +276,7 @@ test "a debt that runs out just before a step's time is up spares it, however sl
   expect verdicts(game) == ["intentional", "intentional"]
 }
 
-test "a step that has outlasted its time is spoiled by the next debt that runs out" {
+test "a landing that has outlasted its time is spoiled by the next debt that runs out" {
   var game = with_early_debt()
   stroll_until(edit game, [76, 62, 76], 5900)
   expect verdicts(game) == ["pending", "pending", "pending"]
@@ -302,11 +302,11 @@ test "the coach goes by each voice's first debt" {
   expect coach.says(game).starts_with("The clarinet clashes")
 }
 
-// What a listener knows of a paw step: when it landed, and which voices have yet to answer its key.
+// What a listener knows of a landing: when it was, and which voices have yet to answer its key.
 data Landing { at: Int, unanswered: List<Voice> }
 
 // This knows nothing of debts. It watches only the notes, the clock and the verdicts.
-test "no step sours before it has had its whole time, or is saved without an answer in that time" (
+test "no landing sours before it has had its whole time, or is saved without an answer in that time" (
   piece: Piece,
   seed: u8,
   acts: List<Act>,
@@ -320,14 +320,14 @@ test "no step sours before it has had its whole time, or is saved without an ans
       landings.push(Landing { at: game.now, unanswered: clashing })
     }
 
-    for i, step in game.score.steps {
+    for i, verdict in game.score.verdicts {
       is_in_time = game.now < landings[i].at + piece.debt_time
       if is_in_time {
         landings[i].unanswered.retain(voice => not has_answered(before, game, voice))
       }
 
-      if step == :sour { expect not is_in_time }
-      if step == :intentional { expect landings[i].unanswered.is_empty() }
+      if verdict == :sour { expect not is_in_time }
+      if verdict == :intentional { expect landings[i].unanswered.is_empty() }
     }
   }
 }
@@ -351,10 +351,10 @@ fn wished(game: Game) -> Text? {
 
 fn signs(game: Game) -> List<Text> {
   shown = game.wish?.signs(game.ensemble) else []
-  shown.map(sign => "{sign.step.voice.name} {sign.step.to} {sign.chord.mood.emblem}")
+  shown.map(sign => "{sign.move.voice.name} {sign.move.to} {sign.chord.mood.emblem}")
 }
 
-test "the third landing is the first with a wish, which pays 50 on top of the step" {
+test "the third landing is the first with a wish, which pays 50 on top of its own purrs" {
   expect lullaby_of([69]).wish is none and lullaby_of([72, 69]).wish is none
   expect lullaby_of([72, 79]).score.purrs == 60
   var game = lullaby_of([72, 79, 69])
@@ -404,7 +404,7 @@ test "a leap grants a wish too" {
   expect game.grants.map(it => it.chord.words()) == ["A minor"]
 }
 
-test "a wish is paid at the multiplier that its step has just raised" {
+test "a wish is paid at the multiplier that its landing has just raised" {
   expect lullaby_of([72, 79, 72]).wish is none
   var game = lullaby_of([72, 79, 72, 69])
   game.move(:horn, 69)
@@ -492,7 +492,7 @@ test "a player who follows either sign grants every wish in three steps, and sta
       for _ in 0..3 {
         ahead = (game.wish?.signs(game.ensemble) else []).filter(sign => sign.chord == chord)
         if ahead.is_empty() { break }
-        (step, debtors) = (ahead[rng.below(ahead.size)].step, game.ensemble.debtors())
+        (step, debtors) = (ahead[rng.below(ahead.size)].move, game.ensemble.debtors())
         game.move(step.voice, step.to)
         expect game.ensemble.debtors() == debtors.filter(voice => voice != step.voice)
       }
@@ -570,7 +570,7 @@ test "Oops after a slip doesn't restart the timer that was running" {
   expect notes(game) == [76, 67, 60] and cello_debts(game) == [6000]
 }
 
-test "Oops back into a clash owes again, and the paw step is neither unpaid nor paid twice" {
+test "Oops back into a clash owes again, and the landing is neither unpaid nor paid twice" {
   var game = lullaby_of([71])
   game.move(:cello, 59)
   wait(edit game, 1000)

@@ -70,15 +70,15 @@ pub const word_marks: List<Mark> = [
   (" ", [], []),
 ]
 
-pub fn read_steps(suffix: Str, marks: [Mark]) -> List<Int> {
-  var steps: List<Int> = [0, 4, 7], rest: Text = suffix
+pub fn read_intervals(suffix: Str, marks: [Mark]) -> List<Int> {
+  var intervals: List<Int> = [0, 4, 7], rest: Text = suffix
   while not rest.is_empty() {
     (mark, added, dropped) = marks.first_where(it => rest.starts_with(it.0)) else panic("{rest}")
-    steps = steps.filter(step => not dropped.has(step)) + added
+    intervals = intervals.filter(interval => not dropped.has(interval)) + added
     rest = copy rest[mark.size..]
   }
 
-  steps
+  intervals
 }
 
 // The lowest tone, and then all of the tones in order.
@@ -87,7 +87,7 @@ pub fn read_symbol(symbol: Str) -> (Int, List<Int>) {
   (name, slash) = pieces[0].cut('/')
   (root, suffix) = read_tone(name)
   bass = if slash is some(text) { read_lone_tone(text) } else { root }
-  tones = read_steps(suffix, symbol_marks).map(step => (root + step) % 12)
+  tones = read_intervals(suffix, symbol_marks).map(interval => (root + interval) % 12)
     + pieces[1..].map(read_lone_tone)
   (bass, range(12).filter(tone => tone == bass or tones.has(tone)))
 }
@@ -98,7 +98,7 @@ pub fn read_words(words: Str) -> (Int, List<Int>) {
   (name, over) = chord.cut_text(", over ")
   (root, kind) = read_tone(name)
   bass = if over is some(text) { read_lone_tone(text) } else { root }
-  var tones = read_steps(kind, word_marks).map(step => (root + step) % 12)
+  var tones = read_intervals(kind, word_marks).map(interval => (root + interval) % 12)
   if strays is some(text) { tones += text.split_text(" and ").map(read_lone_tone) }
   (bass, range(12).filter(tone => tone == bass or tones.has(tone)))
 }

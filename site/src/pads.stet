@@ -11,21 +11,21 @@ import ./session
 import ./stage/emblems { Emblem }
 import ./stage/pins { Instrument }
 
-pub data Step { voice: Voice, semitones: Int }
+pub data Arrow { voice: Voice, semitones: Int }
 
 const sizes: List<Int> = [-2, -1, 1, 2]
 
 // Each voice has a row of the keyboard, in the same order as the rails.
 const rows: List<List<Keys>> = [["q", "w", "e", "r"], ["a", "s", "d", "f"], ["z", "x", "c", "v"]]
 
-pub const commands: List<Command<Step>> = Voice.all.flat_map(commands_of)
+pub const commands: List<Command<Arrow>> = Voice.all.flat_map(commands_of)
 pub const oops = Command { id: (), label: "Oops", keys: "backspace" }
 
-pub fn commands_of(voice: Voice) -> List<Command<Step>> {
+pub fn commands_of(voice: Voice) -> List<Command<Arrow>> {
   List.filled_by(sizes.size, i => {
     way = if sizes[i] < 0 { "down" } else { "up" }
     Command {
-      id: Step { voice, semitones: sizes[i] },
+      id: Arrow { voice, semitones: sizes[i] },
       label: "{voice.title} {way} {sizes[i].abs()}",
       keys: rows[Int(voice)][i],
     }
@@ -33,15 +33,15 @@ pub fn commands_of(voice: Voice) -> List<Command<Step>> {
 }
 
 // It's none for a step off the end of the rail.
-fn destination(ensemble: Ensemble, step: Step) -> Note? {
-  note = ensemble.part(step.voice).note + step.semitones
-  if step.voice.can_reach(note) { Note(note) } else { none }
+fn destination(ensemble: Ensemble, arrow: Arrow) -> Note? {
+  note = ensemble.part(arrow.voice).note + arrow.semitones
+  if arrow.voice.can_reach(note) { Note(note) } else { none }
 }
 
-pub fn take_step(step: Step) {
-  to = destination(session.game.ensemble, step) else return
-  dragging.let_go_of(step.voice)
-  session.move(step.voice, to)
+pub fn take_step(arrow: Arrow) {
+  to = destination(session.game.ensemble, arrow) else return
+  dragging.let_go_of(arrow.voice)
+  session.move(arrow.voice, to)
 }
 
 pub fn take_back() {
@@ -82,14 +82,14 @@ view Oops() {
   </FingerButton>
 }
 
-view Pad(ensemble: Ensemble, command: Command<Step>) {
-  Step { voice, semitones } = command.id
+view Pad(ensemble: Ensemble, command: Command<Arrow>) {
+  Arrow { voice, semitones } = command.id
   to = destination(ensemble, command.id)
-  arrow = if semitones < 0 { "‹" } else { "›" }
+  chevron = if semitones < 0 { "‹" } else { "›" }
   settles = to is some(note) and advice.ways_out(ensemble, voice).has(note)
   words = to.map(note => forecast.of(ensemble, session.wish, voice, note).words())
   toward =
-    session.signs.filter(it => it.step.voice == voice and it.step.to == to).map(it => it.chord)
+    session.signs.filter(it => it.move.voice == voice and it.move.to == to).map(it => it.chord)
 
   // A screen reader can't see the suns and moons.
   directions = toward.map(chord => " · Toward {chord.words()}").join("")
@@ -103,7 +103,7 @@ view Pad(ensemble: Ensemble, command: Command<Step>) {
     on.press={take_step(command.id)}
   >
     <span class="face">
-      <b>{arrow.repeat(semitones.abs())}</b>
+      <b>{chevron.repeat(semitones.abs())}</b>
       <KeyCaps keys={command.keys}/>
       for chord in toward key chord.mood {
         <span class="toward is-{chord.mood.name}"><Emblem mood={chord.mood}/></span>

@@ -27,7 +27,7 @@ pub view Trail(score: Score, hops: Size) {
     aria-label="{score.count(:intentional)} intentional and {score.count(:sour)} sour, of {hops} steps"
   >
     for i in 0..hops {
-      <svg viewBox="-12 -12 24 24" data-verdict={score.steps.get(i)?.name() else "ahead"}>
+      <svg viewBox="-12 -12 24 24" data-verdict={score.verdicts.get(i)?.name() else "ahead"}>
         <PawPrint/>
       </svg>
     }
@@ -75,7 +75,7 @@ pub view Total(game: Game) {
 
   <div class="total">
     <strong>"{score.purrs.with_commas()} purrs"</strong>
-    <p>"{score.count(:intentional)} of {score.steps.size} steps saved"</p>
+    <p>"{score.count(:intentional)} of {score.verdicts.size} steps saved"</p>
     <p>"{game.grants.size} of {game.wishful_landings.size.with_noun("wish", "wishes")} granted"</p>
   </div>
 }

@@ -109,7 +109,7 @@ pub fn Wish.granted_by(self, ensemble: Ensemble) -> PlainChord? {
 }
 
 // A sun or a moon, on a step that leads toward `chord`.
-pub data Sign { step: Move, chord: PlainChord }
+pub data Sign { move: Move, chord: PlainChord }
 
 // The first step of every shortest way to each of the chords, while all three voices are playing.
 pub fn Wish.signs(self, ensemble: Ensemble) -> List<Sign> {
@@ -117,11 +117,11 @@ pub fn Wish.signs(self, ensemble: Ensemble) -> List<Sign> {
     result.has(sign)
       == (not ensemble.has_silent_voice()
         and @chords.has(sign.chord)
-        and begins_shortest_way(ensemble, sign.step, sign.chord))
+        and begins_shortest_way(ensemble, sign.move, sign.chord))
   }
 
   if ensemble.has_silent_voice() { return [] }
-  @chords.flat_map(chord => best_first_steps(ensemble, chord).map(step => Sign { step, chord }))
+  @chords.flat_map(chord => best_first_steps(ensemble, chord).map(move => Sign { move, chord }))
 }
 
 spec fn begins_shortest_way(ensemble: Ensemble, step: Move, chord: PlainChord) -> Bool {

@@ -8,7 +8,7 @@ fn offers(ensemble: Ensemble) -> List<Text> {
 
 fn signs_of(wish: Wish?, ensemble: Ensemble) -> List<Text> {
   signs = wish?.signs(ensemble) else []
-  signs.map(sign => "{sign.step.voice.name} {sign.step.to} {sign.chord.mood.emblem}").sorted()
+  signs.map(sign => "{sign.move.voice.name} {sign.move.to} {sign.chord.mood.emblem}").sorted()
 }
 
 test "a way may not pass through another plain chord" {

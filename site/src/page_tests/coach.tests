@@ -46,7 +46,7 @@ fn play_to(tab: BrowserTab, landings: Int) {
   }
 }
 
-test "the coach praises a settled step, announces Pepper and asks for the last chord to be held" {
+test "the coach praises a saved landing, announces Pepper and asks for the last chord to be held" {
   set_time_limit(120s)
   tab = start("Lullaby", frame_rate: 5)
   play_to(tab, 1)

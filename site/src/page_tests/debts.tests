@@ -50,12 +50,12 @@ test "a debt counts down, and then sours and silences its voice" {
   expect tab.count(css(".snag")) == 0
 }
 
-test "a sour voice comes back when it's moved, but its step stays sour" {
+test "a sour voice comes back when it's moved, but its landing stays sour" {
   tab = start("Lullaby")
   tab.press("x")
   tab.press("x")
 
-  // The first step's time is up at 8.4 seconds, and the next lands at 8.8.
+  // The first landing's time is up at 8.4 seconds, and the next comes at 8.8.
   wait(8600ms)
   expect notes_of(tab, ["cello"]).is_empty()
   tab.press("v")

@@ -37,7 +37,7 @@ test "the duet plays back with every chord that was played, by its name" {
   expect replayed == played
 }
 
-test "the review counts the steps that were saved, and the playback can be steered" {
+test "the review counts the landings that were saved, and the playback can be steered" {
   set_time_limit(120s)
   tab = start("Lullaby")
   _ = play_through(tab, 7)

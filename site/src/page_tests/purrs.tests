@@ -16,7 +16,7 @@ test "settling a debt earns ten purrs for each different note, and a green paw p
   expect tab.count(css("[data-verdict=ahead]")) == 11
 }
 
-test "the review's words go by the steps that were saved" {
+test "the review's words go by the landings that were saved" {
   set_time_limit(120s)
   (saved, words) = each(
     (0, "Clearly a cat on a piano."),

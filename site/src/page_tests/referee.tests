@@ -17,14 +17,14 @@ const kittens: List<Text> = ["miso", "pepper"]
 const sizes: List<Int> = [-2, -1, 1, 2]
 const ranges: List<(Int, Int)> = [(64, 84), (55, 75), (48, 68)]
 
-// `debts` has the time that's left on each, and `age` is the time since a step landed.
+// `debts` has the time that's left on each, and `age` is the time since a landing.
 data Seat { note: Int, debts: List<Int> = [], is_silent: Bool = false }
-data Step { verdict: Text = "pending", age: Int = 0 }
+data Landing { verdict: Text = "pending", age: Int = 0 }
 
 data Referee {
   seats: List<Seat> = [Seat { note: 76 }, Seat { note: 67 }, Seat { note: 60 }],
   paws: List<Int?> = [none, none],
-  steps: List<Step> = [],
+  landings: List<Landing> = [],
   streak: Int = 0,
   purrs: Int = 0,
   // The chords of the wish that's open, and whether the latest landing made one.
@@ -52,7 +52,7 @@ fn Referee.step(edit self, row: Int, to: Int) {
   @seats[row] = Seat { note: to, debts }
   @pay()
   if @position()?.made() is some(chord) and @offers.has(chord) {
-    @purrs += 50 * min(1 + @streak / 4, 4) * if @steps.size == hops { 2 } else { 1 }
+    @purrs += 50 * min(1 + @streak / 4, 4) * if @landings.size == hops { 2 } else { 1 }
     @offers = []
   }
 }
@@ -87,22 +87,22 @@ fn Referee.pass_frame(edit self, landing: (Int, Int)?) {
 
   if has_run_out { @streak = 0 }
   spoils = has_run_out or @seats.any(seat => seat.is_silent)
-  for edit step in @steps {
-    step.age += frame_time
-    if spoils and step.verdict == "pending" and step.age >= debt_time { step.verdict = "sour" }
+  for edit it in @landings {
+    it.age += frame_time
+    if spoils and it.verdict == "pending" and it.age >= debt_time { it.verdict = "sour" }
   }
 
   if landing is some((kitten, key)) {
     @paws[kitten] = key
     @last_move = none
-    @steps.push(Step {})
+    @landings.push(Landing {})
     for row in 0..3 {
       Seat { note, debts, is_silent } = copy @seats[row]
       owes = if is_silent { not @fits(row, note) } else { is_clash(note, key) }
       @seats[row] = Seat { note, debts: if owes { debts + [debt_time] } else { debts } }
     }
 
-    may_wish = @steps.size >= 3 and (not @has_wished or @steps.size == hops)
+    may_wish = @landings.size >= 3 and (not @has_wished or @landings.size == hops)
     @offers = if may_wish { @position()?.offers() else [] } else { [] }
     @has_wished = not @offers.is_empty()
   }
@@ -112,8 +112,8 @@ fn Referee.pass_frame(edit self, landing: (Int, Int)?) {
 
 fn Referee.pay(edit self) {
   if @seats.any(seat => seat.is_silent or not seat.debts.is_empty()) { return }
-  while @steps.find_where(step => step.verdict == "pending") is some(at) {
-    @steps[at].verdict = "intentional"
+  while @landings.find_where(it => it.verdict == "pending") is some(at) {
+    @landings[at].verdict = "intentional"
     @purrs += 10 * Set.of(@heard().map(note => note % 12)).size * min(1 + @streak / 4, 4)
     @streak += 1
   }
@@ -141,7 +141,7 @@ fn Referee.check(self, tab: BrowserTab) {
     == ["Streak {@streak} · ×{min(1 + @streak / 4, 4)}", "{@purrs.with_commas()} purrs"]
   for verdict in ["pending", "intentional", "sour"] {
     expect tab.count(css("[data-verdict={verdict}]"))
-      == @steps.count(step => step.verdict == verdict)
+      == @landings.count(it => it.verdict == verdict)
   }
 
   expect tab.texts(css(".wish strong")) == @offers
@@ -229,6 +229,6 @@ test "the page agrees with the referee through a long streak, and the sour note 
   set_time_limit(120s)
   careful = List.filled(32, 0).flat_map(_ => [Act.dawdle, :settle])
   referee = play(careful + [:dawdle, :pause, :dawdle, :dawdle, :dawdle, :dawdle])
-  verdicts = referee.steps.map(step => step.verdict)
+  verdicts = referee.landings.map(it => it.verdict)
   expect verdicts[..16].all(verdict => verdict == "intentional") and verdicts.has("sour")
 }

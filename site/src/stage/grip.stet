@@ -22,7 +22,7 @@ pub fn of(press: Press, layout: Layout, pins: [Note; 3], signs: [Sign]) -> Grip?
   Press { pointer, x, y, pixel } = press
   if signs.first_where(it => distance(press, layout, it, signs) <= layout.sign_radius)
       is some(sign) {
-    return holding(press, layout, sign.step)
+    return holding(press, layout, sign.move)
   }
 
   row = layout.voice_at(x, y)
@@ -35,7 +35,7 @@ pub fn of(press: Press, layout: Layout, pins: [Note; 3], signs: [Sign]) -> Grip?
   above = signs.filter(it => layout.sign_at(it, signs).1 < y)
   if above.min_by(it => distance(press, layout, it, signs)) is some(sign)
       and distance(press, layout, sign, signs) <= near_miss * pixel {
-    return holding(press, layout, sign.step)
+    return holding(press, layout, sign.move)
   }
 
   row.map(voice => Grip { pointer, voice, offset: 0.0, aim: layout.note_near(voice, x) })

@@ -9,7 +9,7 @@ fn any_stage(edit rng: Rng) -> ([Note; 3], List<Sign>) {
     for mood in Mood.all {
       to = pins[Int(voice)] + [-2, -1, 1, 2][rng.below(4)]
       if voice.can_reach(to) and rng.chance(0.7) {
-        signs.push(Sign { step: Move { voice, to: Note(to) }, chord: PlainChord { root: 0, mood } })
+        signs.push(Sign { move: Move { voice, to: Note(to) }, chord: PlainChord { root: 0, mood } })
       }
     }
   }
@@ -23,11 +23,11 @@ fn meaning(press: Press, layout: Layout, pins: [Note; 3], signs: [Sign]) -> Move
   by_distance = signs
     .map(sign => {
       (across, down) = layout.sign_at(sign, signs)
-      ((x - across).hypot(y - down), y > down, sign.step)
+      ((x - across).hypot(y - down), y > down, sign.move)
     })
     .sorted_by(it => it.0)
-  if by_distance.first() is some((distance, _, step)) and distance <= layout.sign_radius {
-    return step
+  if by_distance.first() is some((distance, _, move)) and distance <= layout.sign_radius {
+    return move
   }
 
   row = Voice.all.first_where(voice => -66.0 <= y - rail_y(voice) < 24.0)
@@ -37,8 +37,8 @@ fn meaning(press: Press, layout: Layout, pins: [Note; 3], signs: [Sign]) -> Move
     return Move { voice, to: pins[Int(voice)] }
   }
 
-  for (distance, is_below, step) in by_distance {
-    if is_below and distance / pixel <= 16.0 { return step }
+  for (distance, is_below, move) in by_distance {
+    if is_below and distance / pixel <= 16.0 { return move }
   }
 
   voice = try row

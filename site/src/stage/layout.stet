@@ -45,17 +45,17 @@ pub fn rail_y(voice: Voice) -> F64 { first_rail + rail_gap * F64(Int(voice)) }
 // The middle of one of the `signs`. A sun and a moon that would overlap make room for each other.
 // Two of a kind never do, since a chord's notes are at least three semitones apart.
 pub fn Layout.sign_at(self, sign: Sign, signs: [Sign]) -> (F64, F64) {
-  var x = @x(sign.step.to)
+  var x = @x(sign.move.to)
   for other in signs {
-    if other.step.voice != sign.step.voice or other.chord == sign.chord { continue }
-    overlap = 2.0 * @sign_radius - (@x(other.step.to) - @x(sign.step.to)).abs()
-    is_left = (sign.step.to, Int(sign.chord.mood)) < (other.step.to, Int(other.chord.mood))
+    if other.move.voice != sign.move.voice or other.chord == sign.chord { continue }
+    overlap = 2.0 * @sign_radius - (@x(other.move.to) - @x(sign.move.to)).abs()
+    is_left = (sign.move.to, Int(sign.chord.mood)) < (other.move.to, Int(other.chord.mood))
     if overlap > 0.0 {
       x += overlap * if is_left { -0.5 } else { 0.5 }
     }
   }
 
-  (x, rail_y(sign.step.voice) + sign_drop)
+  (x, rail_y(sign.move.voice) + sign_drop)
 }
 
 // The note of a voice's that's nearest to `x`.

@@ -95,8 +95,8 @@ pub view WayOut(layout: Layout, voice: Voice, note: Note) {
 pub view Signpost(layout: Layout, sign: Sign, signs: [Sign]) {
   (x, y) = layout.sign_at(sign, signs)
 
-  <g class="sign by-{sign.step.voice.name}" data-note={sign.step.to}>
-    <line x1={layout.x(sign.step.to)} y1={rail_y(sign.step.voice)} x2={x} y2={y}/>
+  <g class="sign by-{sign.move.voice.name}" data-note={sign.move.to}>
+    <line x1={layout.x(sign.move.to)} y1={rail_y(sign.move.voice)} x2={x} y2={y}/>
     <g transform="translate({x} {y}) scale({layout.sign_radius / 12.0})">
       <emblems.Disc mood={sign.chord.mood}/>
     </g>
