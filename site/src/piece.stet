@@ -13,5 +13,8 @@ pub table Piece | title: Str | blurb: Str | hops: Size | solo_hops: Size | hop_t
 // There's always a warning before a landing, and a moment's peace after it.
 claim every piece: Piece { 1000 <= piece.crouch_time < piece.hop_time }
 
+// The next kitten crouches before a landing can go sour, so the coach has no line for that.
+claim every piece: Piece { piece.hop_time - piece.crouch_time < piece.debt_time }
+
 // Whatever the table says, there's time to see a debt and to reach for its voice.
 claim every piece: Piece { piece.debt_time >= 3000 }

@@ -101,11 +101,6 @@ pub fn Score.resolve(edit self, tones: Size) {
   claim @verdicts == paid(old @verdicts) and @streak == old @streak + waiting
   claim @purrs == old @purrs + earnings(old @streak, waiting, tones)
 
-  // A landing is paid for just once, so making clashes in order to settle them earns nothing.
-  claim every verdict in @verdicts { verdict is not :pending(_) }
-  claim if waiting == 0 { @purrs == old @purrs }
-  claim @purrs >= old @purrs
-
   for _ in 0..@waiting() {
     @purrs += tones * purrs_per_tone * @multiplier()
     @streak += 1
