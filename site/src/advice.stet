@@ -1,5 +1,5 @@
 // Finds ways out of debt, for the hints and for the kittens' sense of fair play.
-import ./ensemble { Ensemble }
+import ./ensemble { Ensemble, Move }
 import ./pitch { Note, distance }
 import ./players { Kitten, Voice }
 
@@ -76,8 +76,6 @@ pub fn can_be_untangled(ensemble: Ensemble) -> Bool {
     ways_out(ensemble, voice).any(note => can_be_untangled(imagine(copy ensemble, voice, note)))
   })
 }
-
-pub data Move { voice: Voice, to: Note }
 
 // When there are debts and no step would settle any of them, this is the shortest move that opens a
 // way out without starting another debt.

@@ -1,5 +1,6 @@
 // The lullaby, playing itself in silence behind the menu. Times are in milliseconds.
-import ./advice { Move }
+import ./advice
+import ./ensemble { Move }
 import ./game { Game, Tick }
 import ./stage/grip { Grip }
 

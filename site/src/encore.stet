@@ -1,8 +1,8 @@
 // The duet that's being played back, and how far it has got.
 import ./frames
-import ./game { Entry }
 import ./playback { Playback, beat_time }
 import ./players { Sounding }
+import ./recording { Entry }
 import ./sound/speaker
 
 pub var duet: Playback? = none

@@ -2,12 +2,13 @@
 import icons { Icon }
 import ./chord
 import ./encore
-import ./game { Entry, Game }
+import ./game { Game }
 import ./piece { Piece }
 import ./pitch
 import ./playback { Playback }
 import ./players
 import ./readouts
+import ./recording { Entry }
 import ./session
 import ./sharing
 import ./stage/emblems { Emblem }

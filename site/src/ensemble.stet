@@ -162,6 +162,10 @@ pub fn Ensemble.would_settle(self, voice: Voice, note: Note) -> Bool {
   is_small_step(@part(voice).note, note) and @fits(voice, note)
 }
 
+// A voice, and the note that it goes to. It's a step if that's one or two semitones away, and a
+// leap if it's further.
+pub data Move { voice: Voice, to: Note }
+
 // Moves a voice. If that starts a clash, its debt falls due at `due_at`.
 pub fn Ensemble.move(edit self, voice: Voice, to: Note, due_at: Int) {
   proved require voice.can_reach(to)

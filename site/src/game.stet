@@ -1,12 +1,12 @@
 // One performance of a piece, as time passes. Times are in milliseconds from its start.
 import random { Rng }
-import ./advice { Move }
-import ./ensemble { Ensemble, has_soured }
-import ./link
+import ./advice
+import ./ensemble { Ensemble, Move, has_soured }
 import ./piece { Piece }
 import ./pitch { Note }
 import ./plain_chord { Mood, PlainChord }
 import ./players { Kitten, Sounding, Voice }
+import ./recording { Entry, is_playable }
 import ./score { Score, Verdict, earnings, paid, spoiled, wish_earnings }
 import ./stroll
 import ./wish { Wish }
@@ -21,9 +21,6 @@ pub data Hop { kitten: Kitten, key: Note, lands_at: Int }
 
 // A wish that came true, at the time `at`.
 pub data Grant { kitten: Kitten, chord: PlainChord, purrs: Int, at: Int }
-
-// A chord in a recording. One that granted a wish has a sun or a moon for its `mark`.
-pub data Entry { sounding: Sounding, mark: Mood? = none }
 
 // Landings are counted from 1.
 const first_wishful_landing = 3
@@ -54,7 +51,7 @@ pub type Game {
     every due_at in @ensemble.part(voice).deadlines() { due_at > @now }
   }
   // No recording is ever taken for a damaged one.
-  claim not @recording.is_empty() and @recording.all(link.is_playable)
+  claim not @recording.is_empty() and @recording.all(is_playable)
   // No wish stays open with one of its chords made, or once its piece is over.
   claim if @wish is some(open) { open.granted_by(@ensemble) is none }
   claim every pub method {

@@ -1,6 +1,7 @@
 import ./coach
 import ./demo { Demo }
 import ./forecast
+import ./link
 import ./pitch
 import ./chord
 

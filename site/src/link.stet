@@ -1,9 +1,9 @@
 // Writes a recording in letters, so that a whole duet fits in a link.
-import ./ensemble { Ensemble }
-import ./game { Entry, Game }
+import ./game { Game }
 import ./pitch { Note, Tone }
 import ./plain_chord { Mood, PlainChord }
-import ./players { Sounding, Voice }
+import ./players { Sounding }
+import ./recording { Entry, is_playable }
 
 // There's one for each key, from the lowest up.
 const letters = "abcdefghijklmnopqrstuvwxyz0123456789Z"
@@ -117,21 +117,6 @@ fn chord_at(text: [u8], at: Int) -> Sounding {
 }
 
 fn note_of(letter: u8) -> Note? { letters.find(letter).map(at => Note(pitch.lowest + at)) }
-
-pub fn is_playable(entry: Entry) -> Bool {
-  claim if result { entry.sounding.hides_no_clash() }
-
-  chord = entry.sounding
-  proof players.only_kittens_hide_a_clash(chord)
-  Voice.all.all(voice => voice.can_reach(chord.voice(voice) else voice.lowest))
-    and not (chord.paws is [some(miso), some(pepper)] and pitch.clashes(miso, pepper))
-    and not (entry.mark is some(mood) and plain_chord.heard_in(chord, mood) is none)
-}
-
-// So no chord that a game plays is ever taken for damage.
-pub proof fn every_ensemble_is_playable(ensemble: Ensemble) {
-  claim is_playable(Entry { sounding: ensemble.sounding() })
-}
 
 // A duet that's kept or sent comes back with just the chords that were played, and their marks.
 pub proof fn every_game_reads_back(game: Game) {

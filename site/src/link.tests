@@ -1,3 +1,5 @@
+import ./players { Voice }
+
 fn unmarked(sounding: Sounding) -> List<Entry> { [Entry { sounding }] }
 
 // Links that have been sent have to go on working, so this spelling mustn't change.

@@ -1,7 +1,8 @@
 // A recording, set to a steady beat. Times are in milliseconds.
-import ./game { Entry, Hop }
+import ./game { Hop }
 import ./pitch { Note }
 import ./players { Kitten, Voice }
+import ./recording { Entry }
 
 pub const beat_time = 450
 

@@ -2,12 +2,12 @@
 import ./concert { Concert }
 import ./encore
 import ./frames
-import ./game { Entry }
 import ./last_duet
 import ./luck { Luck }
 import ./piece { Piece }
 import ./pitch { Note }
 import ./players { Sounding, Voice }
+import ./recording { Entry }
 import ./records
 import ./sound/speaker
 

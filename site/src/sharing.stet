@@ -2,8 +2,8 @@
 import browser
 import router
 import widgets/toasts
-import ./game { Entry }
 import ./link
+import ./recording { Entry }
 import ./session
 
 const prefix = "duet="

@@ -1,8 +1,8 @@
 // Which chords a kitten wishes for, and the ways to them. A way is a series of small steps, at most
 // one for each voice, each to a note that fits. Its last step makes the chord, and no earlier one
 // makes any plain chord.
-import ./advice { Move }
-import ./ensemble { Ensemble }
+import ./advice
+import ./ensemble { Ensemble, Move }
 import ./pitch { Tone }
 import ./plain_chord { Mood, PlainChord, made_by }
 import ./players { Kitten, Voice }

@@ -1,9 +1,9 @@
 // These measure the drawing on the screen.
 import test_tabs { BrowserTab, css, open_tab, wait }
-import ../game { Entry }
 import ../link
 import ../pitch { Note }
 import ../players { Sounding }
+import ../recording { Entry }
 import ./support/boxes { box_of, boxes_of, holds, middle, screens }
 import ./support/helpers { note_at, press_keys, press_rail, voices, ways_out }
 import ./support/setups { start, start_in_debt }

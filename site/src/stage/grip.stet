@@ -1,6 +1,6 @@
 // A hand on a voice's pin. The voice only moves when the hand lets go, so the notes that it passes
 // on the way are never played, and a leap can't be passed off as a run of small steps.
-import ../advice { Move }
+import ../ensemble { Move }
 import ../pitch { Note }
 import ../players { Voice }
 import ../wish { Sign }
