@@ -262,17 +262,8 @@ pub fn Game.move(edit self, voice: Voice, to: Note) {
   from = @ensemble.part(voice).note
   if to != from { @way_back = Move { voice, to: from } }
   @ensemble.move(voice, to, @now + @piece.debt_time)
-  if copy @wish is some(open) and open.granted_by(@ensemble) is some(chord) {
-    // The waiting landings are paid for first, since they may raise the multiplier.
-    sounding = @ensemble.sounding()
-    @score.resolve(sounding.tone_count())
-    purrs = @score.pay_for_wish(is_last: @score.verdicts.size == @piece.hops)
-    @wish = none
-    @grants.push(Grant { kitten: open.kitten, chord, purrs, at: @now })
-    @recording.push(Entry { sounding, mark: chord.mood })
-  } else {
-    @listen()
-  }
+  granted = close_if_granted(edit @wish, @ensemble)
+  @listen(granted: granted)
 }
 
 // The way back is a move like any other, so it's no way round a debt. But it can't be taken back.
@@ -446,12 +437,36 @@ fn Game.pass_time(edit self, tick: Tick) {
   }
 }
 
-// Scores and records whatever is sounding now.
-fn Game.listen(edit self) {
+// Scores and records whatever is sounding now, along with any wish that it has `granted`.
+fn Game.listen(edit self, granted: Granted? = none) {
+  proved require if granted is some(it) {
+    it.chord.is_made_by(@ensemble) and @wish is none and @grants.size < @wishful_landings.size
+  }
+
+  // The waiting landings are paid for first, since they may raise the wish's multiplier.
   sounding = @ensemble.sounding()
   if @ensemble.is_in_harmony() { @score.resolve(sounding.tone_count()) }
-  if @recording.last()?.sounding != sounding { @recording.push(Entry { sounding }) }
+  if granted is some(Granted { kitten, chord }) {
+    purrs = @score.pay_for_wish(is_last: @score.verdicts.size == @piece.hops)
+    @grants.push(Grant { kitten, chord, purrs, at: @now })
+  }
+
+  if granted is not none or @recording.last()?.sounding != sounding {
+    @recording.push(Entry { sounding, mark: granted?.chord.mood })
+  }
+
   if @is_over() { @wish = none }
+}
+
+// A wish that has been granted, and is yet to be paid for.
+data Granted { kitten: Kitten, chord: PlainChord }
+
+// Closes the wish if one of its chords is made. This isn't left to `listen`, since no method may be
+// handed a Game in which such a wish is still open.
+fn close_if_granted(edit open: Wish?, ensemble: Ensemble) -> Granted? {
+  granted = Granted { kitten: try open?.kitten, chord: try open?.granted_by(ensemble) }
+  open = none
+  granted
 }
 
 // Whether the score is the one given, with its waiting landings paid for if, and only if, all three
