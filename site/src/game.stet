@@ -45,43 +45,17 @@ pub type Game {
   is_rehearsal: Bool,
   rng: Rng,
 }
+  // Hops.
+  // No kitten crouches for a key that clashes with the other's.
   claim if @hop is some(hop) { @ensemble.has_room_for(hop.kitten, hop.key) }
+  // There are no more landings than the piece has hops.
+  claim @score.verdicts.size + (if @hop is none { 0 } else { 1 }) <= @piece.hops
+
+  // Debts.
+
   // No debt is open after its timer has ended, so none can be settled late.
   claim every voice: Voice {
     every due_at in @ensemble.part(voice).deadlines() { due_at > @now }
-  }
-  // No recording is ever taken for a damaged one.
-  claim not @recording.is_empty() and @recording.all(is_playable)
-  // No wish stays open with one of its chords made, or once its piece is over.
-  claim if @wish is some(open) { open.granted_by(@ensemble) is none }
-  claim every pub method {
-    if @is_over() and not identical(self, old self) { @wish is none }
-  }
-  // No wish pays twice, and a rehearsal has none.
-  claim @grants.size + (if @wish is none { 0 } else { 1 }) <= @wishful_landings.size
-  claim if @is_rehearsal { @wishful_landings.is_empty() }
-  // The recording has a mark for each wish that was granted, in its mood, and no other.
-  claim @recording.filter_map(entry => entry.mark) == @grants.map(grant => grant.chord.mood)
-  // There are no more landings than the piece has hops.
-  claim @score.verdicts.size + (if @hop is none { 0 } else { 1 }) <= @piece.hops
-  // While a voice is silent there's no streak, and no landing waits beyond its time.
-  claim if @ensemble.has_silent_voice() {
-    @score.streak == 0 and every verdict in @score.verdicts {
-      if verdict is :pending(due_at) { due_at > @now }
-    }
-  }
-  // A landing only waits while a voice owes or is silent.
-  claim every pub method {
-    if @score.waiting() > 0 and not identical(self, old self) {
-      any voice: Voice { @ensemble.part(voice).standing != :clear }
-    }
-  }
-  // Whenever Oops is on, it has somewhere to go, and no landing leaves it on.
-  claim if @way_back is some(back) {
-    back.voice.can_reach(back.to) and back.to != @ensemble.part(back.voice).note
-  }
-  claim every pub method {
-    if @hops_made() != (old self).hops_made() { @way_back is none }
   }
   // A debt gets the piece's whole time, whatever starts it.
   claim every pub method {
@@ -89,6 +63,21 @@ pub type Game {
       every due_at in @ensemble.part(voice).deadlines() {
         (old @ensemble).part(voice).deadlines().has(due_at) or due_at == @now + @piece.debt_time
       }
+    }
+  }
+
+  // Verdicts and purrs.
+
+  // A landing only waits while a voice owes or is silent.
+  claim every pub method {
+    if @score.waiting() > 0 and not identical(self, old self) {
+      any voice: Voice { @ensemble.part(voice).standing != :clear }
+    }
+  }
+  // While a voice is silent there's no streak, and no landing waits beyond its time.
+  claim if @ensemble.has_silent_voice() {
+    @score.streak == 0 and every verdict in @score.verdicts {
+      if verdict is :pending(due_at) { due_at > @now }
     }
   }
   // No landing goes sour before it has had the piece's whole time. It's given that at once, and
@@ -134,6 +123,34 @@ pub type Game {
     @score.purrs >= (old @score).purrs and every i, verdict in (old @score).verdicts {
       verdict is :pending(_) or @score.verdicts.get(i) == verdict
     }
+  }
+
+  // Wishes.
+
+  // No wish stays open with one of its chords made, or once its piece is over.
+  claim if @wish is some(open) { open.granted_by(@ensemble) is none }
+  claim every pub method {
+    if @is_over() and not identical(self, old self) { @wish is none }
+  }
+  // No wish pays twice, and a rehearsal has none.
+  claim @grants.size + (if @wish is none { 0 } else { 1 }) <= @wishful_landings.size
+  claim if @is_rehearsal { @wishful_landings.is_empty() }
+
+  // The recording.
+
+  // No recording is ever taken for a damaged one.
+  claim not @recording.is_empty() and @recording.all(is_playable)
+  // The recording has a mark for each wish that was granted, in its mood, and no other.
+  claim @recording.filter_map(entry => entry.mark) == @grants.map(grant => grant.chord.mood)
+
+  // Oops.
+
+  // Whenever Oops is on, it has somewhere to go, and no landing leaves it on.
+  claim if @way_back is some(back) {
+    back.voice.can_reach(back.to) and back.to != @ensemble.part(back.voice).note
+  }
+  claim every pub method {
+    if @hops_made() != (old self).hops_made() { @way_back is none }
   }
 
 // A rehearsal has no wishes.
@@ -195,6 +212,16 @@ pub proof fn warnings_come_true(game: Game, voice: Voice) {
 pub fn Game.move(edit self, voice: Voice, to: Note) {
   spec before = (old @ensemble).part(voice)
   claim if voice.can_reach(to) { @ensemble.part(voice).note == to }
+  claim if not voice.can_reach(to) { identical(self, old self) }
+  claim every kitten: Kitten { @ensemble.paw(kitten) == (old @ensemble).paw(kitten) }
+  claim every other: Voice {
+    other == voice or @ensemble.part(other) == (old @ensemble).part(other)
+  }
+
+  claim @hop == old @hop and @now == old @now
+
+  // Debts.
+
   claim if before.owes() {
     (@ensemble.part(voice).standing == :clear)
       == (voice.can_reach(to)
@@ -215,16 +242,7 @@ pub fn Game.move(edit self, voice: Voice, to: Note) {
       == if (old @ensemble).fits(voice, to) { :clear } else { :owing([@now + @piece.debt_time]) }
   }
 
-  claim every kitten: Kitten { @ensemble.paw(kitten) == (old @ensemble).paw(kitten) }
-  claim every other: Voice {
-    other == voice or @ensemble.part(other) == (old @ensemble).part(other)
-  }
-
-  claim if not voice.can_reach(to) { identical(self, old self) }
-  claim @hop == old @hop and @now == old @now
-  claim if voice.can_reach(to) {
-    @has_recorded(old @recording, (old @wish)?.granted_by(@ensemble)?.mood)
-  }
+  // Verdicts and purrs.
 
   claim if voice.can_reach(to) {
     @has_scored(
@@ -233,6 +251,8 @@ pub fn Game.move(edit self, voice: Voice, to: Note) {
       (old @score).purrs + @grants[(old @grants).size..].sum(grant => grant.purrs),
     )
   }
+
+  // Wishes.
 
   // A move grants the open wish if, and only if, one of its chords is then made. That closes it,
   // and pays by the streak as it stands once the waiting landings are paid for.
@@ -250,6 +270,12 @@ pub fn Game.move(edit self, voice: Voice, to: Note) {
   }
 
   claim @wishful_landings == old @wishful_landings
+
+  // The recording, and Oops.
+
+  claim if voice.can_reach(to) {
+    @has_recorded(old @recording, (old @wish)?.granted_by(@ensemble)?.mood)
+  }
 
   // The last move is the latest that changed a note, however far it went.
   claim if @ensemble.part(voice).note == before.note {
@@ -306,23 +332,34 @@ spec fn Game.after_move(self, move: Move) -> Game {
 }
 
 pub fn Game.advance(edit self, tick: Tick) {
-  spec missed = (old @ensemble).last_missed(old @now + tick)
-
-  // Whether a voice is silent once this tick's debts have run out, before any landing.
-  spec has_silence = any voice: Voice {
-    before = (old @ensemble).part(voice)
-    before.standing != :clear and every due_at in before.deadlines() { due_at <= old @now + tick }
-  }
-
   spec lands = old @hop is some(hop) and hop.lands_at <= old @now + tick
   claim @now == old @now + tick
-  claim @has_recorded(old @recording, none)
-  claim @way_back == if lands { none } else { old @way_back }
 
   // No voice moves by itself.
   claim every voice: Voice {
     @ensemble.part(voice).note == (old @ensemble).part(voice).note
   }
+
+  // Hops.
+
+  // A kitten keeps to the key that it crouched for, and lands there when it said that it would.
+  claim if old @hop is some(hop) {
+    if @now < hop.lands_at {
+      @hop == hop
+    } else {
+      @ensemble.paw(hop.kitten) == hop.key and @hop is none
+    }
+  }
+
+  // No kitten moves without that warning, which lasts at least a second.
+  claim every kitten: Kitten {
+    @ensemble.paw(kitten) == (old @ensemble).paw(kitten)
+      or (old @hop is some(hop) and hop.kitten == kitten and hop.lands_at <= @now)
+  }
+
+  claim if old @hop is none and @hop is some(hop) { hop.lands_at >= @now + 1000 }
+
+  // Debts.
 
   // Between landings, all that time does to a voice is to end its debts as they run out, and to
   // silence it with the last of them.
@@ -360,6 +397,16 @@ pub fn Game.advance(edit self, tick: Tick) {
     }
   }
 
+  // Verdicts and purrs.
+
+  spec missed = (old @ensemble).last_missed(old @now + tick)
+
+  // Whether a voice is silent once this tick's debts have run out, before any landing.
+  spec has_silence = any voice: Voice {
+    before = (old @ensemble).part(voice)
+    before.standing != :clear and every due_at in before.deadlines() { due_at <= old @now + tick }
+  }
+
   // A landing that has had its whole time is spoiled by a voice that's silent, or by a debt that
   // runs out from then on, and by nothing else. Only a debt that runs out ends a streak, and only a
   // landing adds a verdict.
@@ -377,14 +424,7 @@ pub fn Game.advance(edit self, tick: Tick) {
     (old @score).purrs,
   )
 
-  // A kitten keeps to the key that it crouched for, and lands there when it said that it would.
-  claim if old @hop is some(hop) {
-    if @now < hop.lands_at {
-      @hop == hop
-    } else {
-      @ensemble.paw(hop.kitten) == hop.key and @hop is none
-    }
-  }
+  // Wishes.
 
   // Time grants nothing. A wish lasts until a kitten lands or the piece ends, and a kitten that
   // lands wishes from the third landing on, but not straight after a wish unless it's the last.
@@ -402,13 +442,10 @@ pub fn Game.advance(edit self, tick: Tick) {
     (@is_over() or @wish == old @wish) and @wishful_landings == old @wishful_landings
   }
 
-  // No kitten moves without that warning, which lasts at least a second.
-  claim every kitten: Kitten {
-    @ensemble.paw(kitten) == (old @ensemble).paw(kitten)
-      or (old @hop is some(hop) and hop.kitten == kitten and hop.lands_at <= @now)
-  }
+  // The recording, and Oops.
 
-  claim if old @hop is none and @hop is some(hop) { hop.lands_at >= @now + 1000 }
+  claim @has_recorded(old @recording, none)
+  claim @way_back == if lands { none } else { old @way_back }
 
   @pass_time(tick)
 
