@@ -4,7 +4,6 @@ import ./session
 import ./stage/game_stage { GameStage }
 import ./stage/grip { Grip }
 import ./stage/layout { Layout }
-import ./stage/scene
 import ./wish_card { WishCard }
 
 var grips: List<Grip> = []
@@ -22,7 +21,8 @@ fn press(layout: Layout, event: PointerEvent) {
   if event.button != 0 or session.phase != :playing { return }
   pixel = layout.width() / event.width
   at = grip.Press { pointer: event.id, x: event.x * pixel, y: event.y * pixel, pixel }
-  caught = grip.of(at, layout, scene.of_game(session.game, @grips).pins, session.signs) else return
+  pins = grip.pins_of(session.game.ensemble, @grips)
+  caught = grip.of(at, layout, pins, session.signs) else return
   if @grips.any(held => held.voice == caught.voice or held.pointer == event.id) { return }
   @grips.push(caught)
 }

@@ -1,10 +1,10 @@
 // A hand on a voice's pin. The voice only moves when the hand lets go, so the notes that it passes
 // on the way are never played, and a leap can't be passed off as a run of small steps.
-import ../ensemble { Move }
+import ../ensemble { Ensemble, Move }
 import ../pitch { Note }
 import ../players { Voice }
 import ../wish { Sign }
-import ./layout { Layout, pin_radius, rail_y }
+import ./layout { Layout, pin_lift, pin_radius, rail_y }
 
 // `offset` is how far from its middle the pin was caught.
 pub data Grip { pointer: Int, voice: Voice, offset: F64, aim: Note }
@@ -15,30 +15,55 @@ pub data Press { pointer: Int, x: F64, y: F64, pixel: F64 }
 // How far from its middle a press below a sun or a moon still counts, in the screen's pixels.
 const near_miss = 16.0
 
-// A press on a sun or a moon, or just below one, brings its voice's pin to its note. One on a pin's
-// head holds it where it is, and one elsewhere along its rail brings it there. `pins` are where the
-// pins are drawn.
+// Where the pins are drawn. One that's held follows the hand, while its old note goes on sounding.
+pub fn pins_of(ensemble: Ensemble, grips: [Grip]) -> [Note; 3] {
+  var pins: [Note; 3] = [
+    ensemble.part(:clarinet).note,
+    ensemble.part(:horn).note,
+    ensemble.part(:cello).note,
+  ]
+  for grip in grips { pins[Int(grip.voice)] = grip.aim }
+  pins
+}
+
+// What a press takes hold of, by the first of these rules that applies.
 pub fn of(press: Press, layout: Layout, pins: [Note; 3], signs: [Sign]) -> Grip? {
-  Press { pointer, x, y, pixel } = press
-  if signs.first_where(it => distance(press, layout, it, signs) <= layout.sign_radius)
-      is some(sign) {
-    return holding(press, layout, sign.move)
-  }
+  on_sign(press, layout, signs)
+    else on_head(press, layout, pins)
+    else just_below_sign(press, layout, signs)
+    else on_rail(press, layout)
+}
 
-  row = layout.voice_at(x, y)
-  if row is some(voice)
-      and (x - layout.x(pins[Int(voice)])).abs() <= pin_radius + 8.0
-      and y < rail_y(voice) - 13.0 {
-    return holding(press, layout, Move { voice, to: pins[Int(voice)] })
-  }
+// A press on a sun or a moon brings its voice's pin to its note.
+fn on_sign(press: Press, layout: Layout, signs: [Sign]) -> Grip? {
+  sign = try signs.first_where(it => distance(press, layout, it, signs) <= layout.sign_radius)
+  holding(press, layout, sign.move)
+}
 
-  above = signs.filter(it => layout.sign_at(it, signs).1 < y)
-  if above.min_by(it => distance(press, layout, it, signs)) is some(sign)
-      and distance(press, layout, sign, signs) <= near_miss * pixel {
-    return holding(press, layout, sign.move)
-  }
+// A press on a pin's head holds it where it is.
+fn on_head(press: Press, layout: Layout, pins: [Note; 3]) -> Grip? {
+  voice = try layout.voice_at(press.x, press.y)
+  note = pins[Int(voice)]
+  chin = rail_y(voice) - pin_lift + pin_radius
+  if press.y >= chin or not layout.is_near(note, press.x) { return none }
+  holding(press, layout, Move { voice, to: note })
+}
 
-  row.map(voice => Grip { pointer, voice, offset: 0.0, aim: layout.note_near(voice, x) })
+// A press that falls just below suns or moons counts as one on the nearest of them.
+fn just_below_sign(press: Press, layout: Layout, signs: [Sign]) -> Grip? {
+  above = signs.filter(it => layout.sign_at(it, signs).1 < press.y)
+  sign = try above.min_by(it => distance(press, layout, it, signs))
+  if distance(press, layout, sign, signs) <= near_miss * press.pixel {
+    holding(press, layout, sign.move)
+  } else {
+    none
+  }
+}
+
+// A press elsewhere along a rail brings its pin there.
+fn on_rail(press: Press, layout: Layout) -> Grip? {
+  voice = try layout.voice_at(press.x, press.y)
+  Grip { pointer: press.pointer, voice, offset: 0.0, aim: layout.note_near(voice, press.x) }
 }
 
 fn distance(press: Press, layout: Layout, sign: Sign, signs: [Sign]) -> F64 {

@@ -12,11 +12,17 @@ pub const keys_top = 420.0
 pub const pin_lift = 37.0
 pub const pin_radius = 24.0
 
+// A press counts this far to either side of a pin's middle, which takes in its timer's ring.
+const pin_reach = pin_radius + 8.0
+
 // A sun or a moon hangs below its rail, so that it hides neither the pin nor a green spot.
 const sign_drop = 22.0
 
 const first_rail = 84.0
 const rail_gap = 90.0
+
+// A voice's row ends this far below its rail, and the next one's begins there.
+const row_drop = 24.0
 
 // A phone gets narrower columns, which leaves the pins and the kittens large enough to see.
 pub table Layout | column: F64 | margin: F64 | sign_radius: F64 {
@@ -64,10 +70,13 @@ pub fn Layout.note_near(self, voice: Voice, x: F64) -> Note {
   Note(column.to_int_clamped(voice.lowest, voice.highest))
 }
 
+// Whether a press at `x` is within reach of a pin on this note.
+pub fn Layout.is_near(self, note: Note, x: F64) -> Bool { (x - @x(note)).abs() <= pin_reach }
+
 // The voice whose rail, or the space above it where its pin stands, is at this point.
 pub fn Layout.voice_at(self, x: F64, y: F64) -> Voice? {
   Voice.all.first_where(voice => {
-    below = rail_y(voice) + 24.0
-    below - rail_gap <= y < below and (@x(@note_near(voice, x)) - x).abs() <= pin_radius + 8.0
+    below = rail_y(voice) + row_drop
+    below - rail_gap <= y < below and @is_near(@note_near(voice, x), x)
   })
 }

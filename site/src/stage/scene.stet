@@ -21,18 +21,11 @@ pub data Scene {
   delight: Grant? = none,
 }
 
-// A pin that's held follows the hand, while its old note goes on sounding.
 pub fn of_game(game: Game, grips: [Grip]) -> Scene {
   ensemble = game.ensemble
-  var pins: [Note; 3] = [
-    ensemble.part(:clarinet).note,
-    ensemble.part(:horn).note,
-    ensemble.part(:cello).note,
-  ]
-  for grip in grips { pins[Int(grip.voice)] = grip.aim }
   Scene {
     sounding: ensemble.sounding(),
-    pins,
+    pins: grip.pins_of(ensemble, grips),
     hop: game.hop,
     now: game.now,
     is_tense: not ensemble.is_in_harmony(),
