@@ -1,8 +1,8 @@
 import icons { Icon }
 import notices { Notices }
-import widgets/shortcuts
 import widgets/toasts
 import ./concert { Concert }
+import ./controls
 import ./demo { Demo }
 import ./double_click
 import ./dragging
@@ -10,6 +10,7 @@ import ./encore
 import ./encore_screen { Encore }
 import ./game { Game }
 import ./help { Help }
+import ./keyboard
 import ./last_duet
 import ./luck { Chance, Luck }
 import ./menu { Menu }
@@ -33,14 +34,14 @@ claim never uses Concert.new except [session.concert]
 
 // Only a release, a button or a key moves a voice.
 claim never uses Concert.move except [session.move]
-claim never uses session.move except [dragging.release, pads.take_step]
+claim never uses session.move except [dragging.release, controls.take_step]
 claim never uses dragging.release except [dragging.PlayableStage]
-claim never uses pads.take_step except [pads.Pad, press]
+claim never uses controls.take_step except [pads.Pad, keyboard.press]
 
 // Only Oops or its key takes a move back.
 claim never uses Concert.take_back except [session.take_back]
-claim never uses session.take_back except [pads.take_back]
-claim never uses pads.take_back except [pads.Oops, press]
+claim never uses session.take_back except [controls.take_back]
+claim never uses controls.take_back except [pads.Oops, keyboard.press]
 
 // Time passes by one clock, a pause is resumed only from its dialog, and a piece is started only
 // from the menu or a playback.
@@ -54,7 +55,6 @@ claim never uses records.enter except [session.keep_time]
 
 var layout = fitting_layout()
 var is_helping = false
-var listener = shortcuts.Listener()
 
 // The style sheets change at the same size.
 fn fitting_layout() -> Layout {
@@ -72,20 +72,6 @@ task follow_window {
   }
 }
 
-fn press(event: KeyEvent) {
-  double_click.note_key()
-
-  // A key that's held down would run its voice off along the rail.
-  if session.phase != :playing or event.repeat { return }
-  if @listener.press(event, pads.commands) is some(arrow) { pads.take_step(arrow) }
-  if @listener.press(event, [pads.oops]) is not none { pads.take_back() }
-  if event.key == "Escape" {
-    // Otherwise the same press would close the dialog that it opens.
-    event.prevent_default()
-    session.pause()
-  }
-}
-
 fn show_help() {
   session.pause()
   @is_helping = true
@@ -97,7 +83,7 @@ view Page() {
     class.in-piece={session.phase is :playing | :paused}
     class.in-playback={session.phase is :encore | :recalling | :visiting}
     class.untouchable={double_click.would_stray}
-    on.keydown={press(event)}
+    on.keydown={keyboard.press(event)}
     on.pointerup={double_click.note_click()}
   >
     <Masthead/>

@@ -1,7 +1,7 @@
 // The rules, for anyone who wants to know why.
 import widgets/dialog
 import widgets/shortcuts { KeyCaps }
-import ./pads
+import ./keyboard
 import ./pitch
 import ./players { Voice }
 
@@ -40,7 +40,7 @@ pub view Help(on.close) {
       for voice in Voice.all {
         <li>
           {voice.title}
-          for command in pads.commands_of(voice) key command.label {
+          for command in keyboard.commands_of(voice) key command.label {
             <KeyCaps keys={command.keys}/>
           }
         </li>
