@@ -32,7 +32,7 @@ html, body { background: var(--night); color: var(--cream) }
    scrolled to a notice that didn't fit, so one takes its room from the stage too. */
 main { --height: 100dvh; display: grid; grid-template-columns: minmax(0, 1fr); gap: 10px; max-width: clamp(800px, (var(--height) - 268px) * 1200 / 540 + 40px, 1560px); margin: 0 auto; padding: 10px 20px 16px; background: none; color: inherit }
 main:has(.notices) { --height: calc(100dvh - 42px) }
-main.in-piece { --stage-row: 3; position: relative }
+main.in-piece { position: relative }
 main.in-playback { padding-bottom: 4px }
 .untouchable { pointer-events: none; user-select: none }
 
@@ -79,7 +79,7 @@ dialog { border-color: var(--edge); background: var(--panel); color: var(--cream
 /* In a piece or a playback, the readouts take the title's place there, to make room for what's
    under the stage. The stage gets what's left, and messages go in the margin beside it. */
 @media (orientation: landscape) and (max-height: 480px) and (min-width: 640px) {
-  main.in-piece { --stage-row: 2; --bars: 132px }
+  main.in-piece { --bars: 132px }
   main.in-playback { --bars: 164px }
   main:is(.in-piece, .in-playback) { --stage-width: min(100vw - 126px, (var(--height) - var(--bars)) * 1200 / 540); grid-template-columns: minmax(0, 1fr) auto; gap: 3px 8px; padding: 2px 8px 4px }
   :is(.in-piece, .in-playback) > * { grid-column: 1 / -1 }

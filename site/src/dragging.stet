@@ -44,7 +44,8 @@ fn drop(pointer: Int) { @grips.retain(held => held.pointer != pointer) }
 // A voice that's moved some other way leaves the hand, which would otherwise drag it back.
 pub fn let_go_of(voice: Voice) { @grips.retain(held => held.voice != voice) }
 
-pub view PlayableStage(layout: Layout) {
+// `children` lie over the stage. They give way to a held pin, whose forecast can come to any place.
+pub view PlayableStage(layout: Layout, children: view()) {
   <div
     class="playable"
     on.pointerdown={press(layout, event)}
@@ -55,5 +56,6 @@ pub view PlayableStage(layout: Layout) {
   >
     <GameStage layout={layout} game={session.game} grips={@grips} signs={session.signs}/>
     if session.wish is some(wish) { <WishCard wish={wish}/> }
+    if @grips.is_empty() { children() }
   </div>
 }

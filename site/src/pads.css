@@ -4,7 +4,7 @@
 .voice.owing { border-color: var(--clash) }
 .voice circle { fill: var(--player) }
 
-button { position: static; scale: none; display: grid; place-items: stretch; grid-template: 100% / 100%; min-width: 0; padding: 0; height: 44px; border-radius: 10px; background: color-mix(in srgb, var(--player) 14%, transparent); color: var(--player); touch-action: none; user-select: none }
+button { display: grid; place-items: stretch; grid-template: 100% / 100%; min-width: 0; padding: 0; height: 44px; border-radius: 10px; background: color-mix(in srgb, var(--player) 14%, transparent); color: var(--player); touch-action: none; user-select: none }
 button:hover { background: color-mix(in srgb, var(--player) 28%, transparent) }
 button:disabled { opacity: 0.3 }
 button.settles { background: var(--fits); color: var(--ink) }
@@ -18,15 +18,6 @@ button :global(kbd) { border: 0; background: none; box-shadow: none; color: inhe
 .toward { position: absolute; right: -3px; display: flex; font-size: 19px }
 .toward.is-sunny { top: -5px }
 .toward.is-moonlit { bottom: -5px }
-
-/* An arrow that the keyboard is on gives the same forecast as a pin that's held. It lies across
-   the stage, between the lowest rail's signs and the keys, where no pin or name can be. It's placed
-   by the page's grid, so nothing round it may be positioned or scaled. */
-.arrow-forecast { display: none; position: absolute; grid-row: var(--stage-row) / span 1; inset: 56% 0 auto; width: fit-content; margin: 0 auto; padding: 0 8px; border-radius: 1em; background: var(--cream); color: var(--ink); font-size: 0.8rem; font-weight: 700; line-height: 1.4; white-space: normal; pointer-events: none }
-button:focus-visible .arrow-forecast { display: block }
-
-/* A held pin's forecast can come to the same place, and matters more. */
-:global(main:has(.forecast)) button .arrow-forecast { display: none }
 
 /* On a phone they're stacked as the rails are, with the highest voice on top. */
 @media (max-width: 700px) and (orientation: portrait) {

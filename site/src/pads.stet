@@ -13,7 +13,8 @@ import ./session
 import ./stage/emblems { Emblem }
 import ./stage/pins { Instrument }
 
-pub view Pads(ensemble: Ensemble) {
+// `on.reach` hears of each arrow that gets the focus.
+pub view Pads(ensemble: Ensemble, on.reach: Arrow) {
   <div class="pads">
     for voice in Voice.all.reversed() {
       <div
@@ -26,7 +27,7 @@ pub view Pads(ensemble: Ensemble) {
           <circle r="24"/><Instrument voice={voice}/>
         </svg>
         for command in keyboard.commands_of(voice) key command.label {
-          <Pad ensemble={ensemble} command={command}/>
+          <Pad ensemble={ensemble} command={command} on.reach={on.reach(command.id)}/>
         }
       </div>
     }
@@ -45,7 +46,7 @@ view Oops() {
   </FingerButton>
 }
 
-view Pad(ensemble: Ensemble, command: Command<Arrow>) {
+view Pad(ensemble: Ensemble, command: Command<Arrow>, on.reach) {
   Arrow { voice, semitones } = command.id
   to = command.id.destination(ensemble)
   chevron = if semitones < 0 { "‹" } else { "›" }
@@ -58,12 +59,13 @@ view Pad(ensemble: Ensemble, command: Command<Arrow>) {
   directions = toward.map(chord => " · Toward {chord.words()}").join("")
 
   <FingerButton
-    class="plain"
+    class="plain arrow"
     class.settles={settles}
     aria-label={command.label}
     aria-description={words.map(said => said + directions)}
     is_on={to is not none}
     on.press={controls.take_step(command.id)}
+    on.focus={on.reach()}
   >
     <span class="face">
       <b>{chevron.repeat(semitones.abs())}</b>
@@ -72,6 +74,5 @@ view Pad(ensemble: Ensemble, command: Command<Arrow>) {
         <span class="toward is-{chord.mood.name}"><Emblem mood={chord.mood}/></span>
       }
     </span>
-    if words is some(said) { <span class="arrow-forecast">{said}</span> }
   </FingerButton>
 }

@@ -1,5 +1,7 @@
 // The screen on which a piece is played.
 import widgets/dialog
+import ./arrow { Arrow }
+import ./arrow_forecast { ArrowForecast }
 import ./coach
 import ./dragging { PlayableStage }
 import ./pads { Pads }
@@ -8,6 +10,7 @@ import ./session
 import ./stage/layout { Layout }
 
 pub view Playing(layout: Layout) {
+  var last_focused: Arrow? = none
   live ensemble = session.game.ensemble
   live sounding = @ensemble.sounding()
 
@@ -16,9 +19,13 @@ pub view Playing(layout: Layout) {
     <readouts.ChordName sounding={@sounding}/>
     <readouts.Purrs score={session.game.score}/>
   </div>
-  <PlayableStage layout={layout}/>
+  <PlayableStage layout={layout}>
+    if @last_focused is some(arrow) {
+      <ArrowForecast arrow={arrow} ensemble={@ensemble} wish={session.wish}/>
+    }
+  </PlayableStage>
   <p class="coach" role="status">{coach.says(session.game)}</p>
-  <Pads ensemble={@ensemble}/>
+  <Pads ensemble={@ensemble} on.reach={@last_focused = value}/>
 }
 
 // The Escape that brought this up may still be held down, and mustn't close it again.

@@ -42,7 +42,7 @@ test "each arrow that Tab reaches shows where it leads and whether that clashes,
       clashes = notes_of(tab, all_but(voice)).any(other => is_clash(to, other))
       words = if clashes { "Clashes" } else if voice == debtor { "Settles it" } else { "Fits" }
       symbol = symbol_of(notes_of(tab, all_but(voice)) + [to])
-      expect tab.texts(css(".pads .arrow-forecast"))
+      expect tab.texts(css(".arrow-forecast"))
         == ["{pitch.name(Note(to))} · {words} · Sounds {symbol}"]
     }
   }
