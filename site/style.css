@@ -65,37 +65,41 @@ main:has(.toast) h1 { opacity: 0 }
 
 dialog { border-color: var(--edge); background: var(--panel); color: var(--cream) }
 
-@media (max-width: 700px) and (orientation: portrait) {
-  main { gap: 8px; max-width: 480px; padding: 6px 8px 12px }
+.upright {
+  gap: 8px; max-width: 480px; padding: 6px 8px 12px;
+
   .above-stage { grid-template-columns: 1fr auto; gap: 2px 8px; height: auto }
 }
 
 /* A phone on its side has room for little but the stage. */
-@media (orientation: landscape) and (max-height: 480px) {
-  main { gap: 6px; padding-top: 2px }
-  .playable, main > .stage { width: min(100%, (100dvh - 115px) * 1200 / 540); margin: 0 auto }
+.sideways {
+  gap: 6px; padding-top: 2px;
+
+  .playable, > .stage { width: min(100%, (100dvh - 115px) * 1200 / 540); margin: 0 auto }
 }
 
 /* In a piece or a playback, the readouts take the title's place there, to make room for what's
    under the stage. The stage gets what's left, and messages go in the margin beside it. */
-@media (orientation: landscape) and (max-height: 480px) and (min-width: 640px) {
-  main.in-piece { --bars: 132px }
-  main.in-playback { --bars: 164px }
-  main:is(.in-piece, .in-playback) { --stage-width: min(100vw - 126px, (var(--height) - var(--bars)) * 1200 / 540); grid-template-columns: minmax(0, 1fr) auto; gap: 3px 8px; padding: 2px 8px 4px }
-  :is(.in-piece, .in-playback) > * { grid-column: 1 / -1 }
-  :is(.in-piece, .in-playback) .masthead { grid-area: 1 / 2; align-self: start }
-  :is(.in-piece, .in-playback) h1 { position: absolute; width: 1px; height: 1px; overflow: hidden; clip-path: inset(50%) }
-  :is(.in-piece, .in-playback) .above-stage { grid-area: 1 / 1; grid-template-columns: 144px minmax(0, 1fr) minmax(96px, auto); gap: 6px; height: 50px }
-  .playable, main > .stage { width: var(--stage-width) }
-  :is(.in-piece, .in-playback) .toasts { --toasts-inset: 56px auto auto 2px; width: min((100vw - var(--stage-width)) / 2 - 4px, 12rem) }
-  :is(.in-piece, .in-playback) .toast { flex-direction: column; padding: 8px 2px 0; font-size: 0.75rem; text-align: center }
+.compact {
+  --stage-width: min(100vw - 126px, (var(--height) - var(--bars)) * 1200 / 540); grid-template-columns: minmax(0, 1fr) auto; gap: 3px 8px; padding: 2px 8px 4px;
+
+  &.in-piece { --bars: 132px }
+  &.in-playback { --bars: 164px }
+  > * { grid-column: 1 / -1 }
+  .masthead { grid-area: 1 / 2; align-self: start }
+  h1 { position: absolute; width: 1px; height: 1px; overflow: hidden; clip-path: inset(50%) }
+  .above-stage { grid-area: 1 / 1; grid-template-columns: 144px minmax(0, 1fr) minmax(96px, auto); gap: 6px; height: 50px }
+  .playable, > .stage { width: var(--stage-width) }
+  .toasts { --toasts-inset: 56px auto auto 2px; width: min((100vw - var(--stage-width)) / 2 - 4px, 12rem) }
+  .toast { flex-direction: column; padding: 8px 2px 0; font-size: 0.75rem; text-align: center }
   .coach { min-height: 0; font-size: 0.85rem; line-height: 18px }
 }
 
 /* Once a browser has taken one finger for a scroll or a zoom, it tells the page of no others. So it
    gets none in a piece, on the screens where that fits without scrolling. */
-@media (min-width: 701px) and (min-height: 640px), (max-aspect-ratio: 1 / 2) and (min-height: 720px),
-  (orientation: landscape) and (max-height: 480px) and (min-width: 640px) {
+html:has(.in-piece.compact):not(:has(dialog)) { touch-action: none }
+
+@media (min-width: 701px) and (min-height: 640px), (max-aspect-ratio: 1 / 2) and (min-height: 720px) {
   html:has(.in-piece):not(:has(dialog)) { touch-action: none }
 }
 

@@ -19,7 +19,7 @@ import ./playing { Paused, Playing }
 import ./records
 import ./session
 import ./sound/speaker
-import ./stage/layout { Layout }
+import ./window_shape
 
 with Luck = Chance {}
 
@@ -53,24 +53,7 @@ claim never uses Concert.start except [Menu, Encore]
 claim never uses last_duet.keep except [session.keep_time]
 claim never uses records.enter except [session.keep_time]
 
-var layout = fitting_layout()
 var is_helping = false
-
-// The style sheets change at the same size.
-fn fitting_layout() -> Layout {
-  if Window.matches_media("(max-width: 700px) and (orientation: portrait)") {
-    :narrow
-  } else {
-    :wide
-  }
-}
-
-task follow_window {
-  loop {
-    await Window.wait_for(["resize"])
-    @layout = fitting_layout()
-  }
-}
 
 fn show_help() {
   session.pause()
@@ -78,8 +61,14 @@ fn show_help() {
 }
 
 view Page() {
+  live shape = window_shape.current
+  live layout = @shape.stage
+
   <main
     class="dark"
+    class.upright={@shape == :upright}
+    class.sideways={@shape is :sideways | :compact}
+    class.compact={@shape == :compact and session.phase != :choosing}
     class.in-piece={session.phase is :playing | :paused}
     class.in-playback={session.phase is :encore | :recalling | :visiting}
     class.untouchable={double_click.would_stray}

@@ -18,19 +18,19 @@ li .clashing strong { color: var(--clash); font-size: 0.95rem }
   ol { scroll-behavior: smooth }
 }
 
-@media (max-width: 700px) and (orientation: portrait) {
+:global(.upright) {
   .controls p { flex-basis: 100%; order: -1; text-align: center }
   .controls button { flex: 1 1 40%; min-height: 44px }
 }
 
 /* On a phone that's on its side this would be squeezed into a tall column, and the chords could then
    scroll up under a message. */
-@media (orientation: landscape) and (max-height: 480px) {
+:global(.sideways) {
   .controls p { display: none }
   .transport { margin-right: auto }
 }
 
-@media (orientation: landscape) and (max-height: 480px) and (min-width: 640px) {
+:global(.compact) {
   ol { height: 54px }
   li button { gap: 2px }
   li .clashing strong { font-size: 0.85rem }

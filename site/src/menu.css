@@ -27,7 +27,7 @@
   .about, .record { font-size: 0.8rem }
 }
 
-@media (max-width: 700px) and (orientation: portrait) {
+:global(.upright) {
   .lessons { grid-template-columns: 1fr }
   .lessons li { grid-area: 1 / 1; opacity: 0 }
   .lessons li.current { opacity: 1 }
@@ -37,7 +37,7 @@
   .last-duet { justify-self: stretch; min-height: 44px }
 }
 
-@media (orientation: landscape) and (max-height: 480px) {
+:global(.sideways) {
   .demo { width: calc((100dvh - 180px) * 1200 / 540); margin: 0 auto }
   .demo:has(~ .last-duet) { width: calc((100dvh - 215px) * 1200 / 540) }
   .demo p { display: none }

@@ -20,9 +20,9 @@ button :global(kbd) { border: 0; background: none; box-shadow: none; color: inhe
 .toward.is-moonlit { bottom: -5px }
 
 /* On a phone they're stacked as the rails are, with the highest voice on top. */
-@media (max-width: 700px) and (orientation: portrait) {
-  .pads { grid-template-columns: 1fr 60px; gap: 6px }
-  .voice { padding: 3px 8px }
+:global(.upright) {
+  .pads { grid-template-columns: 1fr 60px }
+  .voice { padding-block: 3px }
   .by-clarinet { grid-row: 1 }
   .by-horn { grid-row: 2 }
   .by-cello { grid-row: 3 }
@@ -36,7 +36,7 @@ button :global(kbd) { border: 0; background: none; box-shadow: none; color: inhe
   .face { gap: 1px }
 }
 
-@media (orientation: landscape) and (max-height: 480px) and (min-width: 640px) {
+:global(.compact) {
   .pads { grid-template-columns: repeat(3, 1fr) 52px; gap: 4px }
   .voice { grid-template-columns: 26px repeat(4, 1fr); gap: 3px; padding: 0 2px; border-radius: 12px }
   .oops { border-radius: 12px }

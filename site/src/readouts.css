@@ -40,12 +40,12 @@
   .multiplier, .review p, .total p { font-size: 0.75rem }
 }
 
-@media (max-width: 700px) and (orientation: portrait) {
+:global(.upright) {
   .chord-name { grid-area: 2 / 1 / 3 / 3; height: 56px }
 }
 
 /* On a phone that's on its side, the readouts share their row with the masthead's buttons. */
-@media (orientation: landscape) and (max-height: 480px) and (min-width: 640px) {
+:global(.compact) {
   .trail svg { width: 12px; height: 12px }
   .chord-name strong { font-size: 1.2rem }
   .chord-name span { font-size: 0.75rem; line-height: 1.15 }

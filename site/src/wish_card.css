@@ -6,6 +6,6 @@ span > :global(svg) { font-size: 1.2em }
 
 @keyframes appear { from { opacity: 0 } }
 
-@media (max-width: 700px) and (orientation: portrait) {
+:global(.upright) {
   .wish { grid-template-columns: auto; padding: 0.1em 0.3em; font-size: 3.35cqw; line-height: 1.2 }
 }

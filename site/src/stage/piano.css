@@ -13,6 +13,6 @@
 .key-name text { fill: var(--ink); font-size: 17px; font-weight: 700; text-anchor: middle }
 
 /* On a phone that's on its side, the stage is drawn at less than half size. */
-@media (orientation: landscape) and (max-height: 480px) {
+:global(.sideways) {
   .key-name { scale: 1.4 }
 }
