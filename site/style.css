@@ -28,11 +28,33 @@ html, body { background: var(--night); color: var(--cream) }
 
 .stage { display: block; width: 100%; border-radius: 18px; user-select: none }
 
-/* The stage is 1200 by 540, and gets whatever height the bars around it leave. The page would be
-   scrolled to a notice that didn't fit, so one takes its room from the stage too. */
-main { --height: 100dvh; display: grid; grid-template-columns: minmax(0, 1fr); gap: 10px; max-width: clamp(800px, (var(--height) - 268px) * 1200 / 540 + 40px, 1560px); margin: 0 auto; padding: 10px 20px 16px; background: none; color: inherit }
-main:has(.notices) { --height: calc(100dvh - 42px) }
-main.in-piece { position: relative }
+/* The stage is as large as the window allows. src/window_shape.stet lists the layouts, and what
+   differs in each is further down. The sizes that are named here are measured by hand, so they have
+   to follow the parts that they stand for. */
+main {
+  /* The wide stage's width to its height, as in src/stage/layout.stet. */
+  --stage-ratio: 1200 / 540;
+
+  /* The height that the page has to fit in. */
+  --height: 100dvh;
+
+  /* In the roomy layout, the height of all that's above and below the stage, gaps included. */
+  --roomy-bars: 268px;
+
+  /* The masthead's three buttons on a touch screen, and the space round them. */
+  --masthead-buttons: 168px;
+
+  /* A notice, and the gap above it. */
+  --notice-height: 42px;
+
+  --gutter: 20px;
+
+  display: grid; grid-template-columns: minmax(0, 1fr); gap: 10px; margin: 0 auto; padding: 10px var(--gutter) 16px; background: none; color: inherit;
+  max-width: clamp(800px, (var(--height) - var(--roomy-bars)) * var(--stage-ratio) + 2 * var(--gutter), 1560px);
+}
+
+/* The page would be scrolled to a notice that didn't fit, so one takes its room from the stage. */
+main:has(.notices) { --height: calc(100dvh - var(--notice-height)) }
 main.in-playback { padding-bottom: 4px }
 .untouchable { pointer-events: none; user-select: none }
 
@@ -51,14 +73,18 @@ main.in-playback { padding-bottom: 4px }
   .coach { min-height: 2.6em; font-size: 0.95rem; line-height: 1.3 }
 }
 
-/* Messages take the title's place, clear of the masthead's buttons, and in a piece they scroll away
-   with it. A pile of them would reach further down, so only the newest shows. */
-.toasts { --toasts-inset: 2px auto auto 4px; width: min(100vw - 168px, 26rem) }
+/* Messages take the title's place, clear of the masthead's buttons. A pile of them would reach
+   further down, so only the newest shows. */
+.toasts { --toasts-inset: 2px auto auto 4px; width: min(100vw - var(--masthead-buttons), 26rem) }
 main:has(.toast) h1 { opacity: 0 }
-.in-piece .toasts { position: absolute !important; touch-action: none }
 .toast { gap: 4px; min-height: 36px; margin: 0; padding: 0 2px 0 10px; font-size: clamp(0.7rem, 3vw, 0.85rem); line-height: 1.15; animation: none }
 .toast:not(:first-child) { display: none }
 .toast button { width: 32px; height: 32px; min-width: 0; min-height: 0; margin: 0 }
+
+/* In a piece they scroll away with the title, and so never come over the stage. The widget sets
+   `position: fixed` in its style attribute, which only !important can override. */
+main.in-piece { position: relative }
+.in-piece .toasts { position: absolute !important; touch-action: none }
 
 .notices { padding: 1px 10px; font-size: 0.8rem }
 .notices button { height: 28px; min-height: 0; font-size: inherit }
@@ -71,38 +97,52 @@ dialog { border-color: var(--edge); background: var(--panel); color: var(--cream
   .above-stage { grid-template-columns: 1fr auto; gap: 2px 8px; height: auto }
 }
 
-/* A phone on its side has room for little but the stage. */
 .sideways {
+  /* The masthead and the readouts. They fill the window with the stage, and the rest is scrolled to. */
+  --bars: 115px;
+
   gap: 6px; padding-top: 2px;
 
-  .playable, > .stage { width: min(100%, (100dvh - 115px) * 1200 / 540); margin: 0 auto }
+  .playable, > .stage { width: min(100%, (100dvh - var(--bars)) * var(--stage-ratio)); margin: 0 auto }
 }
 
-/* In a piece or a playback, the readouts take the title's place there, to make room for what's
-   under the stage. The stage gets what's left, and messages go in the margin beside it. */
+/* The readouts take the title's place, to make room for what's under the stage. The stage gets
+   what's left, and messages go in the margin beside it. */
 .compact {
-  --stage-width: min(100vw - 126px, (var(--height) - var(--bars)) * 1200 / 540); grid-template-columns: minmax(0, 1fr) auto; gap: 3px 8px; padding: 2px 8px 4px;
+  /* The narrowest margin that a message can be read in. */
+  --least-margin: 63px;
 
+  --readouts-height: 50px;
+  --stage-width: min(100vw - 2 * var(--least-margin), (var(--height) - var(--bars)) * var(--stage-ratio));
+
+  grid-template-columns: minmax(0, 1fr) auto; gap: 3px 8px; padding: 2px 8px 4px;
+
+  /* The readouts, the coach and the arrows, gaps included. */
   &.in-piece { --bars: 132px }
+
+  /* The readouts, the strip of chords and the buttons, gaps included. */
   &.in-playback { --bars: 164px }
+
   > * { grid-column: 1 / -1 }
   .masthead { grid-area: 1 / 2; align-self: start }
   h1 { position: absolute; width: 1px; height: 1px; overflow: hidden; clip-path: inset(50%) }
-  .above-stage { grid-area: 1 / 1; grid-template-columns: 144px minmax(0, 1fr) minmax(96px, auto); gap: 6px; height: 50px }
+  .above-stage { grid-area: 1 / 1; grid-template-columns: 144px minmax(0, 1fr) minmax(96px, auto); gap: 6px; height: var(--readouts-height) }
   .playable, > .stage { width: var(--stage-width) }
-  .toasts { --toasts-inset: 56px auto auto 2px; width: min((100vw - var(--stage-width)) / 2 - 4px, 12rem) }
+  .toasts { --toasts-inset: calc(var(--readouts-height) + 6px) auto auto 2px; width: min((100vw - var(--stage-width)) / 2 - 4px, 12rem) }
   .toast { flex-direction: column; padding: 8px 2px 0; font-size: 0.75rem; text-align: center }
   .coach { min-height: 0; font-size: 0.85rem; line-height: 18px }
 }
 
 /* Once a browser has taken one finger for a scroll or a zoom, it tells the page of no others. So it
-   gets none in a piece, on the screens where that fits without scrolling. */
+   gets none in a piece, on the screens where that fits without scrolling. Those are the compact
+   ones, and the roomy and the upright ones that are tall enough. */
 html:has(.in-piece.compact):not(:has(dialog)) { touch-action: none }
 
 @media (min-width: 701px) and (min-height: 640px), (max-aspect-ratio: 1 / 2) and (min-height: 720px) {
   html:has(.in-piece):not(:has(dialog)) { touch-action: none }
 }
 
+/* These are !important because `*` would lose to every rule that sets an animation. */
 @media (prefers-reduced-motion: reduce) {
   *, ::before, ::after { animation: none !important; transition: none !important }
 }

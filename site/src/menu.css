@@ -38,8 +38,10 @@
 }
 
 :global(.sideways) {
-  .demo { width: calc((100dvh - 180px) * 1200 / 540); margin: 0 auto }
-  .demo:has(~ .last-duet) { width: calc((100dvh - 215px) * 1200 / 540) }
+  /* The bars here are the masthead, a lesson and the pieces, and then the last duet's button too. */
+  .demo { --bars: 180px; width: calc((100dvh - var(--bars)) * var(--stage-ratio)); margin: 0 auto }
+  .demo:has(~ .last-duet) { --bars: 215px }
+
   .demo p { display: none }
   .lessons { grid-template-columns: 1fr; justify-items: center; min-height: 0 }
   .lessons li { grid-area: 1 / 1; opacity: 0 }
