@@ -33,7 +33,7 @@ pub fn says(game: Game) -> Text {
   if game.hops_made() == 0 { return "The voices are tuning up." }
   if game.hops_made() == game.piece.hops { return "Hold that last chord…" }
 
-  // The last landing can't be sour yet, since the next crouch comes first (see piece.stet).
+  // The latest landing can't be sour yet, since the next crouch comes first (see piece.stet).
   "That sounded like it was on purpose."
 }
 

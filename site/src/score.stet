@@ -37,11 +37,7 @@ pub spec fn paid(verdicts: [Verdict]) -> [Verdict] {
 
 // The verdicts once the waiting landings that had had their whole time by `time` have gone sour.
 pub spec fn spoiled(verdicts: [Verdict], time: Int) -> [Verdict] {
-  verdicts.map(verdict => if verdict is :pending(due_at) and due_at <= time {
-    :sour
-  } else {
-    verdict
-  })
+  verdicts.map(it => if it is :pending(due_at) and due_at <= time { :sour } else { it })
 }
 
 // What `count` landings in a row earn, with a chord of `tones` different notes. The figures are
@@ -124,9 +120,6 @@ pub fn Score.sour(edit self, time: Int) {
   claim @verdicts == spoiled(old @verdicts, time) and @streak == 0 and @purrs == old @purrs
 
   @streak = 0
-  @verdicts = @verdicts.map(verdict => if verdict is :pending(due_at) and due_at <= time {
-    :sour
-  } else {
-    verdict
-  })
+  @verdicts =
+    @verdicts.map(it => if it is :pending(due_at) and due_at <= time { :sour } else { it })
 }

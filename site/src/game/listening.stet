@@ -2,7 +2,7 @@
 part of game
 
 // Scores and records whatever is sounding now, along with any wish that it has `granted`.
-fn Game.listen(edit self, granted: Granted? = none) {
+fn Game.listen(edit self, granted: UnpaidGrant? = none) {
   proved require if granted is some(it) {
     it.chord.is_made_by(@ensemble) and @wish is none and @grants.size < @wishful_landings.size
   }
@@ -10,7 +10,7 @@ fn Game.listen(edit self, granted: Granted? = none) {
   // The waiting landings are paid for first, since they may raise the wish's multiplier.
   sounding = @ensemble.sounding()
   if @ensemble.is_in_harmony() { @score.resolve(sounding.tone_count()) }
-  if granted is some(Granted { kitten, chord }) {
+  if granted is some(UnpaidGrant { kitten, chord }) {
     purrs = @score.pay_for_wish(is_last: @score.verdicts.size == @piece.hops)
     @grants.push(Grant { kitten, chord, purrs, at: @now })
   }

@@ -6,9 +6,6 @@ const first_wishful_landing = 3
 
 const delight_time = 2000
 
-// A wish that has been granted, and is yet to be paid for.
-data Granted { kitten: Kitten, chord: PlainChord }
-
 // A wish that came true, at the time `at`.
 pub data Grant { kitten: Kitten, chord: PlainChord, purrs: Int, at: Int }
 
@@ -20,10 +17,13 @@ fn Game.is_time_to_wish(self) -> Bool {
     and (@wishful_landings.last() != landing - 1 or landing == @piece.hops)
 }
 
+// A wish that a move has just granted, which `listen` has yet to pay for.
+data UnpaidGrant { kitten: Kitten, chord: PlainChord }
+
 // Closes the wish if one of its chords is made. This isn't left to `listen`, since no method may be
 // handed a Game in which such a wish is still open.
-fn close_if_granted(edit open: Wish?, ensemble: Ensemble) -> Granted? {
-  granted = Granted { kitten: try open?.kitten, chord: try open?.granted_by(ensemble) }
+fn close_if_granted(edit open: Wish?, ensemble: Ensemble) -> UnpaidGrant? {
+  granted = UnpaidGrant { kitten: try open?.kitten, chord: try open?.granted_by(ensemble) }
   open = none
   granted
 }
